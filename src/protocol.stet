@@ -1,0 +1,46 @@
+// Parses a datagram into a request. README.md describes the protocol.
+import time { Date }
+import ./dials { Face }
+import ./names { MeterNumber, PropertyId }
+import ./refusal { Refusal }
+
+// The parts that every request has. The reply begins with the same `id`.
+pub data Envelope { id: Text, body: Text }
+
+pub data Installation {
+  property: PropertyId,
+  meter: MeterNumber,
+  date: Date,
+  face: Face,
+  yearly_use: dials.Value,
+}
+
+pub type Command = install(Installation)
+
+// Returns none for a datagram of some other protocol. That includes this server's own replies, so
+// two servers can't be set to answer each other for ever.
+pub fn open_envelope(datagram: [u8]) -> Envelope? {
+  words = (try datagram.utf8()).words().list()
+  ["WM1", id, _, ..] = words[..] else return none
+  if id == "WM1" or not names.is_name(id) { return none }
+  Envelope { id, body: words[2..].join(" ") }
+}
+
+pub fn parse(body: Str) -> Command {
+  match body.words().list()[..] {
+    ["INSTALL", property, meter, date, digits, yearly_use] => :install(Installation {
+      property: parse_property(property),
+      meter: parse_meter(meter),
+      date: parse_date(date),
+      face: parse_face(digits),
+      yearly_use: dials.Value.of(parse_number(yearly_use)) else fail Refusal.bad_number,
+    })
+    else => fail Refusal.bad_request
+  }
+}
+
+fn parse_property(word: Str) -> PropertyId { PropertyId.of(word) else fail Refusal.bad_name }
+fn parse_meter(word: Str) -> MeterNumber { MeterNumber.of(word) else fail Refusal.bad_name }
+fn parse_date(word: Str) -> Date { Date.parse(word) else fail Refusal.bad_date }
+fn parse_face(word: Str) -> Face { Face.parse(word) else fail Refusal.bad_digits }
+fn parse_number(word: Str) -> Int { word.parse_digits(10) else fail Refusal.bad_number }

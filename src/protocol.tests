@@ -1,0 +1,20 @@
+expect open_envelope("WM1 7  INSTALL  a\r\n") == Envelope { id: "7", body: "INSTALL a" }
+
+test "a datagram of another protocol isn't a request" {
+  expect open_envelope(each("", "WM1 7", "7 OK entry=1", "WM1 WM1 a b", "WM1 é a b")) is none
+  expect open_envelope([0xff, 0xfe]) is none
+}
+
+test "a malformed request is told which part is wrong" {
+  expect parse("HELLO") fails :bad_request
+  expect parse("INSTALL elm-1 M1 2020-01-01 0000") fails :bad_request
+  expect parse("INSTALL elm=1 M1 2020-01-01 0000 365") fails :bad_name
+  expect parse("INSTALL elm-1 M1 2020-02-30 0000 365") fails :bad_date
+  expect parse("INSTALL elm-1 M1 2020-01-01 00x0 365") fails :bad_digits
+  expect parse("INSTALL elm-1 M1 2020-01-01 0000 {each("-1", "1000000000000")}") fails :bad_number
+}
+
+test "no datagram makes the parser panic" (datagram: List<u8>) {
+  envelope = open_envelope(concat(["WM1 7 ", datagram])) else return
+  _ = parse(envelope.body) catch _ { return }
+}
