@@ -31,3 +31,45 @@ pub fn Face.parse(digits: [u8]) -> Face? {
 pub Face is Shown {
   fn text(self) -> Text { @value.zero_pad(@dials) }
 }
+
+// How the dials got from one face to the next. A lower face has two explanations that are a full
+// turn apart: they passed zero, or they stand lower than was recorded.
+pub type Movement = forward | rollover | backwards
+
+// Returns none if that movement can't lead from this face to the later one.
+pub fn Face.units_to(self, later: Face, movement: Movement) -> Int? {
+  claim (result is not none)
+    == (later.dials == @dials and (movement is :forward) == (later.value >= @value))
+
+  // Turning the dials by that many units shows the later face.
+  claim if result is some(units) {
+    (@value + units).floor_mod(full_turn(@dials)) == later.value and units.abs() < full_turn(@dials)
+  }
+
+  if later.dials != @dials { return none }
+  difference = later.value - @value
+  match movement {
+    :forward if difference >= 0 => difference
+    :rollover if difference < 0 => difference + full_turn(@dials)
+    :backwards if difference < 0 => difference
+    else => none
+  }
+}
+
+// What a real meter shows once this much more water has gone through it.
+pub spec fn Face.turns_into(self, later: Face, units: Int) -> Bool {
+  later.dials == @dials
+    and 0 <= units < full_turn(@dials)
+    and later.value == (@value + units) % full_turn(@dials)
+}
+
+// Any use of less than a full turn is recovered exactly, wherever the dials started.
+pub proof fn use_is_exact(earlier: Face, later: Face, units: Int) {
+  require earlier.turns_into(later, units)
+
+  claim if earlier.value + units < full_turn(earlier.dials) {
+    earlier.units_to(later, :forward) == units
+  } else {
+    earlier.units_to(later, :rollover) == units
+  }
+}

@@ -1,0 +1,7 @@
+// Shorthands for the other tests.
+import time { Date }
+import ./dials { Face }
+
+pub fn shown(digits: Str) -> Face { Face.parse(digits) else panic("those aren't digits") }
+
+pub fn day(text: Str) -> Date { Date.parse(text) else panic("that isn't a date") }
