@@ -1,4 +1,5 @@
 // What a meter's dials show, and how many units lie between two sightings of them.
+import bytes { Bytes }
 
 pub type DialCount = Int where 1 <= it <= 12
 pub type Value = Int where 0 <= it < 1_000_000_000_000
@@ -21,6 +22,7 @@ pub table full_turn(dials: DialCount) -> Int {
 
 // What a meter shows at one moment.
 pub data Face { dials: DialCount, value: Value } where value < full_turn(dials)
+pub Face is Bytes
 
 // Reads one digit for each dial, so leading zeros matter.
 pub fn Face.parse(digits: [u8]) -> Face? {

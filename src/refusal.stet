@@ -6,4 +6,7 @@ pub table Refusal | word: Str {
   bad_digits      | "bad-digits"
   bad_number      | "bad-number"
   property_exists | "property-exists"
+  wrong_length    | "wrong-length"
+  movement_needed | "movement-needed"
+  not_lower       | "not-lower"
 }

@@ -1,0 +1,105 @@
+// Where a property's metering stands, and how readings, estimates and replacements move it on.
+import time { Date }
+import server/store
+import ./dials { Face, Movement }
+import ./names { MeterNumber }
+import ./refusal { Refusal }
+
+pub type Account {
+  pub readonly meter: MeterNumber,
+
+  // What the meter showed when someone last saw it. Use is measured from here, and never from an
+  // estimate.
+  pub readonly face: Face,
+  pub readonly seen_on: Date,
+
+  // All the units that the property's meters had measured by then.
+  pub readonly total: Int = 0,
+
+  // The units that replaced meters measured after the last reading, which the next one includes.
+  pub readonly carried: Int = 0,
+
+  // The units since the last reading, according to the latest estimate.
+  pub readonly estimated: Int? = none,
+
+  // The highest digits that have been estimated since this meter was last seen.
+  pub readonly highest_estimate: dials.Value? = none,
+}
+
+pub Account is store.Row
+
+pub fn Account.new(meter: MeterNumber, face: Face, seen_on: Date) -> Account {
+  Account { meter, face, seen_on }
+}
+
+// The units through this meter since it was last seen.
+pub fn Account.units_to(self, face: Face, movement: Movement) -> Int {
+  if face.dials != @face.dials { fail Refusal.wrong_length }
+  @face.units_to(face, movement) else {
+    fail if movement is :forward { Refusal.movement_needed } else { Refusal.not_lower }
+  }
+}
+
+pub fn Account.is_below_an_estimate(self, face: Face) -> Bool {
+  @highest_estimate is some(highest) and face.value < highest
+}
+
+// Returns the use since the last reading, through this meter and any that it replaced.
+pub fn Account.add_reading(edit self, date: Date, face: Face, movement: Movement) -> Int {
+  claim succeeds == ((old @face).units_to(face, movement) is not none)
+  claim if succeeds and (old @face).units_to(face, movement) is some(units) {
+    result == old @carried + units and @total == old @total + units
+  }
+
+  // The next reading starts from this one, so no unit is counted twice.
+  claim if succeeds { @face == face and @carried == 0 }
+
+  units = @units_to(face, movement)
+  units_used = @carried + units
+  self = Account { meter: @meter, face, seen_on: date, total: @total + units }
+  units_used
+}
+
+pub fn Account.add_estimate(edit self, estimate: Face, movement: Movement) {
+  // An estimate changes nothing that use is measured from.
+  claim @face == old @face and @total == old @total and @carried == old @carried
+
+  // It's remembered, and so are those before it.
+  claim if succeeds {
+    every face: Face {
+      @is_below_an_estimate(face)
+        == (face.value < estimate.value or (old self).is_below_an_estimate(face))
+    }
+  }
+
+  @estimated = @carried + @units_to(estimate, movement)
+  if not @is_below_an_estimate(estimate) { @highest_estimate = estimate.value }
+}
+
+pub data Replacement {
+  last_face: Face,     // What the old meter showed when it was taken out.
+  movement: Movement,  // How it got there.
+  new_meter: MeterNumber,
+  new_face: Face,
+}
+
+pub fn Account.replace_meter(edit self, date: Date, replacement: Replacement) {
+  spec measured = (old @face).units_to(replacement.last_face, replacement.movement)
+
+  claim succeeds == (measured is not none)
+  claim if measured is some(units) {
+    @carried == old @carried + units
+      and @total == old @total + units
+      and @face == replacement.new_face
+  }
+
+  units = @units_to(replacement.last_face, replacement.movement)
+  self = Account {
+    meter: replacement.new_meter,
+    face: replacement.new_face,
+    seen_on: date,
+    total: @total + units,
+    carried: @carried + units,
+    estimated: @estimated,
+  }
+}
