@@ -1,0 +1,125 @@
+// Decides whether a reading is accepted, is a possible leak, or has to be read again.
+import time { Date }
+import server/store
+import ./accounts { Account }
+import ./dials { Face, Movement }
+import ./refusal { Refusal }
+import ./seasons
+import ./slips { Suggestion }
+
+const max_suggestions = 3
+
+// What a reader says that a meter shows.
+pub data Sighting { reader: Text, date: Date, face: Face }
+
+// A reading that may be saved. Only this module can make one.
+pub type Reading {
+  pub readonly entered: Face,
+  pub readonly face: Face,
+  pub readonly movement: Movement,
+  pub readonly is_possible_leak: Bool = false,
+  pub readonly is_confirmed: Bool = false,
+}
+  // **Corrections.** Unless the reader has confirmed them, the digits are those that were entered.
+  claim @is_confirmed or @face == @entered
+
+pub Reading is store.Row
+
+pub table Concern | word: Str {
+  low             | "low-use"
+  high            | "high-use"
+  below_last      | "below-last-reading"
+  below_estimate  | "below-estimate"
+}
+
+// A sighting that the reader is asked to look at again.
+pub data Doubt { sighting: Sighting, concern: Concern, suggestions: List<Suggestion> }
+
+pub type Verdict = save(Reading) | read_again(Doubt)
+
+// `expected` is the use that's expected of this meter since it was last seen.
+pub fn judge(account: Account, expected: Int, sighting: Sighting) -> Verdict {
+  spec rise = sighting.face.value - account.face.value
+  spec turn = dials.full_turn(account.face.dials)
+
+  claim succeeds == (sighting.face.dials == account.face.dials)
+
+  // What's saved or asked about is what the reader entered.
+  claim if succeeds {
+    match result {
+      :save(reading) => reading.face == sighting.face and reading.entered == sighting.face
+      :read_again(doubt) => doubt.sighting == sighting
+    }
+  }
+
+  // **Estimates.** A reading below an estimate is saved only if the dials simply went forward.
+  claim if succeeds and result is :save(reading) and account.highest_estimate is some(estimate) {
+    if sighting.face.value < estimate { reading.movement is :forward and rise >= 0 }
+  }
+
+  // Dials that stand a little lower than last time are never billed as most of a turn.
+  claim if succeeds and result is :save(reading) and rise < 0 {
+    reading.movement is :rollover and 2 * (rise + turn) < turn
+  }
+
+  // **Unusual use.** It's never saved as an ordinary reading, and usual use always is.
+  claim if succeeds and result is :save(reading) and not reading.is_possible_leak {
+    seasons.level(if rise < 0 { rise + turn } else { rise }, expected) is :usual
+  }
+
+  claim if succeeds and seasons.level(rise, expected) is :usual {
+    result is :save(reading) and reading.movement is :forward and not reading.is_possible_leak
+  }
+
+  face = sighting.face
+  if face.dials != account.face.dials { fail Refusal.wrong_length }
+  if usual_advance(account, expected, face) is some(advance) {
+    return :save(Reading { entered: face, face, movement: advance.movement })
+  }
+
+  suggestions = corrections(account, expected, face)
+  units = account.face.units_to(face, :forward) else {
+    concern: Concern = if account.is_below_an_estimate(face) {
+      :below_estimate
+    } else {
+      :below_last
+    }
+
+    return :read_again(Doubt { sighting, concern, suggestions })
+  }
+
+  match seasons.level(units, expected) {
+    :high if suggestions.is_empty() =>
+      :save(Reading { entered: face, face, movement: :forward, is_possible_leak: true })
+    :high | :extreme => :read_again(Doubt { sighting, concern: :high, suggestions })
+    :low => :read_again(Doubt { sighting, concern: :low, suggestions })
+    :usual => panic("usual use was accepted above")
+  }
+}
+
+data Advance { movement: Movement, units: Int }
+
+// Returns how the dials got to this face, if that can be accepted without asking the reader.
+fn usual_advance(account: Account, expected: Int, face: Face) -> Advance? {
+  movement: Movement = if face.value >= account.face.value { :forward } else { :rollover }
+  units = try account.face.units_to(face, movement)
+  if seasons.level(units, expected) is not :usual { return none }
+  if movement is :rollover and not may_assume_rollover(account, face, units) { return none }
+  Advance { movement, units }
+}
+
+fn may_assume_rollover(account: Account, face: Face, units: Int) -> Bool {
+  not account.is_below_an_estimate(face) and units < dials.full_turn(face.dials) / 2
+}
+
+// The faces that are one slip away and would have been accepted. The likeliest slips come first,
+// and then the faces that are closest to the expected use.
+fn corrections(account: Account, expected: Int, entered: Face) -> List<Suggestion> {
+  fitting = slips.undo(entered).filter_map(suggestion => {
+    advance = try usual_advance(account, expected, suggestion.face)
+    (suggestion, (advance.units - expected).abs())
+  })
+
+  ranked = fitting.sorted_by(((suggestion, distance)) => (Int(suggestion.slip), distance))
+  ranked.first_items(max_suggestions).map(((suggestion, _)) => suggestion)
+}
