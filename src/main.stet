@@ -1,6 +1,7 @@
 // metercheck --listen HOST:PORT [--data FOLDER]
 //
-// A UDP server that checks water readings. README.md describes the protocol.
+// A UDP server that checks water readings. README.md describes the protocol. READER_TOKENS and
+// OFFICE_TOKENS each list `name:token` pairs, with commas between them.
 import cli
 import net
 import serving
@@ -8,6 +9,7 @@ import system
 import tasks
 import server/config
 import server/saved_state
+import ./callers { Staff }
 import ./requests
 import ./state { database }
 
@@ -29,15 +31,15 @@ fn receive(socket: net.Socket) -> tasks.Next<Datagram> {
   }
 }
 
-fn respond(socket: net.Socket, datagram: Datagram) {
-  reply = requests.answer(datagram.bytes) else return
+fn respond(socket: net.Socket, staff: Staff, datagram: Datagram) {
+  reply = requests.answer(staff, datagram.bytes) else return
 
   // A reply that can't be sent is like one that's lost, and the client asks again.
   _ = Udp.reply(socket, datagram.sender, reply)
 }
 
 // Serves until SIGTERM.
-fn serve(address: net.Address) {
+fn serve(address: net.Address, staff: Staff) {
   _serving = serving.begin()
   socket = net.listen_udp(address.host, address.port)
   port = net.LocalPort.of_socket(socket) else panic("an open UDP socket has a port")
@@ -48,7 +50,7 @@ fn serve(address: net.Address) {
       tasks.workers<Datagram>(
         limits: tasks.request_limits,
         () => receive(socket),
-        datagram => respond(socket, datagram),
+        datagram => respond(socket, staff, datagram),
       )
       if not tasks.is_canceled() { fail config.exit_error(1, "the socket failed") }
     },
@@ -61,8 +63,9 @@ fn serve(address: net.Address) {
 fn main() {
   system.private_file_modes()
   options = cli.read<Options>("metercheck")
+  staff = Staff.from_env()
   folder: Path = options.data?.path() else "data"
   with saved_state.Store = database.open_in(folder) {
-    database.upkeep().run(() => serve(options.listen))
+    database.upkeep().run(() => serve(options.listen, staff))
   }
 }

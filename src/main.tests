@@ -4,8 +4,16 @@ import server/scenarios { checkpoint, power_loss, send_sigterm, start, udp_conne
 with scenarios
 
 fn with_server(scenario: fn()) {
-  scenarios.run(main, settings: ["--listen", "127.0.0.1:8090"], scenario)
+  settings: List<Text> = [
+    "--listen",
+    "127.0.0.1:8090",
+    "READER_TOKENS=ann:{token_of("ann")},bob:{token_of("bob")},cy:short",
+    "OFFICE_TOKENS=office:{token_of("office")}",
+  ]
+  scenarios.run(main, settings: settings, scenario)
 }
+
+fn token_of(name: Str) -> Text { "{name}-0123456789abcdef" }
 
 // Returns the reply, which is empty if there wasn't one.
 fn send(client: Str, datagram: Str) -> Text {
@@ -13,12 +21,29 @@ fn send(client: Str, datagram: Str) -> Text {
   write_bytes(client, datagram, 5s).bytes().utf8_lossy().trim_end()
 }
 
+// Sends a request with the caller's own token, and returns the reply without its id.
+fn ask(name: Str, id: Int, body: Str) -> Text {
+  reply = send(name, "WM1 {id} {token_of(name)} {body}")
+  expect reply == "" or reply.starts_with("{id} ")
+  reply.trim_prefix("{id} ")
+}
+
+const install = "INSTALL elm-1 M1 2020-01-01 1200 365"
+
+test "a request needs a listed token that's long enough, and the right role" {
+  with_server(() => {
+    expect ask("stranger", 1, install) == "ERROR denied"
+    expect send("cy", "WM1 1 short {install}") == "1 ERROR denied"
+    expect ask("ann", 1, install) == "ERROR office-only"
+  })
+}
+
 test "a property survives a power failure" {
   with_server(() => {
-    expect send("office", "WM1 1 INSTALL elm-1 M1 2020-01-01 1000 365") == "1 OK"
+    expect ask("office", 1, install) == "OK"
     power_loss()
     start([])
-    expect send("office", "WM1 2 INSTALL elm-1 M2 2020-01-01 1000 365") == "2 ERROR property-exists"
+    expect ask("office", 2, install) == "ERROR property-exists"
   })
 }
 

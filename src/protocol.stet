@@ -5,7 +5,7 @@ import ./names { MeterNumber, PropertyId }
 import ./refusal { Refusal }
 
 // The parts that every request has. The reply begins with the same `id`.
-pub data Envelope { id: Text, body: Text }
+pub data Envelope { id: Text, token: Text, body: Text }
 
 pub data Installation {
   property: PropertyId,
@@ -21,9 +21,9 @@ pub type Command = install(Installation)
 // two servers can't be set to answer each other for ever.
 pub fn open_envelope(datagram: [u8]) -> Envelope? {
   words = (try datagram.utf8()).words().list()
-  ["WM1", id, _, ..] = words[..] else return none
+  ["WM1", id, token, _, ..] = words[..] else return none
   if id == "WM1" or not names.is_name(id) { return none }
-  Envelope { id, body: words[2..].join(" ") }
+  Envelope { id, token, body: words[3..].join(" ") }
 }
 
 pub fn parse(body: Str) -> Command {

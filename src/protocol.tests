@@ -1,7 +1,9 @@
-expect open_envelope("WM1 7  INSTALL  a\r\n") == Envelope { id: "7", body: "INSTALL a" }
+expect open_envelope("WM1 7 t  INSTALL  a\r\n")
+  == Envelope { id: "7", token: "t", body: "INSTALL a" }
 
 test "a datagram of another protocol isn't a request" {
-  expect open_envelope(each("", "WM1 7", "7 OK entry=1", "WM1 WM1 a b", "WM1 é a b")) is none
+  expect open_envelope(each("", "WM1 7", "WM1 7 t", "7 OK entry=1", "WM1 WM1 a b", "WM1 é a b"))
+    is none
   expect open_envelope([0xff, 0xfe]) is none
 }
 
@@ -15,6 +17,6 @@ test "a malformed request is told which part is wrong" {
 }
 
 test "no datagram makes the parser panic" (datagram: List<u8>) {
-  envelope = open_envelope(concat(["WM1 7 ", datagram])) else return
+  envelope = open_envelope(concat(["WM1 7 t ", datagram])) else return
   _ = parse(envelope.body) catch _ { return }
 }

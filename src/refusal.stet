@@ -9,4 +9,6 @@ pub table Refusal | word: Str {
   wrong_length    | "wrong-length"
   movement_needed | "movement-needed"
   not_lower       | "not-lower"
+  denied          | "denied"
+  office_only     | "office-only"
 }

@@ -1,15 +1,16 @@
 // Answers one datagram. A write gets its reply only once it's safely on disk.
 import error
 import server/rules
+import ./callers { Staff }
 import ./commands
 import ./protocol { Envelope }
 import ./refusal { Refusal }
 import ./state { database }
 
 // Returns none if the datagram gets no reply.
-pub fn answer(datagram: [u8]) -> Text? {
+pub fn answer(staff: Staff, datagram: [u8]) -> Text? {
   envelope = try protocol.open_envelope(datagram)
-  reply = carry_out(envelope) catch e {
+  reply = carry_out(staff, envelope) catch e {
     match e {
       Refusal(refusal) => "ERROR {refusal.word}"
       error.Error(failure) => {
@@ -22,7 +23,8 @@ pub fn answer(datagram: [u8]) -> Text? {
   "{envelope.id} {reply}\n"
 }
 
-fn carry_out(envelope: Envelope) -> Text {
+fn carry_out(staff: Staff, envelope: Envelope) -> Text {
+  caller = staff.identify(envelope.token) else fail Refusal.denied
   command = protocol.parse(envelope.body)
-  database.change(rules.no_caller(), (state, _) => commands.run(edit state, command))
+  database.change(rules.no_caller(), (state, _) => commands.run(edit state, caller, command))
 }
