@@ -1,16 +1,91 @@
 // The requests that write. Each edits a draft of the State, which is discarded if it's refused.
-import ./callers { Caller }
-import ./protocol { Command }
+import time { Date }
+import ./accounts { Account }
+import ./callers { Caller, Role }
+import ./checks { Reading, Sighting }
+import ./dials { Face }
+import ./entries { Entry, EntryId, Event }
+import ./names { PropertyId }
+import ./protocol { Command, Installation, Report }
 import ./refusal { Refusal }
+import ./replies { Saved }
 import ./state { State }
 
-// Returns the reply.
-pub fn run(edit state: State, caller: Caller, command: Command) -> Text {
-  if caller.role is not :office { fail Refusal.office_only }
+table role_for(command: Command) -> Role {
+  :check(_)   => :reader
+  :install(_) => :office
+}
+
+// Returns the reply. `today` is the date in UTC.
+pub fn run(edit state: State, caller: Caller, today: Date, command: Command) -> Text {
+  if role_for(command) is :office and caller.role is not :office { fail Refusal.office_only }
+
   match command {
-    :install(installation) => {
-      state.add_property(installation.property, installation.yearly_use)
-      "OK"
-    }
+    :check(report) => check_reading(edit state, begin_visit(state, caller, today, report))
+    :install(installation) => install(edit state, caller, today, installation)
   }
+}
+
+// A report that has been matched to its property, and whose date may come next in the history.
+data Visit { property: PropertyId, account: Account, author: Text, date: Date, face: Face }
+
+fn begin_visit(state: State, caller: Caller, today: Date, report: Report) -> Visit {
+  property = state.property_served_by(report.meter)
+  latest = state.latest(property)
+  check_not_future(report.date, today)
+  if report.date < latest.date { fail Refusal.old_date }
+  Visit {
+    property,
+    account: latest.account,
+    author: caller.name,
+    date: report.date,
+    face: report.face,
+  }
+}
+
+// The town's date can be a day ahead of UTC.
+fn check_not_future(date: Date, today: Date) {
+  if time.days_between(today, date) > 1 { fail Refusal.future_date }
+}
+
+fn Visit.sighting(self) -> Sighting { Sighting { reader: @author, date: @date, face: @face } }
+
+fn Visit.expected_use(self, state: State) -> Int {
+  state.expected_use(@property, @account.seen_on, @date)
+}
+
+fn save(edit state: State, visit: Visit, event: Event, account: Account) -> EntryId {
+  state.append(visit.property, Entry { date: visit.date, author: visit.author, event, account })
+}
+
+fn save_reading(edit state: State, visit: Visit, reading: Reading) -> Saved {
+  var account = visit.account
+  units_used = account.add_reading(visit.date, reading.face, reading.movement)
+  id = save(edit state, visit, :reading(reading, units_used), account)
+  Saved { id, reading, before: visit.account, units_used }
+}
+
+// ## The reader's commands
+
+fn check_reading(edit state: State, visit: Visit) -> Text {
+  latest = state.latest(visit.property)
+  if latest.event is :reading(_, _) and latest.date == visit.date { fail Refusal.already_read }
+
+  expected = visit.expected_use(state)
+  match checks.judge(visit.account, expected, visit.sighting()) {
+    :save(reading) => replies.verdict(save_reading(edit state, visit, reading), expected)
+    :read_again(doubt) => replies.read_again(doubt)
+  }
+}
+
+// ## The office's commands
+
+fn install(edit state: State, caller: Caller, today: Date, installation: Installation) -> Text {
+  Installation { property, report, yearly_use } = installation
+  check_not_future(report.date, today)
+  state.add_property(property, yearly_use)
+  state.place_meter(report.meter, property)
+  account = Account(report.meter, report.face, report.date)
+  entry = Entry { date: report.date, author: caller.name, event: :installed, account }
+  replies.added(state.append(property, entry))
 }

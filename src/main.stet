@@ -9,6 +9,7 @@ import system
 import tasks
 import server/config
 import server/saved_state
+import server/saved_state_disk
 import ./callers { Staff }
 import ./requests
 import ./state { database }
@@ -65,7 +66,7 @@ fn main() {
   options = cli.read<Options>("metercheck")
   staff = Staff.from_env()
   folder: Path = options.data?.path() else "data"
-  with saved_state.Store = database.open_in(folder) {
+  with saved_state.Store = saved_state_disk.open_in(database, folder) {
     database.upkeep().run(() => serve(options.listen, staff))
   }
 }

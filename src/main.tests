@@ -40,7 +40,7 @@ test "a request needs a listed token that's long enough, and the right role" {
 
 test "a property survives a power failure" {
   with_server(() => {
-    expect ask("office", 1, install) == "OK"
+    expect ask("office", 1, install) == "OK entry=1"
     power_loss()
     start([])
     expect ask("office", 2, install) == "ERROR property-exists"

@@ -7,15 +7,12 @@ import ./refusal { Refusal }
 // The parts that every request has. The reply begins with the same `id`.
 pub data Envelope { id: Text, token: Text, body: Text }
 
-pub data Installation {
-  property: PropertyId,
-  meter: MeterNumber,
-  date: Date,
-  face: Face,
-  yearly_use: dials.Value,
-}
+// A meter's digits on a date.
+pub data Report { meter: MeterNumber, date: Date, face: Face }
 
-pub type Command = install(Installation)
+pub data Installation { property: PropertyId, report: Report, yearly_use: dials.Value }
+
+pub type Command = check(Report) | install(Installation)
 
 // Returns none for a datagram of some other protocol. That includes this server's own replies, so
 // two servers can't be set to answer each other for ever.
@@ -28,15 +25,18 @@ pub fn open_envelope(datagram: [u8]) -> Envelope? {
 
 pub fn parse(body: Str) -> Command {
   match body.words().list()[..] {
+    ["READ", meter, date, digits] => :check(parse_report(meter, date, digits))
     ["INSTALL", property, meter, date, digits, yearly_use] => :install(Installation {
       property: parse_property(property),
-      meter: parse_meter(meter),
-      date: parse_date(date),
-      face: parse_face(digits),
+      report: parse_report(meter, date, digits),
       yearly_use: dials.Value.of(parse_number(yearly_use)) else fail Refusal.bad_number,
     })
     else => fail Refusal.bad_request
   }
+}
+
+fn parse_report(meter: Str, date: Str, digits: Str) -> Report {
+  Report { meter: parse_meter(meter), date: parse_date(date), face: parse_face(digits) }
 }
 
 fn parse_property(word: Str) -> PropertyId { PropertyId.of(word) else fail Refusal.bad_name }

@@ -11,4 +11,10 @@ pub table Refusal | word: Str {
   not_lower       | "not-lower"
   denied          | "denied"
   office_only     | "office-only"
+  unknown_meter   | "unknown-meter"
+  meter_replaced  | "meter-replaced"
+  meter_in_use    | "meter-in-use"
+  old_date        | "old-date"
+  future_date     | "future-date"
+  already_read    | "already-read"
 }

@@ -1,10 +1,12 @@
 // Answers one datagram. A write gets its reply only once it's safely on disk.
 import error
+import time
 import server/rules
 import ./callers { Staff }
 import ./commands
 import ./protocol { Envelope }
 import ./refusal { Refusal }
+import ./replies
 import ./state { database }
 
 // Returns none if the datagram gets no reply.
@@ -12,7 +14,7 @@ pub fn answer(staff: Staff, datagram: [u8]) -> Text? {
   envelope = try protocol.open_envelope(datagram)
   reply = carry_out(staff, envelope) catch e {
     match e {
-      Refusal(refusal) => "ERROR {refusal.word}"
+      Refusal(refusal) => replies.refused(refusal)
       error.Error(failure) => {
         Log.line("the store failed: {failure}")
         "ERROR try-later"
@@ -26,5 +28,8 @@ pub fn answer(staff: Staff, datagram: [u8]) -> Text? {
 fn carry_out(staff: Staff, envelope: Envelope) -> Text {
   caller = staff.identify(envelope.token) else fail Refusal.denied
   command = protocol.parse(envelope.body)
-  database.change(rules.no_caller(), (state, _) => commands.run(edit state, caller, command))
+  database.change(
+    rules.no_caller(),
+    (state, tx) => commands.run(edit state, caller, time.date(tx.now), command),
+  )
 }

@@ -1,15 +1,26 @@
 // The stored data, and the rules that every change to it has to follow.
+import time { Date }
 import server/saved_state
 import server/store
 import ./dials
-import ./names { PropertyId }
+import ./entries { Entry, EntryId }
+import ./names { MeterNumber, PropertyId }
 import ./refusal { Refusal }
+import ./seasons
 
-pub data Property {
+data Property {
   yearly_use: dials.Value,  // The office's figure, which stands in until there's a history.
 }
 
-pub type State { properties: store.Table<PropertyId, Property> = store.Table() }
+// Where a meter is, or was when it was last in service.
+data Placement { property: PropertyId }
+
+pub type State {
+  properties: store.Table<PropertyId, Property> = store.Table(),
+  meters: store.Table<MeterNumber, Placement> = store.Table(),
+  history: store.Table<(PropertyId, EntryId), Entry, store.OnDisk> = store.Table(),
+  entries_made: Int = 0,
+}
 
 pub State is store.Tables
 
@@ -18,12 +29,66 @@ pub const database = saved_state.Database<State>.new()
 pub fn State.new() -> State { State {} }
 
 pub State is saved_state.Stored {
-  fn rules(_before: State, _after: State, edit _tx: saved_state.Tx) {}
+  // This runs after every change, and nothing is saved if a rule is broken.
+  fn rules(before: State, after: State, edit tx: saved_state.Tx) {
+    is_unedited =
+      after.history.all_changes(before.history, (_, was, now) => was is none or now is none)
+    tx.guard_rule("an entry is never edited", is_unedited)
+  }
 }
 
-// ## Properties
+// ## Properties and meters
 
-pub fn State.add_property(edit self, id: PropertyId, yearly_use: dials.Value) {
-  if @properties.has(id) { fail Refusal.property_exists }
-  @properties.insert(id, Property { yearly_use })
+// Add the property's first entry in the same change.
+pub fn State.add_property(edit self, property: PropertyId, yearly_use: dials.Value) {
+  if @properties.has(property) { fail Refusal.property_exists }
+  @properties.insert(property, Property { yearly_use })
+}
+
+pub fn State.property_served_by(self, meter: MeterNumber) -> PropertyId {
+  placement = @meters.get(meter) else fail Refusal.unknown_meter
+  if not @has_meter(placement.property, meter) { fail Refusal.meter_replaced }
+  placement.property
+}
+
+pub fn State.place_meter(edit self, meter: MeterNumber, property: PropertyId) {
+  if @meters.get(meter)?.property is some(other)
+      and other != property
+      and @has_meter(other, meter) {
+    fail Refusal.meter_in_use
+  }
+
+  @meters.put(meter, Placement { property })
+}
+
+fn State.has_meter(self, property: PropertyId, meter: MeterNumber) -> Bool {
+  @latest(property).account.meter == meter
+}
+
+// ## History
+
+pub fn State.latest(self, property: PropertyId) -> Entry {
+  var newest_first = @history.all().under(property).reversed()
+  row = newest_first.next() else panic("a property's history begins with its installation")
+  row.value()
+}
+
+pub fn State.append(edit self, property: PropertyId, entry: Entry) -> EntryId {
+  @entries_made += 1
+  id = EntryId(@entries_made)
+  @history.insert((property, id), entry)
+  id
+}
+
+// The use that the property's history suggests between two dates.
+pub fn State.expected_use(self, property: PropertyId, from: Date, to: Date) -> Int {
+  var recent = List<Entry>()
+  for row in @history.all().under(property).reversed() {
+    entry = row.value()
+    recent.push(entry)
+    if time.days_between(entry.date, from) >= seasons.days_remembered { break }
+  }
+
+  yearly_use = @properties.get(property)?.yearly_use else panic("a history has a property")
+  seasons.expected_use(entries.ordinary_periods(recent.reversed()), yearly_use, from, to)
 }

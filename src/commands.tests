@@ -1,0 +1,68 @@
+import ./samples { day }
+
+// Handles a request as requests.stet does, but without a disk. A refused request's draft is
+// discarded.
+fn State.ask(edit self, name: Str, body: Str) -> Text {
+  caller = Caller { name, role: if name == "office" { :office } else { :reader } }
+  var draft = copy self
+  reply = run(edit draft, caller, day("2024-01-01"), protocol.parse(body)) catch refusal {
+    return replies.refused(refusal)
+  }
+
+  self = draft
+  reply
+}
+
+// A property that's expected to use a unit a day, which makes 30 by 2020-01-31.
+fn installed_at(digits: Str, then: [Str] = []) -> State {
+  var state = State.new()
+  expect state.ask("office", "INSTALL elm-1 M1 2020-01-01 {digits} 365") == "OK entry=1"
+  for body in then { expect state.ask("office", body).starts_with("OK") }
+
+  state
+}
+
+// ## READ
+
+test "a usual reading is saved, and the next is measured from it" {
+  var state = installed_at("9950")
+  expect state.ask("ann", "READ M1 2020-01-31 9990")
+    == "ACCEPT usual entry=2 digits=9990 use=40 expected=30"
+  expect state.ask("ann", "READ M1 2020-03-01 0025")
+    == "ACCEPT rollover entry=3 digits=0025 use=35 expected=40"
+}
+
+test "a reading that has to be read again isn't saved" {
+  var state = installed_at("1200")
+  expect state.ask("ann", "READ M1 2020-01-31 1324")
+    == "READ-AGAIN high-use entered=1324 suggest=1234:swapped suggest=1224:misread"
+  expect state.ask("ann", "READ M1 2020-01-31 1235")
+    == "ACCEPT usual entry=2 digits=1235 use=35 expected=30"
+}
+
+test "a possible leak is saved, but doesn't become what's expected" {
+  var state = installed_at("1200")
+  expect state.ask("ann", "READ M1 2020-01-31 1388")
+    == "POSSIBLE-LEAK high-use entry=2 digits=1388 use=188 expected=30"
+  expect state.ask("ann", "READ M1 2020-03-01 1577")
+    == "POSSIBLE-LEAK high-use entry=3 digits=1577 use=189 expected=30"
+}
+
+test "a reading needs a known meter, a digit for each dial, and a date that can come next" {
+  var state = installed_at("1200")
+  expect state.ask("ann", "READ M9 2020-01-31 1230") == "ERROR unknown-meter"
+  expect state.ask("ann", "READ M1 2020-01-31 {each("123", "01230")}") == "ERROR wrong-length"
+  expect state.ask("ann", "READ M1 2019-12-31 1230") == "ERROR old-date"
+  expect state.ask("ann", "READ M1 {each("2024-01-03", "9999-12-31")} 2660") == "ERROR future-date"
+  expect state.ask("ann", "READ M1 2024-01-02 2660").starts_with("ACCEPT")
+  expect state.ask("bob", "READ M1 2024-01-02 2661") == "ERROR already-read"
+}
+
+// ## INSTALL
+
+test "a property is installed once, and a meter serves one property" {
+  var state = installed_at("1200")
+  expect state.ask("office", "INSTALL elm-1 M2 2020-01-01 0000 365") == "ERROR property-exists"
+  expect state.ask("office", "INSTALL elm-2 M1 2020-01-01 0000 365") == "ERROR meter-in-use"
+  expect state.ask("office", "INSTALL elm-2 M2 2030-01-01 0000 365") == "ERROR future-date"
+}

@@ -1,0 +1,32 @@
+// The lines of a property's history.
+import time { Date }
+import ./accounts { Account }
+import ./checks { Reading }
+import ./seasons { Period }
+
+// Entries are numbered from 1 across all properties, and no number is used twice.
+pub type EntryId = distinct Int
+
+pub type Event = installed | reading(reading: Reading, units_used: Int)
+
+pub data Entry {
+  date: Date,
+  author: Text,
+  event: Event,
+  account: Account,  // As it stood afterward.
+}
+
+// The periods that show a property's ordinary use, which leaves out possible leaks. The entries are
+// in order, oldest first.
+pub fn ordinary_periods(entries: [Entry]) -> List<Period> {
+  var periods = List<Period>()
+  for at in 1..entries.size {
+    earlier = entries[at - 1]
+    later = entries[at]
+    if later.event is :reading(reading, _) and reading.is_possible_leak { continue }
+    units = later.account.total - earlier.account.total
+    periods.push(Period { from: earlier.date, to: later.date, units })
+  }
+
+  periods
+}

@@ -1,0 +1,41 @@
+// The wording of replies. README.md explains each one.
+import ./accounts { Account }
+import ./checks { Doubt, Reading }
+import ./entries { EntryId }
+import ./refusal { Refusal }
+
+// A reading that has just been saved.
+pub data Saved { id: EntryId, reading: Reading, before: Account, units_used: Int }
+
+// `expected` is the use that was expected of the present meter.
+pub fn verdict(saved: Saved, expected: Int) -> Text {
+  outcome = if saved.reading.is_possible_leak {
+    "POSSIBLE-LEAK high-use"
+  } else {
+    "ACCEPT {reason_to_accept(saved)}"
+  }
+
+  "{outcome} {details(saved)} expected={saved.before.carried + expected}"
+}
+
+fn reason_to_accept(saved: Saved) -> Str {
+  if saved.reading.movement is :rollover { return "rollover" }
+  "usual"
+}
+
+fn details(saved: Saved) -> Text {
+  "entry={Int(saved.id)} digits={saved.reading.face} use={saved.units_used}"
+}
+
+pub fn read_again(doubt: Doubt) -> Text {
+  var reply = "READ-AGAIN {doubt.concern.word} entered={doubt.sighting.face}"
+  for suggestion in doubt.suggestions {
+    reply.add(" suggest={suggestion.face}:{suggestion.slip.word}")
+  }
+
+  reply
+}
+
+pub fn added(id: EntryId) -> Text { "OK entry={Int(id)}" }
+
+pub fn refused(refusal: Refusal) -> Text { "ERROR {refusal.word}" }
