@@ -4,7 +4,7 @@ import server/store
 import ./accounts { Account }
 import ./dials { Face, Movement }
 import ./refusal { Refusal }
-import ./seasons
+import ./seasons { Expected }
 import ./slips { Suggestion }
 
 const max_suggestions = 3
@@ -38,7 +38,7 @@ pub data Doubt { sighting: Sighting, concern: Concern, suggestions: List<Suggest
 pub type Verdict = save(Reading) | read_again(Doubt)
 
 // `expected` is the use that's expected of this meter since it was last seen.
-pub fn judge(account: Account, expected: Int, sighting: Sighting) -> Verdict {
+pub fn judge(account: Account, expected: Expected, sighting: Sighting) -> Verdict {
   spec rise = sighting.face.value - account.face.value
   spec turn = dials.full_turn(account.face.dials)
 
@@ -97,10 +97,60 @@ pub fn judge(account: Account, expected: Int, sighting: Sighting) -> Verdict {
   }
 }
 
+// The reader has looked again, and `sighting` has the digits that they entered before or one of the
+// suggestions. `stated` is what they say about how the dials got there, if anything.
+pub fn confirm(
+  account: Account,
+  expected: Expected,
+  doubt: Doubt,
+  sighting: Sighting,
+  stated: Movement?,
+) -> Reading {
+  spec rise = sighting.face.value - account.face.value
+
+  // **Corrections.** Only the reader who was asked can confirm, and the digits saved are theirs.
+  claim if succeeds {
+    sighting.reader == doubt.sighting.reader
+      and result.face == sighting.face
+      and result.entered == doubt.sighting.face
+  }
+
+  // **Estimates.** Confirming the digits isn't enough. The reader has to state the rollover.
+  claim if succeeds
+      and result.movement is :rollover
+      and account.highest_estimate is some(estimate) {
+    sighting.face.value >= estimate or stated is some(:rollover)
+  }
+
+  // **Unusual use.** Confirming high use doesn't make it ordinary.
+  claim if succeeds {
+    result.is_possible_leak
+      == (rise
+          + (if result.movement is :rollover { dials.full_turn(account.face.dials) } else { 0 })
+        > 2 * expected + 2)
+  }
+
+  asked = doubt.sighting
+  if sighting.reader != asked.reader or sighting.date != asked.date {
+    fail Refusal.nothing_to_confirm
+  }
+
+  face = sighting.face
+  if face != asked.face and not doubt.suggests(face) { fail Refusal.not_suggested }
+
+  movement = stated else usual_advance(account, expected, face)?.movement else Movement.forward
+  is_possible_leak = seasons.level(account.units_to(face, movement), expected) is :high | :extreme
+  Reading { entered: asked.face, face, movement, is_possible_leak, is_confirmed: true }
+}
+
+fn Doubt.suggests(self, face: Face) -> Bool {
+  @suggestions.any(suggestion => suggestion.face == face)
+}
+
 data Advance { movement: Movement, units: Int }
 
 // Returns how the dials got to this face, if that can be accepted without asking the reader.
-fn usual_advance(account: Account, expected: Int, face: Face) -> Advance? {
+fn usual_advance(account: Account, expected: Expected, face: Face) -> Advance? {
   movement: Movement = if face.value >= account.face.value { :forward } else { :rollover }
   units = try account.face.units_to(face, movement)
   if seasons.level(units, expected) is not :usual { return none }
@@ -114,7 +164,7 @@ fn may_assume_rollover(account: Account, face: Face, units: Int) -> Bool {
 
 // The faces that are one slip away and would have been accepted. The likeliest slips come first,
 // and then the faces that are closest to the expected use.
-fn corrections(account: Account, expected: Int, entered: Face) -> List<Suggestion> {
+fn corrections(account: Account, expected: Expected, entered: Face) -> List<Suggestion> {
   fitting = slips.undo(entered).filter_map(suggestion => {
     advance = try usual_advance(account, expected, suggestion.face)
     (suggestion, (advance.units - expected).abs())

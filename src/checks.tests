@@ -5,7 +5,7 @@ fn ann_sees(digits: Str) -> Sighting {
 }
 
 // Thirty units are expected, so 13 to 62 are usual.
-fn verdict(account: Account, digits: Str, expected: Int = 30) -> Text {
+fn verdict(account: Account, digits: Str, expected: Expected = 30) -> Text {
   match judge(account, expected, ann_sees(digits)) {
     :save(reading) => if reading.is_possible_leak { "leak" } else { reading.movement.name }
     :read_again(doubt) => {

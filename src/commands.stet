@@ -3,17 +3,19 @@ import time { Date }
 import ./accounts { Account }
 import ./callers { Caller, Role }
 import ./checks { Reading, Sighting }
-import ./dials { Face }
+import ./dials { Face, Movement }
 import ./entries { Entry, EntryId, Event }
 import ./names { PropertyId }
 import ./protocol { Command, Installation, Report }
 import ./refusal { Refusal }
 import ./replies { Saved }
+import ./seasons
 import ./state { State }
 
 table role_for(command: Command) -> Role {
-  :check(_)   => :reader
-  :install(_) => :office
+  :check(_)      => :reader
+  :confirm(_, _) => :reader
+  :install(_)    => :office
 }
 
 // Returns the reply. `today` is the date in UTC.
@@ -22,6 +24,8 @@ pub fn run(edit state: State, caller: Caller, today: Date, command: Command) -> 
 
   match command {
     :check(report) => check_reading(edit state, begin_visit(state, caller, today, report))
+    :confirm(report, stated) =>
+      confirm(edit state, begin_visit(state, caller, today, report), stated)
     :install(installation) => install(edit state, caller, today, installation)
   }
 }
@@ -50,7 +54,7 @@ fn check_not_future(date: Date, today: Date) {
 
 fn Visit.sighting(self) -> Sighting { Sighting { reader: @author, date: @date, face: @face } }
 
-fn Visit.expected_use(self, state: State) -> Int {
+fn Visit.expected_use(self, state: State) -> seasons.Expected {
   state.expected_use(@property, @account.seen_on, @date)
 }
 
@@ -74,8 +78,18 @@ fn check_reading(edit state: State, visit: Visit) -> Text {
   expected = visit.expected_use(state)
   match checks.judge(visit.account, expected, visit.sighting()) {
     :save(reading) => replies.verdict(save_reading(edit state, visit, reading), expected)
-    :read_again(doubt) => replies.read_again(doubt)
+    :read_again(doubt) => {
+      state.doubts.put(visit.property, doubt)
+      replies.read_again(doubt)
+    }
   }
+}
+
+fn confirm(edit state: State, visit: Visit, stated: Movement?) -> Text {
+  doubt = state.doubts.get(visit.property) else fail Refusal.nothing_to_confirm
+  expected = visit.expected_use(state)
+  reading = checks.confirm(visit.account, expected, doubt, visit.sighting(), stated)
+  replies.verdict(save_reading(edit state, visit, reading), expected)
 }
 
 // ## The office's commands

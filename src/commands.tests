@@ -58,6 +58,66 @@ test "a reading needs a known meter, a digit for each dial, and a date that can 
   expect state.ask("bob", "READ M1 2024-01-02 2661") == "ERROR already-read"
 }
 
+// ## CONFIRM
+
+// Ann has been told to read the meter again.
+fn doubted(last: Str, entered: Str) -> State {
+  var state = installed_at(last)
+  expect state.ask("ann", "READ M1 2020-01-31 {entered}").starts_with("READ-AGAIN")
+  state
+}
+
+test "a suggestion is saved once the reader confirms it" {
+  var state = doubted("1200", "1324")
+  expect state.ask("ann", "CONFIRM M1 2020-01-31 1224")
+    == "ACCEPT corrected entry=2 digits=1224 use=24 expected=30"
+  expect state.ask("ann", "CONFIRM M1 2020-01-31 1234") == "ERROR nothing-to-confirm"
+}
+
+test "a suggestion may be on the far side of a rollover" {
+  var state = doubted("9980", "0100")
+  expect state.ask("ann", "CONFIRM M1 2020-01-31 0010")
+    == "ACCEPT corrected entry=2 digits=0010 use=30 expected=30"
+}
+
+test "a reader may stand by the entered digits" {
+  (digits, reply) = each(
+    ("1324", "POSSIBLE-LEAK high-use entry=2 digits=1324 use=124 expected=30"),
+    ("1200", "ACCEPT confirmed entry=2 digits=1200 use=0 expected=30"),
+  )
+  var state = doubted("1200", digits)
+  expect state.ask("ann", "READ M1 2020-01-31 {digits}").starts_with("READ-AGAIN")
+  expect state.ask("ann", "CONFIRM M1 2020-01-31 {digits}") == reply
+}
+
+test "a confirmation has to answer the latest question" {
+  var state = doubted("1200", "1324")
+  expect state.ask(each("bob", "office"), "CONFIRM M1 2020-01-31 1234")
+    == "ERROR nothing-to-confirm"
+  expect state.ask("ann", "CONFIRM M1 2020-02-01 1234") == "ERROR nothing-to-confirm"
+  expect state.ask("ann", "CONFIRM M1 2020-01-31 1235") == "ERROR not-suggested"
+
+  expect state.ask("ann", "READ M1 2020-01-31 7788") == "READ-AGAIN high-use entered=7788"
+  expect state.ask("ann", "CONFIRM M1 2020-01-31 1234") == "ERROR not-suggested"
+}
+
+test "a reader who confirms lower digits has to say how they got there" {
+  var state = doubted("9987", "0177")
+  expect state.ask("ann", "CONFIRM M1 2020-01-31 0177") == "ERROR movement-needed"
+  expect state.ask("ann", "CONFIRM M1 2020-01-31 0177 ROLLOVER")
+    == "POSSIBLE-LEAK high-use entry=2 digits=0177 use=190 expected=30"
+}
+
+test "a reading that was too high is given back, and doesn't shape what's expected" {
+  var state = installed_at("1200")
+  expect state.ask("ann", "READ M1 2020-01-31 1260").starts_with("ACCEPT")
+  expect state.ask("ann", "READ M1 2020-03-01 1255").starts_with("READ-AGAIN below-last-reading")
+  expect state.ask("ann", "CONFIRM M1 2020-03-01 1255 BACKWARDS")
+    == "ACCEPT backwards entry=3 digits=1255 use=-5 expected=60"
+  expect state.ask("ann", "READ M1 2020-03-31 1280")
+    == "ACCEPT usual entry=4 digits=1280 use=25 expected=30"
+}
+
 // ## INSTALL
 
 test "a property is installed once, and a meter serves one property" {

@@ -16,8 +16,8 @@ pub data Entry {
   account: Account,  // As it stood afterward.
 }
 
-// The periods that show a property's ordinary use, which leaves out possible leaks. The entries are
-// in order, oldest first.
+// The periods that show a property's ordinary use, from entries that come oldest first. That leaves
+// out possible leaks, and the periods on both sides of a reading that turned out to be too high.
 pub fn ordinary_periods(entries: [Entry]) -> List<Period> {
   var periods = List<Period>()
   for at in 1..entries.size {
@@ -25,6 +25,11 @@ pub fn ordinary_periods(entries: [Entry]) -> List<Period> {
     later = entries[at]
     if later.event is :reading(reading, _) and reading.is_possible_leak { continue }
     units = later.account.total - earlier.account.total
+    if units < 0 {
+      periods.retain(period => period.to != earlier.date)
+      continue
+    }
+
     periods.push(Period { from: earlier.date, to: later.date, units })
   }
 

@@ -1,6 +1,6 @@
 // Parses a datagram into a request. README.md describes the protocol.
 import time { Date }
-import ./dials { Face }
+import ./dials { Face, Movement }
 import ./names { MeterNumber, PropertyId }
 import ./refusal { Refusal }
 
@@ -12,7 +12,7 @@ pub data Report { meter: MeterNumber, date: Date, face: Face }
 
 pub data Installation { property: PropertyId, report: Report, yearly_use: dials.Value }
 
-pub type Command = check(Report) | install(Installation)
+pub type Command = check(Report) | confirm(Report, Movement?) | install(Installation)
 
 // Returns none for a datagram of some other protocol. That includes this server's own replies, so
 // two servers can't be set to answer each other for ever.
@@ -24,8 +24,11 @@ pub fn open_envelope(datagram: [u8]) -> Envelope? {
 }
 
 pub fn parse(body: Str) -> Command {
-  match body.words().list()[..] {
+  words = body.words().list()
+  match words[..] {
     ["READ", meter, date, digits] => :check(parse_report(meter, date, digits))
+    ["CONFIRM", meter, date, digits, ..] =>
+      :confirm(parse_report(meter, date, digits), parse_movement(words[4..]))
     ["INSTALL", property, meter, date, digits, yearly_use] => :install(Installation {
       property: parse_property(property),
       report: parse_report(meter, date, digits),
@@ -37,6 +40,15 @@ pub fn parse(body: Str) -> Command {
 
 fn parse_report(meter: Str, date: Str, digits: Str) -> Report {
   Report { meter: parse_meter(meter), date: parse_date(date), face: parse_face(digits) }
+}
+
+fn parse_movement(last_words: [Str]) -> Movement? {
+  match last_words {
+    [] => none
+    ["ROLLOVER"] => :rollover
+    ["BACKWARDS"] => :backwards
+    else => fail Refusal.bad_request
+  }
 }
 
 fn parse_property(word: Str) -> PropertyId { PropertyId.of(word) else fail Refusal.bad_name }

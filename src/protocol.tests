@@ -9,6 +9,8 @@ test "a datagram of another protocol isn't a request" {
 
 test "a malformed request is told which part is wrong" {
   expect parse("HELLO") fails :bad_request
+  expect parse("READ M1 2020-01-01 0000 ROLLOVER") fails :bad_request
+  expect parse("CONFIRM M1 2020-01-01 0000 {each("YES", "ROLLOVER BACKWARDS")}") fails :bad_request
   expect parse("INSTALL elm-1 M1 2020-01-01 0000") fails :bad_request
   expect parse("INSTALL elm=1 M1 2020-01-01 0000 365") fails :bad_name
   expect parse("INSTALL elm-1 M1 2020-02-30 0000 365") fails :bad_date

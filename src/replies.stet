@@ -19,8 +19,10 @@ pub fn verdict(saved: Saved, expected: Int) -> Text {
 }
 
 fn reason_to_accept(saved: Saved) -> Str {
-  if saved.reading.movement is :rollover { return "rollover" }
-  "usual"
+  reading = saved.reading
+  if reading.face != reading.entered { return "corrected" }
+  if reading.movement is not :forward { return reading.movement.name }
+  if reading.is_confirmed { "confirmed" } else { "usual" }
 }
 
 fn details(saved: Saved) -> Text {

@@ -13,6 +13,8 @@ pub const days_remembered = years_compared * days_in_year
 // Dials show whole units, so each end of a period can be nearly one out.
 const spare_units = 2
 
+pub type Expected = Int where it >= 0
+
 // The use that was measured between two sightings of the dials.
 pub data Period { from: Date, to: Date, units: Int }
 
@@ -46,7 +48,7 @@ fn median(values: [F64]) -> F64? {
 
 // Goes by the same days in earlier years. Failing that it goes by the past year as a whole, and
 // failing that by `yearly_use`.
-pub fn expected_use(periods: [Period], yearly_use: Size, from: Date, to: Date) -> Int {
+pub fn expected_use(periods: [Period], yearly_use: Size, from: Date, to: Date) -> Expected {
   require from <= to
 
   days = time.days_between(from, to)
@@ -68,7 +70,7 @@ pub fn expected_use(periods: [Period], yearly_use: Size, from: Date, to: Date) -
 
 pub type Level = low | usual | high | extreme
 
-pub fn level(units: Int, expected: Int) -> Level {
+pub fn level(units: Int, expected: Expected) -> Level {
   claim (result is :usual) == (units >= 0 and expected / 2 - 2 <= units <= 2 * expected + 2)
 
   if units < 0 or units < expected / 2 - spare_units { return :low }

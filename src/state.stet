@@ -2,6 +2,7 @@
 import time { Date }
 import server/saved_state
 import server/store
+import ./checks { Doubt, Sighting }
 import ./dials
 import ./entries { Entry, EntryId }
 import ./names { MeterNumber, PropertyId }
@@ -20,6 +21,9 @@ pub type State {
   meters: store.Table<MeterNumber, Placement> = store.Table(),
   history: store.Table<(PropertyId, EntryId), Entry, store.OnDisk> = store.Table(),
   entries_made: Int = 0,
+
+  // What a reader was last asked to read again, if the history hasn't changed since.
+  pub doubts: store.Table<PropertyId, Doubt> = store.Table(),
 }
 
 pub State is store.Tables
@@ -34,6 +38,19 @@ pub State is saved_state.Stored {
     is_unedited =
       after.history.all_changes(before.history, (_, was, now) => was is none or now is none)
     tx.guard_rule("an entry is never edited", is_unedited)
+
+    were_asked = after.history.all_changes(before.history, ((property, _), _, now) => {
+      entry = now else return true
+      :reading(reading, _) = entry.event else return true
+      entry.account.face == reading.entered
+        or before.doubts.get(property)?.sighting
+          == Sighting { reader: entry.author, date: entry.date, face: reading.entered }
+    })
+
+    tx.guard_rule(
+      "entered digits are replaced only by the reader who was asked about them",
+      were_asked,
+    )
   }
 }
 
@@ -77,11 +94,12 @@ pub fn State.append(edit self, property: PropertyId, entry: Entry) -> EntryId {
   @entries_made += 1
   id = EntryId(@entries_made)
   @history.insert((property, id), entry)
+  @doubts.remove(property)
   id
 }
 
 // The use that the property's history suggests between two dates.
-pub fn State.expected_use(self, property: PropertyId, from: Date, to: Date) -> Int {
+pub fn State.expected_use(self, property: PropertyId, from: Date, to: Date) -> seasons.Expected {
   var recent = List<Entry>()
   for row in @history.all().under(property).reversed() {
     entry = row.value()

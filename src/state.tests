@@ -1,5 +1,5 @@
 // These tests break each rule in `State.rules` on purpose, which the commands never do.
-import ./samples { account_at, day }
+import ./samples { account_at, day, shown }
 
 fn installed() -> State {
   var state = State.new()
@@ -26,4 +26,20 @@ test "an entry can't be edited" {
   expect not is_allowed(installed(), state => {
     _ = state.history.update(("elm-1", EntryId(1)), entry => { entry.author = "ann" })
   })
+}
+
+test "a correction is saved only for the reader who was asked" {
+  date = day("2020-01-31")
+  entered = Sighting { reader: "ann", date, face: shown("1324") }
+  var before = installed(), account = account_at("1200")
+  :read_again(doubt) = checks.judge(account, 30, entered) else panic("124 units are unusual")
+  reading = checks.confirm(account, 30, doubt, Sighting { ..entered, face: shown("1234") }, none)
+  units_used = account.add_reading(date, reading.face, reading.movement)
+
+  was_asked = each(true, false)
+  author = each("ann", "bob")
+  if was_asked { before.doubts.put("elm-1", doubt) }
+  entry = Entry { date, author, event: :reading(reading, units_used), account }
+  expect is_allowed(before, state => { _ = state.append("elm-1", entry) })
+    == (was_asked and author == "ann")
 }
