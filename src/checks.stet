@@ -25,6 +25,11 @@ pub type Reading {
 
 pub Reading is store.Row
 
+// The office's own readings, such as those from before the server was in use, aren't judged.
+pub fn Reading.from_office(face: Face, movement: Movement) -> Reading {
+  Reading { entered: face, face, movement }
+}
+
 pub table Concern | word: Str {
   low             | "low-use"
   high            | "high-use"

@@ -1,6 +1,6 @@
 // The requests that write. Each edits a draft of the State, which is discarded if it's refused.
 import time { Date }
-import ./accounts { Account }
+import ./accounts { Account, Replacement }
 import ./callers { Caller, Role }
 import ./checks { Reading, Sighting }
 import ./dials { Face, Movement }
@@ -13,9 +13,12 @@ import ./seasons
 import ./state { State }
 
 table role_for(command: Command) -> Role {
-  :check(_)      => :reader
-  :confirm(_, _) => :reader
-  :install(_)    => :office
+  :check(_)            => :reader
+  :confirm(_, _)       => :reader
+  :install(_)          => :office
+  :record(_, _)        => :office
+  :estimate(_, _)      => :office
+  :replace(_, _, _, _) => :office
 }
 
 // Returns the reply. `today` is the date in UTC.
@@ -27,6 +30,14 @@ pub fn run(edit state: State, caller: Caller, today: Date, command: Command) -> 
     :confirm(report, stated) =>
       confirm(edit state, begin_visit(state, caller, today, report), stated)
     :install(installation) => install(edit state, caller, today, installation)
+    :record(report, movement) =>
+      record(edit state, begin_visit(state, caller, today, report), movement)
+    :estimate(report, movement) =>
+      estimate(edit state, begin_visit(state, caller, today, report), movement)
+    :replace(report, movement, new_meter, new_face) => {
+      replacement = Replacement { last_face: report.face, movement, new_meter, new_face }
+      replace_meter(edit state, begin_visit(state, caller, today, report), replacement)
+    }
   }
 }
 
@@ -52,6 +63,11 @@ fn check_not_future(date: Date, today: Date) {
   if time.days_between(today, date) > 1 { fail Refusal.future_date }
 }
 
+fn Visit.check_not_read(self, state: State) {
+  latest = state.latest(@property)
+  if latest.event is :reading(_, _) and latest.date == @date { fail Refusal.already_read }
+}
+
 fn Visit.sighting(self) -> Sighting { Sighting { reader: @author, date: @date, face: @face } }
 
 fn Visit.expected_use(self, state: State) -> seasons.Expected {
@@ -72,9 +88,7 @@ fn save_reading(edit state: State, visit: Visit, reading: Reading) -> Saved {
 // ## The reader's commands
 
 fn check_reading(edit state: State, visit: Visit) -> Text {
-  latest = state.latest(visit.property)
-  if latest.event is :reading(_, _) and latest.date == visit.date { fail Refusal.already_read }
-
+  visit.check_not_read(state)
   expected = visit.expected_use(state)
   match checks.judge(visit.account, expected, visit.sighting()) {
     :save(reading) => replies.verdict(save_reading(edit state, visit, reading), expected)
@@ -102,4 +116,23 @@ fn install(edit state: State, caller: Caller, today: Date, installation: Install
   account = Account(report.meter, report.face, report.date)
   entry = Entry { date: report.date, author: caller.name, event: :installed, account }
   replies.added(state.append(property, entry))
+}
+
+fn record(edit state: State, visit: Visit, movement: Movement) -> Text {
+  visit.check_not_read(state)
+  replies.recorded(save_reading(edit state, visit, Reading.from_office(visit.face, movement)))
+}
+
+fn estimate(edit state: State, visit: Visit, movement: Movement) -> Text {
+  visit.check_not_read(state)
+  var account = visit.account
+  account.add_estimate(visit.face, movement)
+  replies.added(save(edit state, visit, :estimate(visit.face), account))
+}
+
+fn replace_meter(edit state: State, visit: Visit, replacement: Replacement) -> Text {
+  var account = visit.account
+  account.replace_meter(visit.date, replacement)
+  state.place_meter(replacement.new_meter, visit.property)
+  replies.added(save(edit state, visit, :replaced(replacement.last_face), account))
 }

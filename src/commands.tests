@@ -118,11 +118,87 @@ test "a reading that was too high is given back, and doesn't shape what's expect
     == "ACCEPT usual entry=4 digits=1280 use=25 expected=30"
 }
 
-// ## INSTALL
+// ## The office
 
 test "a property is installed once, and a meter serves one property" {
   var state = installed_at("1200")
   expect state.ask("office", "INSTALL elm-1 M2 2020-01-01 0000 365") == "ERROR property-exists"
   expect state.ask("office", "INSTALL elm-2 M1 2020-01-01 0000 365") == "ERROR meter-in-use"
   expect state.ask("office", "INSTALL elm-2 M2 2030-01-01 0000 365") == "ERROR future-date"
+}
+
+test "a reader can't use the office's commands" {
+  var state = installed_at("1200")
+  body = each(
+    "INSTALL elm-2 M2 2020-01-01 0000 365",
+    "RECORD M1 2020-01-31 1230",
+    "ESTIMATE M1 2020-01-31 1230",
+    "REPLACE M1 2020-01-31 1230 M2 0000",
+  )
+  expect state.ask("ann", body) == "ERROR office-only"
+}
+
+test "use that's usual in summer is a possible leak in winter" {
+  var state = installed_at("1000", then: [
+    "RECORD M1 2020-06-01 1152",
+    "ESTIMATE M1 2020-07-01 1160",
+    "RECORD M1 2020-09-01 1704",
+    "RECORD M1 2021-06-01 1977",
+  ])
+  expect state.ask("ann", "READ M1 2021-07-01 2165")
+    == "ACCEPT usual entry=6 digits=2165 use=188 expected=180"
+  expect state.ask("office", "RECORD M1 2021-11-01 2600") == "OK entry=7 digits=2600 use=435"
+  expect state.ask("ann", "READ M1 2021-12-01 2788")
+    == "POSSIBLE-LEAK high-use entry=8 digits=2788 use=188 expected=30"
+}
+
+test "no rollover is assumed for the office" {
+  var state = installed_at("9990")
+  body = each(
+    "RECORD M1 2020-01-31 0020",
+    "ESTIMATE M1 2020-01-31 0020",
+    "REPLACE M1 2020-01-31 0020 M2 0000",
+  )
+  expect state.ask("office", body) == "ERROR movement-needed"
+  expect state.ask("office", "{body} ROLLOVER").starts_with("OK entry=2")
+}
+
+// ## Estimates
+
+test "a reading below an estimate shows that too much was estimated" {
+  var state = installed_at("1200", then: ["ESTIMATE M1 2020-01-16 1250"])
+  expect state.ask("ann", "READ M1 2020-01-31 1234")
+    == "ACCEPT overestimated entry=3 digits=1234 use=34 estimated=50 expected=30"
+}
+
+test "a rollover to below an estimate is saved only on the reader's word" {
+  var state = installed_at("9980", then: ["ESTIMATE M1 2020-01-16 9995"])
+  expect state.ask("ann", "READ M1 2020-01-31 0010") == "READ-AGAIN below-estimate entered=0010"
+  expect state.ask("ann", "CONFIRM M1 2020-01-31 0010") == "ERROR movement-needed"
+  expect state.ask("ann", "CONFIRM M1 2020-01-31 0010 ROLLOVER")
+    == "ACCEPT rollover entry=3 digits=0010 use=30 estimated=15 expected=30"
+}
+
+test "a question lapses when the history changes" {
+  var state = doubted("9980", "0100")
+  expect state.ask("office", "ESTIMATE M1 2020-01-16 9995") == "OK entry=2"
+  expect state.ask("ann", "CONFIRM M1 2020-01-31 0010") == "ERROR nothing-to-confirm"
+}
+
+// ## Replacements
+
+test "use across a replacement is what both meters measured" {
+  var state = installed_at("9990", then: ["REPLACE M1 2020-01-21 0012 M2 000003 ROLLOVER"])
+  expect state.ask("ann", "READ M1 2020-01-31 0014") == "ERROR meter-replaced"
+  expect state.ask("ann", "READ M2 2020-01-31 000014")
+    == "ACCEPT usual entry=3 digits=000014 use=33 carried=22 expected=32"
+}
+
+test "a replaced meter may keep its number, or go back into service elsewhere" {
+  var state = installed_at("1200", then: ["INSTALL elm-2 M2 2020-01-01 0000 365"])
+  expect state.ask("office", "REPLACE M2 2020-01-11 0010 M1 0000") == "ERROR meter-in-use"
+  expect state.ask("office", "REPLACE M1 2020-01-11 1210 M1 0000") == "OK entry=3"
+  expect state.ask("office", "REPLACE M1 2020-01-11 0000 M3 0000") == "OK entry=4"
+  expect state.ask("office", "REPLACE M2 2020-01-11 0007 M1 0000") == "OK entry=5"
+  expect state.ask("ann", "READ M1 2020-01-31 0020").contains(" use=27 ")
 }

@@ -2,12 +2,17 @@
 import time { Date }
 import ./accounts { Account }
 import ./checks { Reading }
+import ./dials { Face }
 import ./seasons { Period }
 
 // Entries are numbered from 1 across all properties, and no number is used twice.
 pub type EntryId = distinct Int
 
-pub type Event = installed | reading(reading: Reading, units_used: Int)
+pub type Event =
+  | installed
+  | reading(reading: Reading, units_used: Int)
+  | estimate(Face)
+  | replaced(last_face: Face)
 
 pub data Entry {
   date: Date,
@@ -18,11 +23,13 @@ pub data Entry {
 
 // The periods that show a property's ordinary use, from entries that come oldest first. That leaves
 // out possible leaks, and the periods on both sides of a reading that turned out to be too high.
-pub fn ordinary_periods(entries: [Entry]) -> List<Period> {
+pub fn ordinary_periods(measured: [Entry]) -> List<Period> {
+  require measured.all(entry => entry.event is not :estimate(_))
+
   var periods = List<Period>()
-  for at in 1..entries.size {
-    earlier = entries[at - 1]
-    later = entries[at]
+  for at in 1..measured.size {
+    earlier = measured[at - 1]
+    later = measured[at]
     if later.event is :reading(reading, _) and reading.is_possible_leak { continue }
     units = later.account.total - earlier.account.total
     if units < 0 {

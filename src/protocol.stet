@@ -12,7 +12,13 @@ pub data Report { meter: MeterNumber, date: Date, face: Face }
 
 pub data Installation { property: PropertyId, report: Report, yearly_use: dials.Value }
 
-pub type Command = check(Report) | confirm(Report, Movement?) | install(Installation)
+pub type Command =
+  | check(Report)
+  | confirm(Report, Movement?)
+  | install(Installation)
+  | record(Report, Movement)
+  | estimate(Report, Movement)
+  | replace(Report, Movement, new_meter: MeterNumber, new_face: Face)
 
 // Returns none for a datagram of some other protocol. That includes this server's own replies, so
 // two servers can't be set to answer each other for ever.
@@ -34,6 +40,16 @@ pub fn parse(body: Str) -> Command {
       report: parse_report(meter, date, digits),
       yearly_use: dials.Value.of(parse_number(yearly_use)) else fail Refusal.bad_number,
     })
+    ["RECORD", meter, date, digits, ..] =>
+      :record(parse_report(meter, date, digits), parse_movement(words[4..]) else :forward)
+    ["ESTIMATE", meter, date, digits, ..] =>
+      :estimate(parse_report(meter, date, digits), parse_movement(words[4..]) else :forward)
+    ["REPLACE", meter, date, digits, new_meter, new_digits, ..] => :replace(
+      parse_report(meter, date, digits),
+      parse_movement(words[6..]) else :forward,
+      parse_meter(new_meter),
+      parse_face(new_digits),
+    )
     else => fail Refusal.bad_request
   }
 }

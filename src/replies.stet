@@ -22,11 +22,16 @@ fn reason_to_accept(saved: Saved) -> Str {
   reading = saved.reading
   if reading.face != reading.entered { return "corrected" }
   if reading.movement is not :forward { return reading.movement.name }
-  if reading.is_confirmed { "confirmed" } else { "usual" }
+  if reading.is_confirmed { return "confirmed" }
+  if saved.before.estimated is some(units) and units > saved.units_used { return "overestimated" }
+  "usual"
 }
 
 fn details(saved: Saved) -> Text {
-  "entry={Int(saved.id)} digits={saved.reading.face} use={saved.units_used}"
+  var text = "entry={Int(saved.id)} digits={saved.reading.face} use={saved.units_used}"
+  if saved.before.carried != 0 { text.add(" carried={saved.before.carried}") }
+  if saved.before.estimated is some(units) { text.add(" estimated={units}") }
+  text
 }
 
 pub fn read_again(doubt: Doubt) -> Text {
@@ -37,6 +42,8 @@ pub fn read_again(doubt: Doubt) -> Text {
 
   reply
 }
+
+pub fn recorded(saved: Saved) -> Text { "OK {details(saved)}" }
 
 pub fn added(id: EntryId) -> Text { "OK entry={Int(id)}" }
 

@@ -103,6 +103,7 @@ pub fn State.expected_use(self, property: PropertyId, from: Date, to: Date) -> s
   var recent = List<Entry>()
   for row in @history.all().under(property).reversed() {
     entry = row.value()
+    if entry.event is :estimate(_) { continue }
     recent.push(entry)
     if time.days_between(entry.date, from) >= seasons.days_remembered { break }
   }
