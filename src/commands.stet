@@ -89,6 +89,9 @@ fn save_reading(edit state: State, visit: Visit, reading: Reading) -> Saved {
 
 fn check_reading(edit state: State, visit: Visit) -> Text {
   visit.check_not_read(state)
+  dial_count = visit.account.face.dials
+  if visit.face.dials != dial_count { return replies.wrong_length(visit.face, dial_count) }
+
   expected = visit.expected_use(state)
   match checks.judge(visit.account, expected, visit.sighting()) {
     :save(reading) => replies.verdict(save_reading(edit state, visit, reading), expected)

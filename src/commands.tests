@@ -48,10 +48,18 @@ test "a possible leak is saved, but doesn't become what's expected" {
     == "POSSIBLE-LEAK high-use entry=3 digits=1577 use=189 expected=30"
 }
 
-test "a reading needs a known meter, a digit for each dial, and a date that can come next" {
+test "a dropped or an extra digit is read again, and can't be confirmed" {
+  var state = installed_at("1200")
+  digits = each("123", "01230")
+  expect state.ask("ann", "READ M1 2020-01-31 {digits}")
+    == "READ-AGAIN wrong-length entered={digits} dials=4"
+  expect state.ask("ann", "CONFIRM M1 2020-01-31 {digits}") == "ERROR nothing-to-confirm"
+  expect state.ask("office", "RECORD M1 2020-01-31 {digits}") == "ERROR wrong-length"
+}
+
+test "a reading needs a known meter, and a date that can come next" {
   var state = installed_at("1200")
   expect state.ask("ann", "READ M9 2020-01-31 1230") == "ERROR unknown-meter"
-  expect state.ask("ann", "READ M1 2020-01-31 {each("123", "01230")}") == "ERROR wrong-length"
   expect state.ask("ann", "READ M1 2019-12-31 1230") == "ERROR old-date"
   expect state.ask("ann", "READ M1 {each("2024-01-03", "9999-12-31")} 2660") == "ERROR future-date"
   expect state.ask("ann", "READ M1 2024-01-02 2660").starts_with("ACCEPT")

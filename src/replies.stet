@@ -1,6 +1,7 @@
 // The wording of replies. README.md explains each one.
 import ./accounts { Account }
 import ./checks { Doubt, Reading }
+import ./dials { DialCount, Face }
 import ./entries { EntryId }
 import ./refusal { Refusal }
 
@@ -41,6 +42,10 @@ pub fn read_again(doubt: Doubt) -> Text {
   }
 
   reply
+}
+
+pub fn wrong_length(entered: Face, dial_count: DialCount) -> Text {
+  "READ-AGAIN wrong-length entered={entered} dials={dial_count}"
 }
 
 pub fn recorded(saved: Saved) -> Text { "OK {details(saved)}" }
