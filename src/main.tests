@@ -1,5 +1,8 @@
 // These tests run the real main on a simulated network, disk and clock.
-import server/scenarios { checkpoint, power_loss, send_sigterm, start, udp_connect_to, write_bytes }
+import tasks
+import server/scenarios {
+  checkpoint, power_loss, send_sigterm, set_disk_fault, start, udp_connect_to, write_bytes,
+}
 
 with scenarios
 
@@ -29,6 +32,8 @@ fn ask(name: Str, id: Int, body: Str) -> Text {
 }
 
 const install = "INSTALL elm-1 M1 2020-01-01 1200 365"
+const reading = "READ M1 2020-01-31 1234"
+const accepted = "ACCEPT usual entry=2 digits=1234 use=34 expected=30"
 
 test "a request needs a listed token that's long enough, and the right role" {
   with_server(() => {
@@ -44,6 +49,62 @@ test "a property survives a power failure" {
     power_loss()
     start([])
     expect ask("office", 2, install) == "ERROR property-exists"
+  })
+}
+
+test "a repeated request gets its first reply, even after a restart" {
+  with_server(() => {
+    expect ask("ann", 1, reading) == "ERROR unknown-meter"
+    expect ask("office", 1, install) == "OK entry=1"
+    expect ask("ann", 1, reading) == "ERROR unknown-meter"
+    expect ask("ann", 2, reading) == accepted
+
+    power_loss()
+    start([])
+    expect ask("ann", 2, reading) == accepted
+    expect ask("bob", 2, reading) == "ERROR already-read"
+    expect ask("ann", 2, "READ M1 2020-03-01 1264").starts_with("ACCEPT usual entry=3 ")
+  })
+}
+
+test "copies of a request that arrive together count once" {
+  with_server(() => {
+    expect ask("office", 1, install) == "OK entry=1"
+    datagram = "WM1 1 {token_of("ann")} {reading}"
+    answers = simulate(only: [], () => tasks.map_index(3, i => send("copy-{i}", datagram)))
+    expect answers.all(reply => reply == "1 {accepted}")
+  })
+}
+
+test "when two readers send the same meter at once, one reading is saved" {
+  with_server(() => {
+    expect ask("office", 1, install) == "OK entry=1"
+    answers = simulate(only: [], () => tasks.map(["ann", "bob"], name => ask(name, 1, reading)))
+    expect answers.sorted() == [accepted, "ERROR already-read"]
+  })
+}
+
+test "a reading that can't be saved isn't accepted" {
+  with_server(() => {
+    expect ask("office", 1, install) == "OK entry=1"
+    set_disk_fault(:full)
+    expect ask("ann", 1, reading) == "ERROR try-later"
+    set_disk_fault(:ok)
+    expect scenarios.becomes_true(1m, () => ask("ann", 1, reading) == accepted)
+  })
+}
+
+test "whatever fails, an accepted reading is kept, and a retry doesn't count it twice" {
+  with_server(() => {
+    expect ask("office", 1, install) == "OK entry=1"
+    reply = simulate(() => ask("ann", 1, reading))
+    if reply != accepted {
+      expect reply is "" | "ERROR try-later"
+      expect ask("ann", 1, reading) == accepted
+    }
+
+    expect ask("bob", 1, "READ M1 2020-03-01 1264")
+      == "ACCEPT usual entry=3 digits=1264 use=30 expected=34"
   })
 }
 

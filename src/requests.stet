@@ -1,13 +1,15 @@
 // Answers one datagram. A write gets its reply only once it's safely on disk.
 import error
 import time
+import server/marks
 import server/rules
 import ./callers { Staff }
 import ./commands
 import ./protocol { Envelope }
+import ./receipts { RequestKey }
 import ./refusal { Refusal }
 import ./replies
-import ./state { database }
+import ./state { database, State }
 
 // Returns none if the datagram gets no reply.
 pub fn answer(staff: Staff, datagram: [u8]) -> Text? {
@@ -28,8 +30,26 @@ pub fn answer(staff: Staff, datagram: [u8]) -> Text? {
 fn carry_out(staff: Staff, envelope: Envelope) -> Text {
   caller = staff.identify(envelope.token) else fail Refusal.denied
   command = protocol.parse(envelope.body)
-  database.change(
-    rules.no_caller(),
-    (state, tx) => commands.run(edit state, caller, time.date(tx.now), command),
-  )
+  key: RequestKey = (caller.name, envelope.id, envelope.body)
+  change_once(
+    key,
+    (state, today) => commands.run(edit state, caller, today, command),
+  ) catch Refusal(refusal) {
+    // The draft has been discarded. Remember the refusal too, or a late copy of this request might
+    // succeed after its sender was told that it hadn't.
+    change_once(key, (_, _) => replies.refused(refusal))
+  }
+}
+
+// Saves the edits together with their reply, unless this request has been answered already.
+fn change_once(
+  key: RequestKey,
+  apply: pure fn(edit State, time.Date) -> Text fails Refusal allowing marks.Rows,
+) -> Text {
+  database.change(rules.no_caller(), (state, tx) => {
+    if state.receipts.reply_to(key) is some(first_reply) { return first_reply }
+    reply = apply(edit state, time.date(tx.now))
+    state.receipts.add(key, reply, tx.now)
+    reply
+  })
 }

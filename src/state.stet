@@ -6,6 +6,7 @@ import ./checks { Doubt, Sighting }
 import ./dials
 import ./entries { Entry, EntryId }
 import ./names { MeterNumber, PropertyId }
+import ./receipts { Receipts }
 import ./refusal { Refusal }
 import ./seasons
 
@@ -24,6 +25,8 @@ pub type State {
 
   // What a reader was last asked to read again, if the history hasn't changed since.
   pub doubts: store.Table<PropertyId, Doubt> = store.Table(),
+
+  pub receipts: Receipts = Receipts.new(),
 }
 
 pub State is store.Tables
