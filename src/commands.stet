@@ -23,7 +23,7 @@ table role_for(command: Command) -> Role {
 
 // Returns the reply. `today` is the date in UTC.
 pub fn run(edit state: State, caller: Caller, today: Date, command: Command) -> Text {
-  if role_for(command) is :office and caller.role is not :office { fail Refusal.office_only }
+  caller.check_may_act_as(role_for(command))
 
   match command {
     :check(report) => check_reading(edit state, begin_visit(state, caller, today, report))

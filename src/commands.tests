@@ -1,3 +1,4 @@
+import ./history
 import ./samples { day }
 
 // Handles a request as requests.stet does, but without a disk. A refused request's draft is
@@ -5,12 +6,17 @@ import ./samples { day }
 fn State.ask(edit self, name: Str, body: Str) -> Text {
   caller = Caller { name, role: if name == "office" { :office } else { :reader } }
   var draft = copy self
-  reply = run(edit draft, caller, day("2024-01-01"), protocol.parse(body)) catch refusal {
-    return replies.refused(refusal)
-  }
+  reply = draft.carry_out(caller, body) catch refusal { return replies.refused(refusal) }
 
   self = draft
   reply
+}
+
+fn State.carry_out(edit self, caller: Caller, body: Str) -> Text {
+  match protocol.parse(body) {
+    :command(command) => run(edit self, caller, day("2024-01-01"), command)
+    :history(property, before) => history.page(self, caller, property, before)
+  }
 }
 
 // A property that's expected to use a unit a day, which makes 30 by 2020-01-31.
@@ -139,6 +145,7 @@ test "a reader can't use the office's commands" {
   var state = installed_at("1200")
   body = each(
     "INSTALL elm-2 M2 2020-01-01 0000 365",
+    "HISTORY elm-1",
     "RECORD M1 2020-01-31 1230",
     "ESTIMATE M1 2020-01-31 1230",
     "REPLACE M1 2020-01-31 1230 M2 0000",
@@ -209,4 +216,36 @@ test "a replaced meter may keep its number, or go back into service elsewhere" {
   expect state.ask("office", "REPLACE M1 2020-01-11 0000 M3 0000") == "OK entry=4"
   expect state.ask("office", "REPLACE M2 2020-01-11 0007 M1 0000") == "OK entry=5"
   expect state.ask("ann", "READ M1 2020-01-31 0020").contains(" use=27 ")
+}
+
+// ## HISTORY
+
+test "the history lists a property's own entries, newest first, in pages" {
+  var state = doubted("1200", "1324")
+  expect state.ask("ann", "CONFIRM M1 2020-01-31 1234").starts_with("ACCEPT")
+  for body in [
+    "INSTALL elm-10 M10 2020-01-01 0000 365",
+    "RECORD M1 2020-03-01 1260",
+    "ESTIMATE M1 2020-04-01 1290",
+    "REPLACE M1 2020-05-01 1320 M2 0000",
+    "READ M2 2020-05-31 0188",
+    "CONFIRM M2 2020-05-31 0188",
+    "READ M2 2020-06-30 0218",
+  ] {
+    expect not state.ask("office", body).starts_with("ERROR")
+  }
+
+  expect state.ask("office", "HISTORY elm-1") == """
+    OK more-before=2
+    8 2020-06-30 reading meter=M2 digits=0218 use=30 by=office
+    7 2020-05-31 possible-leak meter=M2 digits=0188 use=248 entered=0188 by=office
+    6 2020-05-01 replaced meter=M2 digits=0000 old-digits=1320 by=office
+    5 2020-04-01 estimate meter=M1 digits=1290 estimated=30 by=office
+    4 2020-03-01 reading meter=M1 digits=1260 use=26 by=office
+    2 2020-01-31 reading meter=M1 digits=1234 use=34 entered=1324 by=ann
+    """
+  expect state.ask("office", "HISTORY elm-1 2")
+    == "OK\n1 2020-01-01 installed meter=M1 digits=1200 by=office"
+  expect state.ask("office", "HISTORY elm-1 0") == "OK"
+  expect state.ask("office", "HISTORY elm") == "ERROR unknown-property"
 }

@@ -105,6 +105,7 @@ test "whatever fails, an accepted reading is kept, and a retry doesn't count it 
 
     expect ask("bob", 1, "READ M1 2020-03-01 1264")
       == "ACCEPT usual entry=3 digits=1264 use=30 expected=34"
+    expect ask("office", 2, "HISTORY elm-1").count("digits=1234") == 1
   })
 }
 

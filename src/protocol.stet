@@ -1,6 +1,7 @@
 // Parses a datagram into a request. README.md describes the protocol.
 import time { Date }
 import ./dials { Face, Movement }
+import ./entries { EntryId }
 import ./names { MeterNumber, PropertyId }
 import ./refusal { Refusal }
 
@@ -11,6 +12,8 @@ pub data Envelope { id: Text, token: Text, body: Text }
 pub data Report { meter: MeterNumber, date: Date, face: Face }
 
 pub data Installation { property: PropertyId, report: Report, yearly_use: dials.Value }
+
+pub type Request = command(Command) | history(PropertyId, before: EntryId?)
 
 pub type Command =
   | check(Report)
@@ -29,8 +32,17 @@ pub fn open_envelope(datagram: [u8]) -> Envelope? {
   Envelope { id, token, body: words[3..].join(" ") }
 }
 
-pub fn parse(body: Str) -> Command {
+pub fn parse(body: Str) -> Request {
   words = body.words().list()
+  match words[..] {
+    ["HISTORY", property] => :history(parse_property(property), none)
+    ["HISTORY", property, before] =>
+      :history(parse_property(property), EntryId(parse_number(before)))
+    else => :command(parse_command(words))
+  }
+}
+
+fn parse_command(words: [Str]) -> Command {
   match words[..] {
     ["READ", meter, date, digits] => :check(parse_report(meter, date, digits))
     ["CONFIRM", meter, date, digits, ..] =>

@@ -19,4 +19,5 @@ pub table Refusal    | word: Str {
   already_read       | "already-read"
   nothing_to_confirm | "nothing-to-confirm"
   not_suggested      | "not-suggested"
+  unknown_property   | "unknown-property"
 }

@@ -3,9 +3,11 @@ import error
 import time
 import server/marks
 import server/rules
-import ./callers { Staff }
+import server/store
+import ./callers { Caller, Staff }
 import ./commands
-import ./protocol { Envelope }
+import ./history
+import ./protocol { Command, Envelope }
 import ./receipts { RequestKey }
 import ./refusal { Refusal }
 import ./replies
@@ -29,7 +31,14 @@ pub fn answer(staff: Staff, datagram: [u8]) -> Text? {
 
 fn carry_out(staff: Staff, envelope: Envelope) -> Text {
   caller = staff.identify(envelope.token) else fail Refusal.denied
-  command = protocol.parse(envelope.body)
+  match protocol.parse(envelope.body) {
+    :command(command) => write(caller, envelope, command)
+    :history(property, before) =>
+      store.read_state(database.state(), state => history.page(state, caller, property, before))
+  }
+}
+
+fn write(caller: Caller, envelope: Envelope, command: Command) -> Text {
   key: RequestKey = (caller.name, envelope.id, envelope.body)
   change_once(
     key,

@@ -93,6 +93,19 @@ pub fn State.latest(self, property: PropertyId) -> Entry {
   row.value()
 }
 
+// Returns at most `count` entries, newest first.
+pub fn State.entries_before(
+  self,
+  property: PropertyId,
+  before: EntryId?,
+  count: Size,
+) -> List<(EntryId, Entry)> {
+  if not @properties.has(property) { fail Refusal.unknown_property }
+  end = before else EntryId(@entries_made + 1)
+  rows = @history.all().under(property).before((property, end)).reversed().limit(count).to_list()
+  rows.map((((_, id), entry)) => (id, entry))
+}
+
 pub fn State.append(edit self, property: PropertyId, entry: Entry) -> EntryId {
   @entries_made += 1
   id = EntryId(@entries_made)

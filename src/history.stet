@@ -1,0 +1,39 @@
+// Lists a property's entries for the office, a page at a time.
+import ./callers { Caller }
+import ./entries { Entry, EntryId }
+import ./names { PropertyId }
+import ./state { State }
+
+// A page has to fit in one packet, since a datagram is lost if any of its fragments is.
+const page_size = 6
+
+pub fn page(state: State, caller: Caller, property: PropertyId, before: EntryId?) -> Text {
+  caller.check_may_act_as(:office)
+  found = state.entries_before(property, before, page_size + 1)
+  var reply = "OK"
+  if found.size > page_size { reply.add(" more-before={Int(found[page_size - 1].0)}") }
+  for (id, entry) in found.first_items(page_size) {
+    reply.add("\n{Int(id)} {entry.date} {describe(entry)} by={entry.author}")
+  }
+
+  reply
+}
+
+fn describe(entry: Entry) -> Text {
+  account = entry.account
+  match entry.event {
+    :installed => "installed meter={account.meter} digits={account.face}"
+    :estimate(face) => {
+      units = account.estimated else panic("an estimate leaves its units in the account")
+      "estimate meter={account.meter} digits={face} estimated={units}"
+    }
+    :replaced(last_face) =>
+      "replaced meter={account.meter} digits={account.face} old-digits={last_face}"
+    :reading(reading, units_used) => {
+      kind = if reading.is_possible_leak { "possible-leak" } else { "reading" }
+      var text = "{kind} meter={account.meter} digits={reading.face} use={units_used}"
+      if reading.is_confirmed { text.add(" entered={reading.entered}") }
+      text
+    }
+  }
+}
