@@ -19,6 +19,7 @@ table role_for(command: Command) -> Role {
   :record(_, _)        => :office
   :estimate(_, _)      => :office
   :replace(_, _, _, _) => :office
+  :void(_, _)          => :office
 }
 
 // Returns the reply. `today` is the date in UTC.
@@ -37,6 +38,10 @@ pub fn run(edit state: State, caller: Caller, today: Date, command: Command) -> 
     :replace(report, movement, new_meter, new_face) => {
       replacement = Replacement { last_face: report.face, movement, new_meter, new_face }
       replace_meter(edit state, begin_visit(state, caller, today, report), replacement)
+    }
+    :void(property, id) => {
+      state.remove_latest(property, id)
+      "OK"
     }
   }
 }

@@ -146,6 +146,7 @@ test "a reader can't use the office's commands" {
   body = each(
     "INSTALL elm-2 M2 2020-01-01 0000 365",
     "HISTORY elm-1",
+    "VOID elm-1 1",
     "RECORD M1 2020-01-31 1230",
     "ESTIMATE M1 2020-01-31 1230",
     "REPLACE M1 2020-01-31 1230 M2 0000",
@@ -248,4 +249,36 @@ test "the history lists a property's own entries, newest first, in pages" {
     == "OK\n1 2020-01-01 installed meter=M1 digits=1200 by=office"
   expect state.ask("office", "HISTORY elm-1 0") == "OK"
   expect state.ask("office", "HISTORY elm") == "ERROR unknown-property"
+}
+
+// ## VOID
+
+test "voiding the latest reading lets the meter be read again" {
+  var state = installed_at("1200", then: ["RECORD M1 2020-01-31 1260"])
+  expect state.ask("office", "VOID elm-1 1") == "ERROR not-latest"
+  expect state.ask("office", "VOID elm-2 2") == "ERROR unknown-property"
+  expect state.ask("office", "VOID elm-1 2") == "OK"
+  expect state.ask("ann", "READ M1 2020-01-31 1230")
+    == "ACCEPT usual entry=3 digits=1230 use=30 expected=30"
+  expect state.ask("office", "VOID elm-1 2") == "ERROR not-latest"
+}
+
+test "voiding a replacement puts the old meter back, unless it's in service elsewhere" {
+  var state = installed_at("1200", then: [
+    "REPLACE M1 2020-01-11 1210 M2 0000",
+    "INSTALL elm-2 M1 2020-01-12 1210 365",
+  ])
+  expect state.ask("office", "VOID elm-1 2") == "ERROR meter-in-use"
+  expect state.ask("office", "VOID elm-2 3") == "OK"
+  expect state.ask("office", "HISTORY elm-2") == "ERROR unknown-property"
+  expect state.ask("office", "VOID elm-1 2") == "OK"
+  expect state.ask("ann", "READ M2 2020-01-31 0020") == "ERROR unknown-meter"
+  expect state.ask("ann", "READ M1 2020-01-31 1230").contains(" use=30 ")
+}
+
+test "a question lapses when the entry behind it is voided" {
+  var state = doubted("1200", "1324")
+  expect state.ask("office", "VOID elm-1 1") == "OK"
+  expect state.ask("office", "INSTALL elm-1 M1 2020-01-01 1300 365") == "OK entry=2"
+  expect state.ask("ann", "CONFIRM M1 2020-01-31 1234") == "ERROR nothing-to-confirm"
 }

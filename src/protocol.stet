@@ -22,6 +22,7 @@ pub type Command =
   | record(Report, Movement)
   | estimate(Report, Movement)
   | replace(Report, Movement, new_meter: MeterNumber, new_face: Face)
+  | void(PropertyId, EntryId)
 
 // Returns none for a datagram of some other protocol. That includes this server's own replies, so
 // two servers can't be set to answer each other for ever.
@@ -62,6 +63,7 @@ fn parse_command(words: [Str]) -> Command {
       parse_meter(new_meter),
       parse_face(new_digits),
     )
+    ["VOID", property, id] => :void(parse_property(property), EntryId(parse_number(id)))
     else => fail Refusal.bad_request
   }
 }

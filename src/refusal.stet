@@ -20,4 +20,5 @@ pub table Refusal    | word: Str {
   nothing_to_confirm | "nothing-to-confirm"
   not_suggested      | "not-suggested"
   unknown_property   | "unknown-property"
+  not_latest         | "not-latest"
 }

@@ -114,6 +114,21 @@ pub fn State.append(edit self, property: PropertyId, entry: Entry) -> EntryId {
   id
 }
 
+// Undoes the property's latest entry, which has to be the one with this id.
+pub fn State.remove_latest(edit self, property: PropertyId, id: EntryId) {
+  newest = @entries_before(property, none, 2)
+  (latest_id, latest) = newest[0]
+  if latest_id != id { fail Refusal.not_latest }
+
+  @history.remove((property, id))
+  @doubts.remove(property)
+  @meters.remove(latest.account.meter)
+  match newest.get(1) {
+    some((_, previous)) => @place_meter(previous.account.meter, property)
+    none => @properties.remove(property)
+  }
+}
+
 // The use that the property's history suggests between two dates.
 pub fn State.expected_use(self, property: PropertyId, from: Date, to: Date) -> seasons.Expected {
   var recent = List<Entry>()
