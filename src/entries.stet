@@ -22,7 +22,8 @@ pub data Entry {
 }
 
 // The periods that show a property's ordinary use, from entries that come oldest first. That leaves
-// out possible leaks, and the periods on both sides of a reading that turned out to be too high.
+// out possible leaks, the periods on both sides of a reading that turned out to be too high, and a
+// meter's last period, in which it may have been failing.
 pub fn ordinary_periods(measured: [Entry]) -> List<Period> {
   require measured.all(entry => entry.event is not :estimate(_))
 
@@ -30,14 +31,12 @@ pub fn ordinary_periods(measured: [Entry]) -> List<Period> {
   for at in 1..measured.size {
     earlier = measured[at - 1]
     later = measured[at]
-    if later.event is :reading(reading, _) and reading.is_possible_leak { continue }
     units = later.account.total - earlier.account.total
     if units < 0 {
       periods.retain(period => period.to != earlier.date)
-      continue
+    } else if later.event is :reading(reading, _) and not reading.is_possible_leak {
+      periods.push(Period { from: earlier.date, to: later.date, units })
     }
-
-    periods.push(Period { from: earlier.date, to: later.date, units })
   }
 
   periods
