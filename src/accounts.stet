@@ -103,3 +103,28 @@ pub fn Account.replace_meter(edit self, date: Date, replacement: Replacement) {
     estimated: @estimated,
   }
 }
+
+// ## The whole of a replacement
+
+// Never called. It states that the first reading of a new meter comes to exactly the water that
+// went through both, whether either of them rolled over, and whatever their sizes.
+pub fn replacement_is_exact(
+  take account: Account,
+  date: Date,
+  replacement: Replacement,
+  face: Face,
+  movement: Movement,
+  through_old: Int,
+  through_new: Int,
+) -> Bool {
+  proved require account.face.turns_into(replacement.last_face, through_old)
+  proved require replacement.new_face.turns_into(face, through_new)
+  proved require replacement.movement == account.face.movement_for(through_old)
+  proved require movement == replacement.new_face.movement_for(through_new)
+
+  claim succeeds and result
+
+  carried = account.carried
+  account.replace_meter(date, replacement)
+  account.add_reading(date, face, movement) == carried + through_old + through_new
+}

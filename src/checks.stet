@@ -112,12 +112,19 @@ pub fn confirm(
   stated: Movement?,
 ) -> Reading {
   spec rise = sighting.face.value - account.face.value
+  spec turn = dials.full_turn(account.face.dials)
 
   // **Corrections.** Only the reader who was asked can confirm, and the digits saved are theirs.
   claim if succeeds {
     sighting.reader == doubt.sighting.reader
       and result.face == sighting.face
       and result.entered == doubt.sighting.face
+  }
+
+  // A reader can always stand by what they entered, if they say truly how the dials moved.
+  claim if sighting == doubt.sighting
+      and account.face.units_to(sighting.face, stated else Movement.forward) is not none {
+    succeeds
   }
 
   // **Estimates.** Confirming the digits isn't enough. The reader has to state the rollover.
@@ -129,10 +136,8 @@ pub fn confirm(
 
   // **Unusual use.** Confirming high use doesn't make it ordinary.
   claim if succeeds {
-    result.is_possible_leak
-      == (rise
-          + (if result.movement is :rollover { dials.full_turn(account.face.dials) } else { 0 })
-        > 2 * expected + 2)
+    units = if result.movement is :rollover { rise + turn } else { rise }
+    result.is_possible_leak == (units > 2 * expected + 2)
   }
 
   asked = doubt.sighting

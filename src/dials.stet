@@ -65,13 +65,13 @@ pub spec fn Face.turns_into(self, later: Face, units: Int) -> Bool {
     and later.value == (@value + units) % full_turn(@dials)
 }
 
+pub spec fn Face.movement_for(self, units: Int) -> Movement {
+  if @value + units < full_turn(@dials) { :forward } else { :rollover }
+}
+
 // Any use of less than a full turn is recovered exactly, wherever the dials started.
 pub proof fn use_is_exact(earlier: Face, later: Face, units: Int) {
   require earlier.turns_into(later, units)
 
-  claim if earlier.value + units < full_turn(earlier.dials) {
-    earlier.units_to(later, :forward) == units
-  } else {
-    earlier.units_to(later, :rollover) == units
-  }
+  claim earlier.units_to(later, earlier.movement_for(units)) == units
 }
