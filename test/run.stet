@@ -1,0 +1,105 @@
+// Runs the built server on real sockets. A town's records are loaded and read by many handhelds at
+// once, the server is killed in between, and the largest requests and replies are tried.
+//
+// It runs in an empty folder, with the program's path in PROGRAM and a free port in PORT.
+import exec
+import net
+import settings
+import tasks
+
+const handhelds = 50
+const meters_each = 40
+const reader_token: Literal = "reader-0123456789abcdef"
+const office_token: Literal = "office-0123456789abcdef"
+const max_datagram_size = 1_200
+
+type Client { socket: net.Socket, token: Text, requests_made: Int = 0 }
+
+fn Client.new(port: net.Port, token: Str) -> Client {
+  :ok(socket) = Udp.connect("127.0.0.1", port) else panic("no socket")
+  Client { socket, token }
+}
+
+// Sends the request until it's answered, as a handheld does, and returns the reply without its id.
+fn Client.ask(edit self, body: Str) -> Text {
+  @requests_made += 1
+  id = @requests_made.zero_pad(40)
+  for _ in 0..30 {
+    _ = Udp.write(@socket, "WM1 {id} {@token} {body}".pad_end(max_datagram_size))
+    var bytes = List<u8>()
+    while tasks.limit_waits(1s, () => Udp.receive(@socket, edit bytes, max_datagram_size))
+        is :ok(_, _) {
+      reply = bytes.utf8_lossy()
+      if reply.strip_prefix("{id} ") is some(rest) { return rest }
+      bytes.clear()
+    }
+  }
+
+  panic("no reply to {body}")
+}
+
+fn Client.check(edit self, body: Str, wanted: Str) {
+  reply = @ask(body)
+  if not reply.contains(wanted) { panic("{body} got {reply}") }
+}
+
+fn load_route(port: net.Port, route: Int) {
+  var office = Client(port, office_token)
+  for stop in 0..meters_each {
+    meter = "M{route}-{stop}"
+    office.check("INSTALL house-{route}-{stop} {meter} 2020-01-01 9900 365", "OK")
+    office.check("RECORD {meter} 2020-03-21 9980", "OK")
+  }
+}
+
+fn walk_route(port: net.Port, route: Int) {
+  var reader = Client(port, reader_token)
+  for stop in 0..meters_each {
+    reader.check("READ M{route}-{stop} 2020-04-20 0100", "suggest=0010:swapped")
+    reader.check("CONFIRM M{route}-{stop} 2020-04-20 0010", " use=30 ")
+  }
+}
+
+// The longest names, the most dials, and two thousand years between readings.
+fn try_the_largest(port: net.Port) {
+  var office = Client(port, office_token)
+  name = "x".repeat(40)
+  most = "9".repeat(12)
+  office.check("INSTALL {name} {name} 0000-01-01 {most} {most}", "OK")
+  for day in 1..=9 {
+    report = "{name} 2020-01-0{day} {"9".repeat(11)}{9 - day}"
+    office.check("READ {report}", "READ-AGAIN below-last-reading")
+    office.check("CONFIRM {report} ROLLOVER", " use={most} ")
+  }
+
+  office.check("HISTORY {name}", "OK more-before=")
+}
+
+fn start_server(port: net.Port) -> exec.Child {
+  program = Env.get("PROGRAM") else panic("PROGRAM isn't set")
+  command = exec.any_program(program, ["--listen", "127.0.0.1:{port}"])
+  options = exec.Start {
+    output: :pipe,
+    error: :inherit,
+    settings: [
+      exec.EnvVar { name: "READER_TOKENS", value: "ann:{reader_token}" },
+      exec.EnvVar { name: "OFFICE_TOKENS", value: "office:{office_token}" },
+    ],
+  }
+
+  :started(server) = exec.start(command, options) else panic("the server didn't start")
+  if Exec.stream(server, :output)?.next() is none { panic("the server didn't start") }
+  server
+}
+
+fn main() {
+  port = settings.port("PORT") else panic("PORT isn't set")
+  first = start_server(port)
+  _ = tasks.map_index(handhelds, route => load_route(port, route))
+  _ = exec.stop(first, :kill, 10s)
+
+  second = start_server(port)
+  _ = tasks.map_index(handhelds, route => walk_route(port, route))
+  try_the_largest(port)
+  if exec.stop(second, :term, 10s) is not :exited(0) { panic("the server didn't stop cleanly") }
+}
