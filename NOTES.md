@@ -5,6 +5,7 @@
 - **What if a reading is below an estimate, and the dials really did roll over?** Say the last reading was 9950, the estimate 9990, and the meter shows 0030. The server never decides that by itself. It asks the reader, who has to confirm the rollover in so many words.
 - **How long does an estimate count as "earlier"?** Until someone next sees the dials. If it counted for ever, a meter that had once been estimated could never roll over unquestioned.
 - **How unusual is unusual?** SPEC.md gives no numbers. Use is usual from half to twice what the season suggests, with two units to spare either way.
+- **Can the dials make a whole turn between two sightings?** The digits can't show it, so the server takes it that they can't. A meter needs enough dials for the longest gap between its readings.
 - **Where does the history come from?** SPEC.md doesn't say. The office sends meters, past readings, estimates and replacements over the same protocol.
 
 ## Rules that must always hold
@@ -15,3 +16,13 @@
 4. The digits that the reader entered are never replaced by a suggestion, unless that reader confirms it.
 5. An unusual reading never passes as an ordinary one before the reader has looked again.
 6. A reading that the server says it has saved is kept, and counts once, however often the network repeats it.
+
+## Other rules
+
+- The expected use is the median of the same days in each of the past three years, counting a year if at least half of those days are known. Failing that it's the past year's average, if 28 days are known, and failing that the office's yearly figure.
+- These don't shape what's expected: estimates, possible leaks, a replaced meter's last period, and the periods on both sides of a reading that a `BACKWARDS` showed to be too high. Confirmed low use does.
+- After a replacement, only the new meter's use is judged. The old meter's last digits are taken on the office's word.
+- High use is read again before it's called a leak if one slip would explain it, or if it's over ten times the expected use plus 20 units.
+- A property has one open `READ-AGAIN`. A later one replaces it, unless that's for `wrong-length`, and any change to the property's history ends it.
+- A replaced meter may keep its number, or go back into service at another property.
+- A voided entry is gone, and its number isn't used again. Voiding an installation removes the property.

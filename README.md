@@ -1,3 +1,121 @@
 # metercheck
 
-A UDP server that checks a water reading while the reader is still at the meter.
+A UDP server that checks a water reading while the reader is still at the meter. It compares the use with the same season in the property's earlier years, and replies **accept**, **read again** or **possible leak**, with a reason. It allows for dials that roll over, replaced meters and estimates, and suggests corrections for common slips.
+
+## Try it
+
+In bash:
+
+```bash
+stet build
+export READER_TOKENS=ann:ann-0123456789abcdef OFFICE_TOKENS=billing:billing-0123456789abcdef
+tmp/main --listen 127.0.0.1:9000 --data data &
+sleep 1
+
+exec 3<>/dev/udp/127.0.0.1/9000
+send() { echo "$*" >&3; timeout 2 dd bs=2k count=1 status=none <&3; }
+office() { send WM1 "$1" billing-0123456789abcdef "${@:2}"; }
+reader() { send WM1 "$1" ann-0123456789abcdef "${@:2}"; }
+
+office 1 INSTALL 12-elm-st M1 2026-01-01 9980 365
+reader 2 READ M1 2026-01-31 0010
+reader 3 READ M1 2026-03-02 0402
+reader 4 CONFIRM M1 2026-03-02 0042
+reader 5 READ M1 2026-04-01 0230
+kill $!
+```
+
+```
+1 OK entry=1
+2 ACCEPT rollover entry=2 digits=0010 use=30 expected=30
+3 READ-AGAIN high-use entered=0402 suggest=0042:swapped suggest=0040:shifted
+4 ACCEPT corrected entry=3 digits=0042 use=32 expected=30
+5 POSSIBLE-LEAK high-use entry=4 digits=0230 use=188 expected=31
+```
+
+Each variable lists `name:token` pairs, separated by commas. Make the tokens random, and at least 16 characters long. **Datagrams aren't encrypted,** so have handhelds reach the server over a VPN or a private network.
+
+## The protocol
+
+A request is one datagram of at most 1,200 bytes: `WM1 id token COMMAND …`. Anything else gets no reply. The reply begins with the same id.
+
+Give each request a new id. If no reply comes, or it's `ERROR try-later`, send the same datagram again. For at least a day, a repeated write gets its first reply and changes nothing.
+
+Ids, meters and properties have up to 40 letters, digits or `-_./`, and case matters. Dates are `YYYY-MM-DD`. Send one digit for each dial, up to 12, with the leading zeros and without any fraction.
+
+### A reader's commands
+
+    READ meter date digits
+    CONFIRM meter date digits [ROLLOVER | BACKWARDS]
+
+`ACCEPT` and `POSSIBLE-LEAK` mean that the reading is saved. After `READ-AGAIN` it isn't. The reader looks again, and then either sends a new `READ`, or sends `CONFIRM` with the same digits or one of the suggestions.
+
+To confirm digits that are below the last reading, and weren't suggested, add `ROLLOVER` if the dials passed zero. Add `BACKWARDS` if they didn't, as when the last reading was wrong, and the use is then negative.
+
+| Reply | Reason | Meaning |
+|-|-|-|
+| `ACCEPT` | `usual` | The use suits the season. |
+| | `rollover` | The dials passed zero. |
+| | `overestimated` | The use is usual, and less than was estimated. |
+| | `corrected`, `confirmed`, `backwards` | The reader confirmed a suggestion, their own digits, or that the dials stand lower. |
+| `READ-AGAIN` | `low-use`, `high-use` | The use doesn't suit the season. |
+| | `below-last-reading` | The digits are lower, and a rollover doesn't explain it well. |
+| | `below-estimate` | They're also below an estimate, so no rollover is assumed. |
+| | `wrong-length` | The meter has `dials=` digits. Send a new `READ`. |
+| `POSSIBLE-LEAK` | `high-use` | The use is high, and either no slip explains it or the reader confirmed it. |
+
+| Field | Meaning |
+|-|-|
+| `use`, `expected` | The units since the last reading, and what they were expected to be. Estimates don't change `use`. |
+| `carried` | The part of both that went through a meter that has since been replaced. |
+| `estimated` | The units that were estimated since the last reading. If those were billed, `use` less `estimated` is left to bill. |
+| `suggest` | Digits that would be usual, and the slip: neighbors `swapped`, a dial `misread` by one, all `shifted` by starting a dial late, or one `wrong-digit`. There are up to three, the likeliest first. |
+
+### The office's commands
+
+    INSTALL property meter date digits yearly-use
+    RECORD meter date digits [ROLLOVER | BACKWARDS]
+    ESTIMATE meter date digits [ROLLOVER | BACKWARDS]
+    REPLACE meter date last-digits new-meter new-digits [ROLLOVER | BACKWARDS]
+    HISTORY property [before-entry]
+    VOID property entry
+
+- `INSTALL` adds a property and its first meter. `yearly-use` is a guess in the meter's units, which stands in until there's a history.
+- `RECORD` saves a reading without judging it. Use it to load past years, oldest first.
+- `ROLLOVER` or `BACKWARDS` is needed exactly when the digits are below those last seen on that meter. An estimate doesn't count as seen.
+- `HISTORY` lists six entries, newest first. If it says `more-before=N`, ask again with N. A confirmed reading also shows what was first `entered`.
+- `VOID` removes a property's latest entry. If a possible leak turns out to be ordinary use, as when a family moves in, void it and `RECORD` it, so that it counts toward what's expected.
+
+### Errors
+
+| `ERROR` | Meaning |
+|-|-|
+| `denied`, `office-only` | The token is unknown, or is a reader's. The office may use every command. |
+| `bad-request`, `bad-name`, `bad-date`, `bad-digits`, `bad-number` | That part is malformed. |
+| `unknown-meter`, `meter-replaced`, `unknown-property` | There's no such meter in service, or no such property. |
+| `property-exists`, `meter-in-use` | The property is installed already, or the meter serves another. |
+| `old-date`, `future-date`, `already-read` | The date is before the latest entry, is after tomorrow in UTC, or has just had a reading. |
+| `wrong-length` | There isn't one digit for each dial. |
+| `movement-needed`, `not-lower` | `ROLLOVER` or `BACKWARDS` is missing, or doesn't apply. |
+| `nothing-to-confirm`, `not-suggested` | This reader has no open `READ-AGAIN` for that meter and date, or the digits weren't in it. |
+| `not-latest` | That isn't the property's latest entry. |
+| `try-later` | The store failed, and a write may or may not have been saved. |
+
+## What's proved
+
+These hold for every input to the functions that count units and judge readings.
+
+- Use of less than a full turn of the dials is counted exactly, across a rollover and across a replacement. An estimate changes nothing that use is measured from.
+- A reading below any estimate made since the dials were last seen counts as a rollover only if the reader states that it's one. Nor is a `READ` ever taken for a rollover of half a turn or more.
+- A `READ` can save only the digits that were entered. A `CONFIRM` can save only the digits in it, and only for the reader who was asked. That reader can always stand by what they entered.
+- Given the expected use, usual use with no rollover is always accepted, unusual use is never accepted at first sight, and confirmed high use is always a possible leak.
+
+Two rules are checked before each change is saved: an entry is never edited, and entered digits are replaced only by the reader who was asked about them.
+
+The rest is only tested. That includes working out the expected use, finding slips, parsing, the wording of replies, tokens, and that each command passes the right history to the proved functions. Generated histories are compared with a model of the water that really flowed. Repeats, races, crashes and disk faults are tested by simulation.
+
+**What it can't catch:** a slip that still gives usual use, as a swap of the last two digits often does, and a whole extra turn of the dials between two sightings.
+
+## Where things are
+
+In src/, `dials` and `accounts` count units. `seasons`, `slips` and `checks` judge a reading. `state`, `entries` and `receipts` are what's saved. A datagram goes from `main` through `requests`, `protocol` and `callers` to `commands` or `history`, and `replies` words the answer.
