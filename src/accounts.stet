@@ -61,15 +61,14 @@ pub fn Account.add_reading(edit self, date: Date, face: Face, movement: Movement
 }
 
 pub fn Account.add_estimate(edit self, estimate: Face, movement: Movement) {
+  claim succeeds == ((old @face).units_to(estimate, movement) is not none)
+
   // An estimate changes nothing that use is measured from.
   claim @face == old @face and @total == old @total and @carried == old @carried
 
-  // It's remembered, and so are those before it.
+  // A lower estimate doesn't hide a higher one.
   claim if succeeds {
-    every face: Face {
-      @is_below_an_estimate(face)
-        == (face.value < estimate.value or (old self).is_below_an_estimate(face))
-    }
+    @highest_estimate == max(estimate.value, (old @highest_estimate) else 0)
   }
 
   @estimated = @carried + @units_to(estimate, movement)
