@@ -52,7 +52,13 @@ pub fn Account.add_reading(edit self, date: Date, face: Face, movement: Movement
   }
 
   // The next reading starts from this one, so no unit is counted twice.
-  claim if succeeds { @face == face and @carried == 0 }
+  claim if succeeds {
+    @meter == old @meter and @face == face and @seen_on == date and @carried == 0
+  }
+
+  // The estimates are settled, so none is subtracted from a second bill or questions a later
+  // rollover.
+  claim if succeeds { @estimated is none and @highest_estimate is none }
 
   units = @units_to(face, movement)
   units_used = @carried + units
@@ -65,6 +71,12 @@ pub fn Account.add_estimate(edit self, estimate: Face, movement: Movement) {
 
   // An estimate changes nothing that use is measured from.
   claim @face == old @face and @total == old @total and @carried == old @carried
+  claim @meter == old @meter and @seen_on == old @seen_on
+
+  // Like use, it's counted from the last reading, and not added to an earlier estimate.
+  claim if (old @face).units_to(estimate, movement) is some(units) {
+    @estimated is some(estimated) and estimated == @carried + units
+  }
 
   // A lower estimate doesn't hide a higher one.
   claim if succeeds {
@@ -91,6 +103,12 @@ pub fn Account.replace_meter(edit self, date: Date, replacement: Replacement) {
       and @total == old @total + units
       and @face == replacement.new_face
   }
+
+  claim if succeeds { @meter == replacement.new_meter and @seen_on == date }
+
+  // Estimated units may have been billed, so they wait for the next reading. Estimated digits say
+  // nothing of the new meter.
+  claim if succeeds { @estimated == old @estimated and @highest_estimate is none }
 
   units = @units_to(replacement.last_face, replacement.movement)
   self = Account {
@@ -126,4 +144,23 @@ pub fn replacement_is_exact(
   carried = account.carried
   account.replace_meter(date, replacement)
   account.add_reading(date, face, movement) == carried + through_old + through_new
+}
+
+// ## The whole of an estimate
+
+// Never called. It states that if an estimate is billed, and the meter turns out to show just those
+// digits, then the customer neither owes nor is owed a unit.
+pub fn right_estimate_leaves_nothing_to_bill(
+  take account: Account,
+  date: Date,
+  face: Face,
+  movement: Movement,
+) -> Bool {
+  proved require account.face.units_to(face, movement) is not none
+
+  claim succeeds and result
+
+  account.add_estimate(face, movement)
+  billed = account.estimated
+  billed == account.add_reading(date, face, movement)
 }

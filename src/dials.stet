@@ -48,6 +48,9 @@ pub fn Face.units_to(self, later: Face, movement: Movement) -> Int? {
     (@value + units).floor_mod(full_turn(@dials)) == later.value and units.abs() < full_turn(@dials)
   }
 
+  // That leaves two answers for a lower face, and the movement decides between them.
+  claim if result is some(units) { (units < 0) == (movement is :backwards) }
+
   if later.dials != @dials { return none }
   difference = later.value - @value
   match movement {
