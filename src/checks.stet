@@ -42,6 +42,21 @@ pub data Doubt { sighting: Sighting, concern: Concern, suggestions: List<Suggest
 
 pub type Verdict = save(Reading) | read_again(Doubt)
 
+// Whether a face deserves no second look. The use has to be usual, and a rollover also has to be
+// of under half a turn, and not end below an estimate.
+pub spec fn is_ordinary(account: Account, expected: Expected, face: Face) -> Bool {
+  rise = face.value - account.face.value
+  turn = dials.full_turn(account.face.dials)
+  units = if rise < 0 { rise + turn } else { rise }
+  face.dials == account.face.dials
+    and expected / 2 - 2 <= units <= 2 * expected + 2
+    and (rise >= 0 or (2 * units < turn and face.value >= (account.highest_estimate else 0)))
+}
+
+spec fn has_ordinary_original(account: Account, expected: Expected, entered: Face) -> Bool {
+  any original in slips.undo(entered) { is_ordinary(account, expected, original.face) }
+}
+
 // `expected` is the use that's expected of this meter since it was last seen.
 pub fn judge(account: Account, expected: Expected, sighting: Sighting) -> Verdict {
   spec rise = sighting.face.value - account.face.value
@@ -52,7 +67,9 @@ pub fn judge(account: Account, expected: Expected, sighting: Sighting) -> Verdic
   // What's saved or asked about is what the reader entered.
   claim if succeeds {
     match result {
-      :save(reading) => reading.face == sighting.face and reading.entered == sighting.face
+      :save(reading) => reading.face == sighting.face
+        and reading.entered == sighting.face
+        and not reading.is_confirmed
       :read_again(doubt) => doubt.sighting == sighting
     }
   }
@@ -74,6 +91,42 @@ pub fn judge(account: Account, expected: Expected, sighting: Sighting) -> Verdic
 
   claim if succeeds and seasons.level(rise, expected) is :usual {
     result is :save(reading) and reading.movement is :forward and not reading.is_possible_leak
+  }
+
+  // That goes for a usual rollover too.
+  claim (succeeds and result is :save(reading) and not reading.is_possible_leak)
+    == is_ordinary(account, expected, sighting.face)
+
+  // **Leaks.** One is reported just when use is high but believable, and no slip explains it.
+  claim if succeeds {
+    (result is :save(reading) and reading.is_possible_leak)
+      == (2 * expected + 2 < rise <= 10 * expected + 20
+        and not has_ordinary_original(account, expected, sighting.face))
+  }
+
+  claim if succeeds and result is :save(reading) and rise >= 0 { reading.movement is :forward }
+
+  // **Second looks.** The reason that the reader is given is true.
+  claim if succeeds and result is :read_again(doubt) {
+    is_below_estimate = sighting.face.value < (account.highest_estimate else 0)
+    match doubt.concern {
+      :low => 0 <= rise < expected / 2 - 2
+      :high => rise > 2 * expected + 2
+      :below_last => rise < 0 and not is_below_estimate
+      :below_estimate => rise < 0 and is_below_estimate
+    }
+  }
+
+  // **Suggestions.** Each is one slip away, and would have been accepted if it had been entered.
+  claim if succeeds and result is :read_again(doubt) {
+    every suggestion in doubt.suggestions {
+      slips.undo(sighting.face).has(suggestion) and is_ordinary(account, expected, suggestion.face)
+    }
+  }
+
+  claim if succeeds and result is :read_again(doubt) {
+    doubt.suggestions.size <= 3
+      and (doubt.suggestions.size > 0) == has_ordinary_original(account, expected, sighting.face)
   }
 
   face = sighting.face

@@ -72,6 +72,8 @@ pub type Level = low | usual | high | extreme
 
 pub fn level(units: Int, expected: Expected) -> Level {
   claim (result is :usual) == (units >= 0 and expected / 2 - 2 <= units <= 2 * expected + 2)
+  claim (result is :high) == (2 * expected + 2 < units <= 10 * expected + 20)
+  claim (result is :extreme) == (units > 10 * expected + 20)
 
   if units < 0 or units < expected / 2 - spare_units { return :low }
   if units <= 2 * i128(expected) + spare_units { return :usual }
