@@ -166,12 +166,31 @@ pub fn confirm(
 ) -> Reading {
   spec rise = sighting.face.value - account.face.value
   spec turn = dials.full_turn(account.face.dials)
+  spec is_suggested = any suggestion in doubt.suggestions { suggestion.face == sighting.face }
 
   // **Corrections.** Only the reader who was asked can confirm, and the digits saved are theirs.
   claim if succeeds {
     sighting.reader == doubt.sighting.reader
       and result.face == sighting.face
       and result.entered == doubt.sighting.face
+  }
+
+  // It answers the question that was asked on that date, with the digits entered or suggested.
+  claim if succeeds {
+    sighting.date == doubt.sighting.date
+      and (sighting.face == doubt.sighting.face or is_suggested)
+      and result.is_confirmed
+  }
+
+  // **Movement.** What the reader states is what's saved. If they state nothing, lower digits pass
+  // only as a rollover that a READ of them would have passed.
+  claim if succeeds {
+    account.face.units_to(result.face, result.movement) is not none
+  }
+
+  claim if succeeds and stated is some(movement) { result.movement == movement }
+  claim if succeeds and stated is none and rise < 0 {
+    result.movement is :rollover and is_ordinary(account, expected, sighting.face)
   }
 
   // A reader can always stand by what they entered, if they say truly how the dials moved.
@@ -204,6 +223,25 @@ pub fn confirm(
   movement = stated else usual_advance(account, expected, face)?.movement else Movement.forward
   is_possible_leak = seasons.level(account.units_to(face, movement), expected) is :high | :extreme
   Reading { entered: asked.face, face, movement, is_possible_leak, is_confirmed: true }
+}
+
+// A reader who takes a suggestion is never refused, and never raises a leak by it. The dials are
+// taken to have moved just as if those digits had been entered in the first place.
+pub proof fn suggestions_can_be_confirmed(
+  account: Account,
+  expected: Expected,
+  entered: Sighting,
+  suggestion: Suggestion,
+) {
+  spec corrected = Sighting { ..entered, face: suggestion.face }
+
+  claim if judge(account, expected, entered) returns :read_again(doubt)
+      and doubt.suggestions.has(suggestion) {
+    confirm(account, expected, doubt, corrected, none) returns confirmed
+      and judge(account, expected, corrected) returns :save(direct)
+      and confirmed.movement == direct.movement
+      and not confirmed.is_possible_leak
+  }
 }
 
 fn Doubt.suggests(self, face: Face) -> Bool {
