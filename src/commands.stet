@@ -24,6 +24,8 @@ table role_for(command: Command) -> Role {
 
 // Returns the reply. `today` is the date in UTC.
 pub fn run(edit state: State, caller: Caller, today: Date, command: Command) -> Text {
+  claim if succeeds and (old state).is_valid() { state.is_valid() }
+
   caller.check_may_act_as(role_for(command))
 
   match command {
@@ -47,20 +49,29 @@ pub fn run(edit state: State, caller: Caller, today: Date, command: Command) -> 
 }
 
 // A report that has been matched to its property, and whose date may come next in the history.
-data Visit { property: PropertyId, account: Account, author: Text, date: Date, face: Face }
+data Visit {
+  property: PropertyId,
+  latest_id: EntryId,
+  latest: Entry,
+  author: Text,
+  date: Date,
+  face: Face,
+}
+
+spec fn Visit.is_current(self, state: State) -> Bool {
+  state.is_latest(@property, @latest_id)
+    and state.entry(@property, @latest_id) == @latest
+    and @latest.date <= @date
+}
 
 fn begin_visit(state: State, caller: Caller, today: Date, report: Report) -> Visit {
+  claim if succeeds { result.is_current(state) }
+
   property = state.property_served_by(report.meter)
-  latest = state.latest(property)
+  (latest_id, latest) = state.latest(property)
   check_not_future(report.date, today)
   if report.date < latest.date { fail Refusal.old_date }
-  Visit {
-    property,
-    account: latest.account,
-    author: caller.name,
-    date: report.date,
-    face: report.face,
-  }
+  Visit { property, latest_id, latest, author: caller.name, date: report.date, face: report.face }
 }
 
 // The town's date can be a day ahead of UTC.
@@ -68,15 +79,14 @@ fn check_not_future(date: Date, today: Date) {
   if time.days_between(today, date) > 1 { fail Refusal.future_date }
 }
 
-fn Visit.check_not_read(self, state: State) {
-  latest = state.latest(@property)
-  if latest.event is :reading(_, _) and latest.date == @date { fail Refusal.already_read }
+fn Visit.check_not_read(self) {
+  if @latest.event is :reading(_, _) and @latest.date == @date { fail Refusal.already_read }
 }
 
 fn Visit.sighting(self) -> Sighting { Sighting { reader: @author, date: @date, face: @face } }
 
 fn Visit.expected_use(self, state: State) -> seasons.Expected {
-  state.expected_use(@property, @account.seen_on, @date)
+  state.expected_use(@property, @latest.account.seen_on, @date)
 }
 
 fn save(edit state: State, visit: Visit, event: Event, account: Account) -> EntryId {
@@ -84,21 +94,29 @@ fn save(edit state: State, visit: Visit, event: Event, account: Account) -> Entr
 }
 
 fn save_reading(edit state: State, visit: Visit, reading: Reading) -> Saved {
-  var account = visit.account
+  proved require visit.is_current(state)
+
+  claim if succeeds and (old state).is_valid() { state.is_valid() }
+
+  var account = visit.latest.account
   units_used = account.add_reading(visit.date, reading.face, reading.movement)
   id = save(edit state, visit, :reading(reading, units_used), account)
-  Saved { id, reading, before: visit.account, units_used }
+  Saved { id, reading, before: visit.latest.account, units_used }
 }
 
 // ## The reader's commands
 
 fn check_reading(edit state: State, visit: Visit) -> Text {
-  visit.check_not_read(state)
-  dial_count = visit.account.face.dials
+  proved require visit.is_current(state)
+
+  claim if succeeds and (old state).is_valid() { state.is_valid() }
+
+  visit.check_not_read()
+  dial_count = visit.latest.account.face.dials
   if visit.face.dials != dial_count { return replies.wrong_length(visit.face, dial_count) }
 
   expected = visit.expected_use(state)
-  match checks.judge(visit.account, expected, visit.sighting()) {
+  match checks.judge(visit.latest.account, expected, visit.sighting()) {
     :save(reading) => replies.verdict(save_reading(edit state, visit, reading), expected)
     :read_again(doubt) => {
       state.doubts.put(visit.property, doubt)
@@ -108,15 +126,21 @@ fn check_reading(edit state: State, visit: Visit) -> Text {
 }
 
 fn confirm(edit state: State, visit: Visit, stated: Movement?) -> Text {
+  proved require visit.is_current(state)
+
+  claim if succeeds and (old state).is_valid() { state.is_valid() }
+
   doubt = state.doubts.get(visit.property) else fail Refusal.nothing_to_confirm
   expected = visit.expected_use(state)
-  reading = checks.confirm(visit.account, expected, doubt, visit.sighting(), stated)
+  reading = checks.confirm(visit.latest.account, expected, doubt, visit.sighting(), stated)
   replies.verdict(save_reading(edit state, visit, reading), expected)
 }
 
 // ## The office's commands
 
 fn install(edit state: State, caller: Caller, today: Date, installation: Installation) -> Text {
+  claim if succeeds and (old state).is_valid() { state.is_valid() }
+
   Installation { property, report, yearly_use } = installation
   check_not_future(report.date, today)
   state.add_property(property, yearly_use)
@@ -127,19 +151,31 @@ fn install(edit state: State, caller: Caller, today: Date, installation: Install
 }
 
 fn record(edit state: State, visit: Visit, movement: Movement) -> Text {
-  visit.check_not_read(state)
+  proved require visit.is_current(state)
+
+  claim if succeeds and (old state).is_valid() { state.is_valid() }
+
+  visit.check_not_read()
   replies.recorded(save_reading(edit state, visit, Reading.from_office(visit.face, movement)))
 }
 
 fn estimate(edit state: State, visit: Visit, movement: Movement) -> Text {
-  visit.check_not_read(state)
-  var account = visit.account
+  proved require visit.is_current(state)
+
+  claim if succeeds and (old state).is_valid() { state.is_valid() }
+
+  visit.check_not_read()
+  var account = visit.latest.account
   account.add_estimate(visit.face, movement)
   replies.added(save(edit state, visit, :estimate(visit.face), account))
 }
 
 fn replace_meter(edit state: State, visit: Visit, replacement: Replacement) -> Text {
-  var account = visit.account
+  proved require visit.is_current(state)
+
+  claim if succeeds and (old state).is_valid() { state.is_valid() }
+
+  var account = visit.latest.account
   account.replace_meter(visit.date, replacement)
   state.place_meter(replacement.new_meter, visit.property)
   replies.added(save(edit state, visit, :replaced(replacement.last_face), account))

@@ -1,4 +1,6 @@
 // The stored data, and the rules that every change to it has to follow.
+part invariants
+
 import time { Date }
 import server/saved_state
 import server/store
@@ -40,7 +42,8 @@ pub State is saved_state.Stored {
   fn rules(before: State, after: State, edit tx: saved_state.Tx) {
     is_unedited =
       after.history.all_changes(before.history, (_, was, now) => was is none or now is none)
-    tx.guard_rule("an entry is never edited", is_unedited)
+    kept_unedited = tx.keeps_rule("an entry is never edited", is_unedited)
+    proved require kept_unedited
 
     were_asked = after.history.all_changes(before.history, ((property, _), _, now) => {
       entry = now else return true
@@ -50,10 +53,15 @@ pub State is saved_state.Stored {
           == Sighting { reader: entry.author, date: entry.date, face: reading.entered }
     })
 
-    tx.guard_rule(
+    kept_were_asked = tx.keeps_rule(
       "entered digits are replaced only by the reader who was asked about them",
       were_asked,
     )
+    proved require kept_were_asked
+
+    if not tx.skips_proof {
+      proved require if before.is_valid() { after.is_valid() }
+    }
   }
 }
 
@@ -82,15 +90,25 @@ pub fn State.place_meter(edit self, meter: MeterNumber, property: PropertyId) {
 }
 
 fn State.has_meter(self, property: PropertyId, meter: MeterNumber) -> Bool {
-  @latest(property).account.meter == meter
+  (_, latest) = @latest(property)
+  latest.account.meter == meter
 }
 
 // ## History
 
-pub fn State.latest(self, property: PropertyId) -> Entry {
+pub fn State.latest(self, property: PropertyId) -> (EntryId, Entry) {
+  @find_latest(property) else panic("a property's history begins with its installation")
+}
+
+fn State.find_latest(self, property: PropertyId) -> (EntryId, Entry)? {
+  claim match result {
+    some((id, entry)) => @is_latest(property, id) and @entry(property, id) == entry
+    none => every id: EntryId { @entry(property, id) is none }
+  }
+
   var newest_first = @history.all().under(property).reversed()
-  row = newest_first.next() else panic("a property's history begins with its installation")
-  row.value()
+  row = try newest_first.next()
+  (row.key().1, row.value())
 }
 
 // Returns at most `count` entries, newest first.
@@ -107,6 +125,8 @@ pub fn State.entries_before(
 }
 
 pub fn State.append(edit self, property: PropertyId, entry: Entry) -> EntryId {
+  claim if (old self).is_valid() and (old self).may_come_next(property, entry) { @is_valid() }
+
   @entries_made += 1
   id = EntryId(@entries_made)
   @history.insert((property, id), entry)
@@ -116,14 +136,15 @@ pub fn State.append(edit self, property: PropertyId, entry: Entry) -> EntryId {
 
 // Undoes the property's latest entry, which has to be the one with this id.
 pub fn State.remove_latest(edit self, property: PropertyId, id: EntryId) {
-  newest = @entries_before(property, none, 2)
-  (latest_id, latest) = newest[0]
+  claim if succeeds and (old self).is_valid() { @is_valid() }
+
+  (latest_id, latest) = @find_latest(property) else fail Refusal.unknown_property
   if latest_id != id { fail Refusal.not_latest }
 
   @history.remove((property, id))
   @doubts.remove(property)
   @meters.remove(latest.account.meter)
-  match newest.get(1) {
+  match @find_latest(property) {
     some((_, previous)) => @place_meter(previous.account.meter, property)
     none => @properties.remove(property)
   }
