@@ -5,6 +5,7 @@ import ./callers { Caller, Role }
 import ./checks { Reading, Sighting }
 import ./dials { Face, Movement }
 import ./entries { Entry, EntryId, Event }
+import ./meaning
 import ./names { PropertyId }
 import ./protocol { Command, Installation, Report }
 import ./refusal { Refusal }
@@ -25,6 +26,23 @@ table role_for(command: Command) -> Role {
 // Returns the reply. `today` is the date in UTC.
 pub fn run(edit state: State, caller: Caller, today: Date, command: Command) -> Text {
   claim if succeeds and (old state).is_valid() { state.is_valid() }
+
+  // What's saved is what was sent, and no other entry is added, changed or lost.
+  claim if succeeds {
+    meaning.is_carried_out(command, caller.name, old state, state)
+  }
+
+  // **Estimates.** A rollover below one is saved only if the command says ROLLOVER.
+  claim if succeeds and not meaning.states_rollover(command) {
+    not meaning.charges_below_an_estimate(old state, state)
+  }
+
+  // A server that refused everything would meet those, so a valid READ has to get its verdict.
+  claim if command is :check(report)
+      and (old state).is_due_a_reading(report.meter, report.date)
+      and report.date.day_number() <= today.day_number() + 1 {
+    succeeds
+  }
 
   caller.check_may_act_as(role_for(command))
 
@@ -64,8 +82,14 @@ spec fn Visit.is_current(self, state: State) -> Bool {
     and @latest.date <= @date
 }
 
+spec fn Visit.report(self) -> Report {
+  Report { meter: @latest.account.meter, date: @date, face: @face }
+}
+
 fn begin_visit(state: State, caller: Caller, today: Date, report: Report) -> Visit {
-  claim if succeeds { result.is_current(state) }
+  claim if succeeds {
+    result.is_current(state) and result.report() == report and result.author == caller.name
+  }
 
   property = state.property_served_by(report.meter)
   (latest_id, latest) = state.latest(property)
@@ -94,10 +118,6 @@ fn save(edit state: State, visit: Visit, event: Event, account: Account) -> Entr
 }
 
 fn save_reading(edit state: State, visit: Visit, reading: Reading) -> Saved {
-  proved require visit.is_current(state)
-
-  claim if succeeds and (old state).is_valid() { state.is_valid() }
-
   var account = visit.latest.account
   units_used = account.add_reading(visit.date, reading.face, reading.movement)
   id = save(edit state, visit, :reading(reading, units_used), account)
@@ -110,6 +130,9 @@ fn check_reading(edit state: State, visit: Visit) -> Text {
   proved require visit.is_current(state)
 
   claim if succeeds and (old state).is_valid() { state.is_valid() }
+  claim if succeeds {
+    meaning.is_carried_out(:check(visit.report()), visit.author, old state, state)
+  }
 
   visit.check_not_read()
   dial_count = visit.latest.account.face.dials
@@ -129,6 +152,9 @@ fn confirm(edit state: State, visit: Visit, stated: Movement?) -> Text {
   proved require visit.is_current(state)
 
   claim if succeeds and (old state).is_valid() { state.is_valid() }
+  claim if succeeds {
+    meaning.is_carried_out(:confirm(visit.report(), stated), visit.author, old state, state)
+  }
 
   doubt = state.doubts.get(visit.property) else fail Refusal.nothing_to_confirm
   expected = visit.expected_use(state)
@@ -140,6 +166,9 @@ fn confirm(edit state: State, visit: Visit, stated: Movement?) -> Text {
 
 fn install(edit state: State, caller: Caller, today: Date, installation: Installation) -> Text {
   claim if succeeds and (old state).is_valid() { state.is_valid() }
+  claim if succeeds {
+    meaning.is_carried_out(:install(installation), caller.name, old state, state)
+  }
 
   Installation { property, report, yearly_use } = installation
   check_not_future(report.date, today)
@@ -154,6 +183,9 @@ fn record(edit state: State, visit: Visit, movement: Movement) -> Text {
   proved require visit.is_current(state)
 
   claim if succeeds and (old state).is_valid() { state.is_valid() }
+  claim if succeeds {
+    meaning.is_carried_out(:record(visit.report(), movement), visit.author, old state, state)
+  }
 
   visit.check_not_read()
   replies.recorded(save_reading(edit state, visit, Reading.from_office(visit.face, movement)))
@@ -163,6 +195,9 @@ fn estimate(edit state: State, visit: Visit, movement: Movement) -> Text {
   proved require visit.is_current(state)
 
   claim if succeeds and (old state).is_valid() { state.is_valid() }
+  claim if succeeds {
+    meaning.is_carried_out(:estimate(visit.report(), movement), visit.author, old state, state)
+  }
 
   visit.check_not_read()
   var account = visit.latest.account
@@ -171,9 +206,19 @@ fn estimate(edit state: State, visit: Visit, movement: Movement) -> Text {
 }
 
 fn replace_meter(edit state: State, visit: Visit, replacement: Replacement) -> Text {
-  proved require visit.is_current(state)
+  spec command = Command.replace(
+    visit.report(),
+    replacement.movement,
+    replacement.new_meter,
+    replacement.new_face,
+  )
+
+  proved require visit.is_current(state) and replacement.last_face == visit.face
 
   claim if succeeds and (old state).is_valid() { state.is_valid() }
+  claim if succeeds {
+    meaning.is_carried_out(command, visit.author, old state, state)
+  }
 
   var account = visit.latest.account
   account.replace_meter(visit.date, replacement)

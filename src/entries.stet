@@ -38,6 +38,7 @@ pub fn Entry.follows(self, previous: Entry?) -> Bool {
   earlier.date <= @date and match @event {
     :installed => false
     :reading(reading, units_used) => turns_by(was.face, units, reading.face)
+      and (reading.face.value >= was.face.value) == (reading.movement is :forward)
       and (units < 0) == (reading.movement is :backwards)
       and units_used == was.carried + units
       and now.meter == was.meter

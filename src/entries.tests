@@ -1,5 +1,6 @@
 // Every saved history is proved to pass `Entry.follows`, so these check that it refuses bad ones.
 import ./accounts { Replacement }
+import ./dials { Movement }
 import ./samples { account_at, day, shown }
 
 // An installation, an estimate, a replacement after a rollover, and a reading of 20 + 7 units.
@@ -29,8 +30,8 @@ fn entry_on(date: Str, event: Event, account: Account) -> Entry {
   Entry { date: day(date), author: "office", event, account }
 }
 
-fn read_as(digits: Str, units_used: Int) -> Event {
-  :reading(Reading.from_office(shown(digits), :forward), units_used)
+fn read_as(digits: Str, units_used: Int, movement: Movement = :forward) -> Event {
+  :reading(Reading.from_office(shown(digits), movement), units_used)
 }
 
 test "an entry follows the one before it, and no other" {
@@ -53,6 +54,8 @@ test "an entry can't have digits or units that its account doesn't bear out" {
     (3, read_as("507", 28)),
     (3, read_as("507", 7)),
     (3, read_as("507", 1027)),
+    (3, read_as("507", 27, :rollover)),
+    (3, read_as("507", 27, :backwards)),
   )
   expect not Entry { ..history[at], event }.follows(history[at - 1])
 }

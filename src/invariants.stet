@@ -46,6 +46,17 @@ spec fn State.may_come_next(self, property: PropertyId, entry: Entry) -> Bool {
   }
 }
 
+// Whether the meter is in service, at a property whose history ends before that date.
+pub spec fn State.is_due_a_reading(self, meter: MeterNumber, date: Date) -> Bool {
+  property = @meters.row(meter)?.property else return false
+  any id: EntryId {
+    @is_latest(property, id)
+      and @entry(property, id) is some(latest)
+      and latest.account.meter == meter
+      and latest.date < date
+  }
+}
+
 // ## Positions in a history
 
 pub spec fn State.entry(self, property: PropertyId, id: EntryId) -> Entry? {
@@ -67,5 +78,28 @@ spec fn State.has_none_before(self, property: PropertyId, id: EntryId) -> Bool {
 spec fn State.are_adjacent(self, property: PropertyId, earlier: EntryId, later: EntryId) -> Bool {
   earlier < later and every id: EntryId {
     if earlier < id < later { @entry(property, id) is none }
+  }
+}
+
+// ## Changes to the histories
+
+pub spec fn State.has_same_entries(self, before: State) -> Bool {
+  every property: PropertyId, id: EntryId { @entry(property, id) == before.entry(property, id) }
+}
+
+pub spec fn State.differs_only_at(self, before: State, property: PropertyId, id: EntryId) -> Bool {
+  every other: PropertyId, other_id: EntryId {
+    (other == property and other_id == id)
+      or @entry(other, other_id) == before.entry(other, other_id)
+  }
+}
+
+// The entry that this property has gained, if no history has changed in any other way.
+pub spec fn State.only_addition(self, before: State, property: PropertyId) -> Entry? {
+  id = EntryId(@entries_made)
+  if before.entry(property, id) is none and @differs_only_at(before, property, id) {
+    @entry(property, id)
+  } else {
+    none
   }
 }

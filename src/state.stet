@@ -126,6 +126,7 @@ pub fn State.entries_before(
 
 pub fn State.append(edit self, property: PropertyId, entry: Entry) -> EntryId {
   claim if (old self).is_valid() and (old self).may_come_next(property, entry) { @is_valid() }
+  claim @only_addition(old self, property) == entry
 
   @entries_made += 1
   id = EntryId(@entries_made)
@@ -137,6 +138,11 @@ pub fn State.append(edit self, property: PropertyId, entry: Entry) -> EntryId {
 // Undoes the property's latest entry, which has to be the one with this id.
 pub fn State.remove_latest(edit self, property: PropertyId, id: EntryId) {
   claim if succeeds and (old self).is_valid() { @is_valid() }
+  claim if succeeds {
+    (old self).is_latest(property, id)
+      and @entry(property, id) is none
+      and @differs_only_at(old self, property, id)
+  }
 
   (latest_id, latest) = @find_latest(property) else fail Refusal.unknown_property
   if latest_id != id { fail Refusal.not_latest }

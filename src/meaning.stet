@@ -1,0 +1,109 @@
+// What each command should do to the saved histories, for the claims of `commands.run`. None of
+// this runs.
+import ./accounts { Account }
+import ./checks { Reading }
+import ./dials { Movement }
+import ./entries { Entry, EntryId }
+import ./names { PropertyId }
+import ./protocol { Command, Report }
+import ./state { State }
+
+pub spec fn is_carried_out(command: Command, author: Str, before: State, after: State) -> Bool {
+  match command {
+    :install(installation) => after.only_addition(before, installation.property) is some(entry)
+      and entry.event is :installed
+      and entry.author == author
+      and is_about(installation.report, entry.account, entry)
+      and entry.account.face == installation.report.face
+    :void(property, id) => before.is_latest(property, id)
+      and after.entry(property, id) is none
+      and after.differs_only_at(before, property, id)
+    :check(_) => after.has_same_entries(before) or adds_one_entry(command, author, before, after)
+    :confirm(_, _) | :record(_, _) | :estimate(_, _) | :replace(_, _, _, _) =>
+      adds_one_entry(command, author, before, after)
+  }
+}
+
+spec fn adds_one_entry(command: Command, author: Str, before: State, after: State) -> Bool {
+  any property: PropertyId, id: EntryId {
+    before.is_latest(property, id)
+      and before.entry(property, id) is some(latest)
+      and after.only_addition(before, property) is some(entry)
+      and entry.author == author
+      and entry.follows(latest)
+      and is_as_sent(command, latest.account, entry)
+  }
+}
+
+// Whether the entry has the command's own meter, date, digits and movement. `was` is the account
+// that it was added to.
+spec fn is_as_sent(command: Command, was: Account, entry: Entry) -> Bool {
+  now = entry.account
+  match (command, entry.event) {
+    (:check(report), :reading(reading, _)) => is_about(report, was, entry)
+      and reading.face == report.face
+      and not reading.is_confirmed
+      and moved_as_stated(was, reading, none)
+    (:confirm(report, stated), :reading(reading, _)) => is_about(report, was, entry)
+      and reading.face == report.face
+      and reading.is_confirmed
+      and moved_as_stated(was, reading, stated)
+    (:record(report, movement), :reading(reading, _)) => is_about(report, was, entry)
+      and reading.face == report.face
+      and not reading.is_confirmed
+      and moved_as_stated(was, reading, movement)
+    (:estimate(report, movement), :estimate(face)) => is_about(report, was, entry)
+      and face == report.face
+      and was.face.units_to(face, movement) is some(units)
+      and now.estimated is some(estimated)
+      and estimated == was.carried + units
+    (:replace(report, movement, new_meter, new_face), :replaced(last_face)) => is_about(
+      report, was, entry,
+    )
+      and last_face == report.face
+      and was.face.units_to(last_face, movement) is some(units)
+      and now.total == was.total + units
+      and now.meter == new_meter
+      and now.face == new_face
+    else => false
+  }
+}
+
+spec fn is_about(report: Report, account: Account, entry: Entry) -> Bool {
+  account.meter == report.meter and entry.date == report.date
+}
+
+spec fn moved_as_stated(was: Account, reading: Reading, stated: Movement?) -> Bool {
+  if stated is some(movement) { return reading.movement == movement }
+  if reading.face.value >= was.face.value { return reading.movement is :forward }
+  reading.movement is :rollover and reading.face.value >= (was.highest_estimate else 0)
+}
+
+// ## The harm that an assumed rollover would do
+
+// Whether a customer is charged for water although their meter shows less than both its last
+// sighting and an estimate. This goes by the units, whatever an entry calls its movement.
+pub spec fn charges_below_an_estimate(before: State, after: State) -> Bool {
+  any property: PropertyId, last: EntryId, id: EntryId {
+    before.is_latest(property, last)
+      and before.entry(property, last) is some(latest)
+      and before.entry(property, id) is none
+      and after.entry(property, id) is some(entry)
+      and is_below_both(latest.account, entry)
+      and entry.account.total >= latest.account.total
+  }
+}
+
+spec fn is_below_both(was: Account, entry: Entry) -> Bool {
+  seen = match entry.event {
+    :reading(reading, _) => reading.face
+    :replaced(last_face) => last_face
+    :installed | :estimate(_) => return false
+  }
+
+  seen.value < was.face.value and seen.value < (was.highest_estimate else 0)
+}
+
+pub spec fn states_rollover(command: Command) -> Bool {
+  command is :confirm(_, some(:rollover)) | :record(_, :rollover) | :replace(_, :rollover, _, _)
+}
