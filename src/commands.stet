@@ -44,6 +44,10 @@ pub fn run(edit state: State, caller: Caller, today: Date, command: Command) -> 
     succeeds
   }
 
+  claim if caller.role is :reader and command is not :check(_) | :confirm(_, _) {
+    fails Refusal.office_only
+  }
+
   caller.check_may_act_as(role_for(command))
 
   match command {

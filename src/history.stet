@@ -2,12 +2,16 @@
 import ./callers { Caller }
 import ./entries { Entry, EntryId }
 import ./names { PropertyId }
+import ./refusal { Refusal }
 import ./state { State }
 
 // A page has to fit in one packet, since a datagram is lost if any of its fragments is.
 const page_size = 6
 
 pub fn page(state: State, caller: Caller, property: PropertyId, before: EntryId?) -> Text {
+  // A reader gets the same refusal, whatever the records hold.
+  claim if caller.role is :reader { fails Refusal.office_only }
+
   caller.check_may_act_as(:office)
   found = state.entries_before(property, before, page_size + 1)
   var reply = "OK"

@@ -11,8 +11,13 @@ import server/config
 import server/saved_state
 import server/saved_state_disk
 import ./callers { Staff }
+import ./commands
 import ./requests
-import ./state { database }
+import ./state { database, State }
+
+// So the claims of `commands.run` cover every change to a history.
+claim never uses State.append except [commands.run]
+claim never uses State.remove_latest except [commands.run]
 
 const max_request_size = 1_200  // A longer datagram is dropped.
 

@@ -43,6 +43,26 @@ test "a request needs a listed token that's long enough, and the right role" {
   })
 }
 
+test "nobody can tell from a refusal what they aren't allowed to see" {
+  with_server(() => {
+    if each(true, false) {
+      expect ask("office", 1, install) == "OK entry=1"
+      expect ask("ann", 1, reading) == accepted
+    }
+
+    // These have the same id as the requests above, whose replies are remembered.
+    for body in [install, "HISTORY elm-1", "VOID elm-1 2", "RECORD M1 2020-01-31 1234"] {
+      expect ask("stranger", 1, body) == "ERROR denied"
+      expect ask("bob", 1, body) == "ERROR office-only"
+    }
+
+    token = token_of("ann")
+    for guess in [token.trim_suffix("f"), "{token}0", token.upper_ascii(), "ann:{token}"] {
+      expect send("stranger", "WM1 1 {guess} {reading}") == "1 ERROR denied"
+    }
+  })
+}
+
 test "a property survives a power failure" {
   with_server(() => {
     expect ask("office", 1, install) == "OK entry=1"

@@ -30,6 +30,12 @@ pub fn answer(staff: Staff, datagram: [u8]) -> Text? {
 }
 
 fn carry_out(staff: Staff, envelope: Envelope) -> Text {
+  // A stranger gets the same refusal, whatever they ask and whatever the records hold.
+  claim if not Staff.identify returned some(_) { fails Refusal.denied }
+  claim before Staff.identify(_, token) { token == envelope.token }
+  claim before commands.run(_, sender, _, _) { Staff.identify returned some(sender) }
+  claim before history.page(_, sender, _, _) { Staff.identify returned some(sender) }
+
   caller = staff.identify(envelope.token) else fail Refusal.denied
   match protocol.parse(envelope.body) {
     :command(command) => write(caller, envelope, command)
