@@ -25,4 +25,5 @@
 - High use is read again before it's called a leak if one slip would explain it, or if it's over ten times the expected use plus 20 units.
 - A property has one open `READ-AGAIN`. A later one replaces it, unless that's for `wrong-length`, and any change to the property's history ends it.
 - A replaced meter may keep its number, or go back into service at another property.
+- On the date that a new meter takes over an old one's number, digits that were already reported that day for the old one get `meter-replaced`, unless they're also the new one's last digits.
 - A voided entry is gone, and its number isn't used again. Voiding an installation removes the property.

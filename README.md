@@ -92,7 +92,7 @@ To confirm digits that are below the last reading, and weren't suggested, add `R
 |-|-|
 | `denied`, `office-only` | The token is unknown, or is a reader's. The office may use every command. |
 | `bad-request`, `bad-name`, `bad-date`, `bad-digits`, `bad-number` | That part is malformed. |
-| `unknown-meter`, `meter-replaced`, `unknown-property` | There's no such meter in service, or no such property. |
+| `unknown-meter`, `meter-replaced`, `unknown-property` | There's no such meter in service, or no such property. If a new meter kept the number, `meter-replaced` means that these digits are the old one's, sent again. |
 | `property-exists`, `meter-in-use` | The property is installed already, or the meter serves another. |
 | `old-date`, `future-date`, `already-read` | The date is before the latest entry, is after tomorrow in UTC, or has just had a reading. |
 | `wrong-length` | There isn't one digit for each dial. |

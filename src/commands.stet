@@ -99,7 +99,16 @@ fn begin_visit(state: State, caller: Caller, today: Date, report: Report) -> Vis
   (latest_id, latest) = state.latest(property)
   check_not_future(report.date, today)
   if report.date < latest.date { fail Refusal.old_date }
+  if is_late_copy(state, property, latest, report) { fail Refusal.meter_replaced }
   Visit { property, latest_id, latest, author: caller.name, date: report.date, face: report.face }
+}
+
+// If a new meter keeps the old one's number, then on that date only the digits tell them apart. A
+// request that's sent again after its receipt has gone would bill the old digits on the new meter.
+fn is_late_copy(state: State, property: PropertyId, latest: Entry, report: Report) -> Bool {
+  if report.date != latest.date or report.face == latest.account.face { return false }
+  recent = state.entries_back_to(property, report.date)
+  entries.were_on_a_removed_meter(recent, report.meter, report.face)
 }
 
 // The town's date can be a day ahead of UTC.

@@ -225,6 +225,33 @@ test "a replaced meter may keep its number, or go back into service elsewhere" {
   expect state.ask("ann", "READ M1 2020-01-31 0020").contains(" use=27 ")
 }
 
+test "the old meter's digits aren't taken for those of a new one with its number" {
+  guess = "ESTIMATE M1 2020-01-31 1230"
+  var state = installed_at("1200", then: [guess])
+  expect state.ask("ann", "READ M1 2020-01-31 1324").starts_with("READ-AGAIN")
+  expect state.ask("ann", "CONFIRM M1 2020-01-31 1234").starts_with("ACCEPT")
+  replacement = "REPLACE M1 2020-01-31 1235 M1 0000"
+  expect state.ask("office", replacement) == "OK entry=4"
+  if each(false, true) {
+    expect state.ask("office", "ESTIMATE M1 2020-01-31 0001") == "OK entry=5"
+  }
+
+  for body in [replacement, guess, "RECORD M1 2020-01-31 1234", "READ M1 2020-01-31 1324"] {
+    expect state.ask("office", body) == "ERROR meter-replaced"
+  }
+
+  // The new meter can still be read, and replaced in its turn.
+  expect state.ask("ann", "READ M1 2020-01-31 0001").contains(" use=2 carried=1 ")
+  expect state.ask("office", "REPLACE M1 2020-01-31 0001 M1 0000").starts_with("OK")
+  expect state.ask("office", "REPLACE M1 2023-01-31 1235 M1 0000").starts_with("OK")
+}
+
+test "a new meter may show the old one's digits, if it was set to them or has its own number" {
+  (meter, first) = each(("M1", "0001"), ("M2", "0000"))
+  var state = installed_at("0000", then: ["REPLACE M1 2020-01-02 0001 {meter} {first}"])
+  expect state.ask("ann", "READ {meter} 2020-01-02 0001").starts_with("ACCEPT")
+}
+
 // ## HISTORY
 
 test "the history lists a property's own entries, newest first, in pages" {

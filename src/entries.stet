@@ -3,6 +3,7 @@ import time { Date }
 import ./accounts { Account }
 import ./checks { Reading }
 import ./dials { Face }
+import ./names { MeterNumber }
 import ./seasons { Period }
 
 // Entries are numbered from 1 across all properties, and no number is used twice.
@@ -70,6 +71,27 @@ fn turns_by(from: Face, units: i128, to: Face) -> Bool {
   rise = to.value - from.value
   from.dials == to.dials
     and (units == rise or (rise < 0 and units == rise + dials.full_turn(from.dials)))
+}
+
+// ## Late copies
+
+// Whether these digits were reported for a meter of this number that has since been taken out.
+// `recent` comes oldest first, and its first entry only says which meter was in service.
+pub fn were_on_a_removed_meter(recent: [Entry], meter: MeterNumber, face: Face) -> Bool {
+  last_removal = recent.find_last_where(entry => entry.event is :replaced(_)) else return false
+  for at in 0..last_removal {
+    if recent[at].account.meter == meter and recent[at + 1].event.reports(face) { return true }
+  }
+
+  false
+}
+
+fn Event.reports(self, face: Face) -> Bool {
+  match self {
+    :installed => false
+    :reading(reading, _) => face == reading.face or face == reading.entered
+    :estimate(reported) | :replaced(reported) => face == reported
+  }
 }
 
 // ## Seasons

@@ -87,6 +87,21 @@ test "a repeated request gets its first reply, even after a restart" {
   })
 }
 
+test "a replacement that's repeated after its reply is forgotten still counts once" {
+  with_server(() => {
+    replacement = "REPLACE M1 2020-01-21 1220 M1 0000"
+    expect ask("office", 1, install) == "OK entry=1"
+    expect ask("office", 2, replacement) == "OK entry=2"
+
+    scenarios.move_clock(25h)
+    expect ask("office", 3, install) == "ERROR property-exists"  // Any write clears old replies.
+    late_reply = ask("office", 2, replacement)
+    expect ask("ann", 1, "READ M1 2020-01-31 0010")
+      == "ACCEPT usual entry=3 digits=0010 use=30 carried=20 expected=30"
+    expect late_reply == "ERROR meter-replaced"
+  })
+}
+
 test "copies of a request that arrive together count once" {
   with_server(() => {
     expect ask("office", 1, install) == "OK entry=1"

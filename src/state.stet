@@ -124,6 +124,18 @@ pub fn State.entries_before(
   rows.map((((_, id), entry)) => (id, entry))
 }
 
+// Returns the last entry before that date, if there is one, and all that come after it.
+pub fn State.entries_back_to(self, property: PropertyId, date: Date) -> List<Entry> {
+  var recent = List<Entry>()
+  for row in @history.all().under(property).reversed() {
+    entry = row.value()
+    recent.push(entry)
+    if entry.date < date { break }
+  }
+
+  recent.reversed()
+}
+
 pub fn State.append(edit self, property: PropertyId, entry: Entry) -> EntryId {
   claim if (old self).is_valid() and (old self).may_come_next(property, entry) { @is_valid() }
   claim @only_addition(old self, property) == entry
