@@ -1,23 +1,6 @@
-import ./history
-import ./samples { day }
+import ./samples
 
-// Handles a request as requests.stet does, but without a disk. A refused request's draft is
-// discarded.
-fn State.ask(edit self, name: Str, body: Str) -> Text {
-  caller = Caller { name, role: if name == "office" { :office } else { :reader } }
-  var draft = copy self
-  reply = draft.carry_out(caller, body) catch refusal { return replies.refused(refusal) }
-
-  self = draft
-  reply
-}
-
-fn State.carry_out(edit self, caller: Caller, body: Str) -> Text {
-  match protocol.parse(body) {
-    :command(command) => run(edit self, caller, day("2040-01-01"), command)
-    :history(property, before) => history.page(self, caller, property, before)
-  }
-}
+fn State.ask(edit self, name: Str, body: Str) -> Text { samples.ask(edit self, name, body) }
 
 // A property that's expected to use a unit a day, which makes 30 by 2020-01-31.
 fn installed_at(digits: Str, then: [Str] = []) -> State {
@@ -314,68 +297,4 @@ test "a question lapses when the entry behind it is voided" {
   expect state.ask("office", "VOID elm-1 1") == "OK"
   expect state.ask("office", "INSTALL elm-1 M1 2020-01-01 1300 365") == "OK entry=2"
   expect state.ask("ann", "CONFIRM M1 2020-01-31 1234") == "ERROR nothing-to-confirm"
-}
-
-// ## Against real water
-
-type Units = Int where 0 <= it <= 120
-type Start = Int where 0 <= it <= 999
-type Step = read(Units) | mistype(Units) | estimate(Units) | replace(Units, Start) | void(Units)
-
-// A three-dial meter, and the water that has gone through the property since its last reading.
-type House { count: Int, last_seen: Int, unbilled: Int = 0 }
-
-fn digits_at(count: Int) -> Text { (count % 1000).zero_pad(3) }
-
-// Returns what the meter then shows.
-fn House.use_water(edit self, units: Int) -> Text {
-  @count += units
-  @unbilled += units
-  digits_at(@count)
-}
-
-fn House.word_for(self, count: Int) -> Str {
-  if count / 1000 > @last_seen / 1000 { "ROLLOVER" } else { "" }
-}
-
-test "each reading comes to the water that was really used" (start: Start, steps: List<Step>) {
-  var state = installed_at(digits_at(start)), house = House { count: start, last_seen: start }
-  for at, step in steps {
-    date = day("2020-01-01").plus_days(7 * (at + 1)) else panic("that's too many steps")
-    match step {
-      :read(units) | :mistype(units) => {
-        digits = house.use_water(units)
-        if step is :mistype(_) {
-          first_try = state.ask("ann", "READ M1 {date} {digits[1..2]}{digits[..1]}{digits[2..]}")
-          state.void_if_saved(first_try)
-        }
-
-        var reply = state.ask("ann", "READ M1 {date} {digits}")
-        if reply.starts_with("READ-AGAIN") {
-          reply = state.ask("ann", "CONFIRM M1 {date} {digits} {house.word_for(house.count)}")
-        }
-
-        expect reply.contains(" digits={digits} use={house.unbilled} ")
-        house = House { count: house.count, last_seen: house.count }
-      }
-      :estimate(units) | :void(units) => {
-        guess = house.count + units
-        reply = state.ask("office", "ESTIMATE M1 {date} {digits_at(guess)} {house.word_for(guess)}")
-        expect reply.starts_with("OK")
-        if step is :void(_) { state.void_if_saved(reply) }
-      }
-      :replace(units, first) => {
-        last = house.use_water(units)
-        body = "REPLACE M1 {date} {last} M1 {digits_at(first)} {house.word_for(house.count)}"
-        expect state.ask("office", body).starts_with("OK")
-        house = House { count: first, last_seen: first, unbilled: house.unbilled }
-      }
-    }
-  }
-}
-
-fn State.void_if_saved(edit self, reply: Str) {
-  for id in reply.words().filter_map(word => word.strip_prefix("entry=")) {
-    expect @ask("office", "VOID elm-1 {id}") == "OK"
-  }
 }

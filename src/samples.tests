@@ -1,10 +1,34 @@
 // Shorthands for the other tests.
 import time { Date }
 import ./accounts { Account }
+import ./callers { Caller }
+import ./commands
 import ./dials { Face }
+import ./history
+import ./protocol
+import ./replies
+import ./state { State }
 
 pub fn shown(digits: Str) -> Face { Face.parse(digits) else panic("those aren't digits") }
 
 pub fn day(text: Str) -> Date { Date.parse(text) else panic("that isn't a date") }
 
 pub fn account_at(digits: Str) -> Account { Account("M1", shown(digits), day("2020-01-01")) }
+
+// Handles a request as requests.stet does, but without a disk. A refused request's draft is
+// discarded.
+pub fn ask(edit state: State, name: Str, body: Str) -> Text {
+  caller = Caller { name, role: if name == "office" { :office } else { :reader } }
+  var draft = copy state
+  reply = carry_out(edit draft, caller, body) catch refusal { return replies.refused(refusal) }
+
+  state = draft
+  reply
+}
+
+fn carry_out(edit state: State, caller: Caller, body: Str) -> Text {
+  match protocol.parse(body) {
+    :command(command) => commands.run(edit state, caller, day("2040-01-01"), command)
+    :history(property, before) => history.page(state, caller, property, before)
+  }
+}

@@ -1,0 +1,234 @@
+// Sends generated requests about two houses, and compares each reply with the water that really
+// flowed. The model's counts never roll over, and it uses none of the server's arithmetic.
+import time { Date }
+import ./samples { day }
+import ./state { State }
+
+// Fewer than none means that the meter stands lower than was recorded.
+type Units = Int where -20 <= it <= 120
+type Address = elm | oak
+type Typo = swap_last_two | swap_first_two | misread_hundreds | start_late
+
+// Few numbers are used, so that they're often kept or taken. A meter starts close to rolling over.
+data Meter { number: Int, dials: Int, until_zero: Int }
+  where 1 <= number <= 3 and 3 <= dials <= 12 and 1 <= until_zero <= 1000
+
+type Step =
+  | read(Units)
+  | mistype(Units, Typo)
+  | record(Units)
+  | estimate(Units)
+  | replace(Units, Meter)
+  | void
+
+// A step a week. Any more would reach the future, which the server refuses.
+type Weeks = List<(Address, Step)> where it.size <= 1040
+
+// How a house stood after one of its entries.
+data Standing {
+  entry: Int = 0,
+  meter: Meter,
+  count: Int,                // What the meter had counted when it was last seen.
+  unbilled: Int = 0,         // What replaced meters have measured since the last reading.
+  estimated: Int? = none,    // The units since the last reading, by the latest estimate.
+  guesses: List<Text> = [],  // The digits estimated since the meter was last seen.
+  billed: Int? = none,       // This entry's use, if it's a reading.
+}
+
+fn Meter.first_count(self) -> Int { 10.pow(@dials) - @until_zero }
+fn Meter.shows(self, count: Int) -> Text { (count % 10.pow(@dials)).zero_pad(@dials) }
+
+// Dials don't go back past zero.
+fn Standing.count_after(self, units: Units) -> Int {
+  @count + max(units, -(@count % 10.pow(@meter.dials)))
+}
+
+fn Standing.word_for(self, count: Int) -> Str {
+  turn = 10.pow(@meter.dials)
+  if count < @count { "BACKWARDS" } else if count / turn > @count / turn { "ROLLOVER" } else { "" }
+}
+
+type Town {
+  server: State = State.new(),
+  date: Date,
+  entries_made: Int = 0,
+  houses: Map<Address, List<Standing>> = Map(),
+}
+
+fn Town.ask(edit self, name: Str, body: Str) -> Text { samples.ask(edit @server, name, body) }
+
+fn Town.standing(self, address: Address) -> Standing {
+  @houses.get(address)?.last() else panic("an installation is never voided")
+}
+
+fn Town.is_taken(self, meter: Meter, address: Address) -> Bool {
+  Address.all.any(other => other != address and @standing(other).meter.number == meter.number)
+}
+
+fn field(reply: Str, name: Str) -> Int? {
+  reply.words().filter_map(word => word.strip_prefix("{name}=")).first()?.to_int()
+}
+
+fn Town.expect_saved(edit self, address: Address, reply: Str, standing: Standing) {
+  @entries_made += 1
+  expect field(reply, "entry") == @entries_made
+  @houses.get_or_insert(address, []).push(Standing { ..standing, entry: @entries_made })
+}
+
+fn Town.expect_billed(edit self, address: Address, reply: Str, count: Int) {
+  was = @standing(address)
+  billed = was.unbilled + count - was.count
+  expect reply.contains(" digits={was.meter.shows(count)} ") and field(reply, "use") == billed
+  expect (field(reply, "carried") else 0) == was.unbilled
+  expect field(reply, "estimated") == was.estimated
+  @expect_saved(address, reply, Standing { meter: was.meter, count, billed })
+}
+
+// ## The steps
+
+fn Town.install(edit self, address: Address, meter: Meter) {
+  count = meter.first_count()
+  reply = @ask("office", "INSTALL {address.name} M{meter.number} {@date} {meter.shows(count)} 365")
+  @expect_saved(address, reply, Standing { meter, count })
+}
+
+fn Town.read(edit self, address: Address, units: Units) {
+  was = @standing(address)
+  count = was.count_after(units)
+  digits = was.meter.shows(count)
+  report = "M{was.meter.number} {@date} {digits}"
+  word = was.word_for(count)
+
+  var reply = @ask("ann", "READ {report}")
+  if word == "BACKWARDS" or (word == "ROLLOVER" and was.guesses.any(guess => digits < guess)) {
+    expect reply.starts_with("READ-AGAIN below-")
+    expect @ask("ann", "CONFIRM {report}") == "ERROR movement-needed"
+  }
+
+  if reply.starts_with("READ-AGAIN") { reply = @ask("ann", "CONFIRM {report} {word}") }
+  @expect_billed(address, reply, count)
+}
+
+fn Typo.make(self, digits: Str) -> Text {
+  var typed = copy digits.bytes
+  last = typed.size - 1
+  match self {
+    :swap_last_two => typed.swap(last - 1, last)
+    :swap_first_two => typed.swap(0, 1)
+    :misread_hundreds => typed[last - 2] = if typed[last - 2] == '9' {
+      '0'
+    } else {
+      typed[last - 2] + 1
+    }
+    :start_late => typed = typed[1..] + ['5']
+  }
+
+  typed.utf8_lossy()
+}
+
+fn Town.mistype(edit self, address: Address, units: Units, typo: Typo) {
+  was = @standing(address)
+  count = was.count_after(units)
+  digits = was.meter.shows(count)
+  visit = "M{was.meter.number} {@date}"
+
+  first_try = @ask("ann", "READ {visit} {typo.make(digits)}")
+  if first_try.contains(" suggest={digits}:") {
+    expect @ask("bob", "CONFIRM {visit} {digits}") == "ERROR nothing-to-confirm"
+    reply = @ask("ann", "CONFIRM {visit} {digits}")
+    expect reply.starts_with("ACCEPT corrected ")
+    return @expect_billed(address, reply, count)
+  }
+
+  if not first_try.starts_with("READ-AGAIN") {
+    expect first_try.contains(" digits={typo.make(digits)} ")
+    @expect_saved(address, first_try, was)
+    @void(address)
+  }
+
+  @read(address, units)
+}
+
+fn Town.record(edit self, address: Address, units: Units) {
+  was = @standing(address)
+  count = was.count_after(units)
+  body = "RECORD M{was.meter.number} {@date} {was.meter.shows(count)} {was.word_for(count)}"
+  reply = @ask("office", body)
+  @expect_billed(address, reply, count)
+}
+
+fn Town.estimate(edit self, address: Address, units: Units) {
+  was = @standing(address)
+  count = was.count_after(units)
+  digits = was.meter.shows(count)
+  reply = @ask("office", "ESTIMATE M{was.meter.number} {@date} {digits} {was.word_for(count)}")
+  estimated = was.unbilled + count - was.count
+  @expect_saved(address, reply, Standing {
+    ..was,
+    estimated,
+    guesses: was.guesses + [digits],
+    billed: none,
+  })
+}
+
+fn Town.replace(edit self, address: Address, units: Units, meter: Meter) {
+  was = @standing(address)
+  last_count = was.count_after(units)
+  count = meter.first_count()
+  taken_out = "M{was.meter.number} {@date} {was.meter.shows(last_count)}"
+  put_in = "M{meter.number} {meter.shows(count)}"
+  reply = @ask("office", "REPLACE {taken_out} {put_in} {was.word_for(last_count)}")
+  if @is_taken(meter, address) {
+    expect reply == "ERROR meter-in-use"
+    return
+  }
+
+  unbilled = was.unbilled + last_count - was.count
+  @expect_saved(address, reply, Standing { meter, count, unbilled, estimated: was.estimated })
+}
+
+fn Town.void(edit self, address: Address) {
+  standings = copy @houses.get(address) else []
+  [previous, latest] = standings.last_items(2) else return
+  reply = @ask("office", "VOID {address.name} {latest.entry}")
+  if @is_taken(previous.meter, address) {
+    expect reply == "ERROR meter-in-use"
+    return
+  }
+
+  expect reply == "OK"
+  @houses[address] = copy standings[..standings.size - 1]
+}
+
+// Each entry's number and use, newest first, from all the pages of HISTORY.
+fn Town.listed(edit self, address: Address) -> List<(Int?, Int?)> {
+  var listed = List<(Int?, Int?)>(), body = "HISTORY {address.name}"
+  loop {
+    page = @ask("office", body)
+    for line in page.lines()[1..] { listed.push((line.cut(' ').0.to_int(), field(line, "use"))) }
+    before = field(page, "more-before") else return listed
+    body = "HISTORY {address.name} {before}"
+  }
+}
+
+test "each reading comes to the water that was really used" (elm: Meter, oak: Meter, steps: Weeks) {
+  var town = Town { date: day("2020-01-01") }
+  town.install(:elm, Meter { ..elm, number: 1 })
+  town.install(:oak, Meter { ..oak, number: 2 })
+  for (address, step) in steps {
+    town.date = town.date.plus_days(7) else panic("that's too many steps")
+    match step {
+      :read(units) => town.read(address, units)
+      :mistype(units, typo) => town.mistype(address, units, typo)
+      :record(units) => town.record(address, units)
+      :estimate(units) => town.estimate(address, units)
+      :replace(units, meter) => town.replace(address, units, meter)
+      :void => town.void(address)
+    }
+  }
+
+  for address, standings in copy town.houses {
+    expect town.listed(address)
+      == standings.reversed().map(standing => (some(standing.entry), standing.billed))
+  }
+}
