@@ -32,3 +32,8 @@ fn carry_out(edit state: State, caller: Caller, body: Str) -> Text {
     :history(property, before) => history.page(state, caller, property, before)
   }
 }
+
+// The number that follows `name=` in a reply.
+pub fn field(reply: Str, name: Str) -> Int? {
+  reply.words().filter_map(word => word.strip_prefix("{name}=")).first()?.to_int()
+}

@@ -32,6 +32,13 @@ test "without that season it goes by the past year, and without that by the offi
   expect expected_in_june([]) == 30
 }
 
+test "a season needs half of its days to be known, and the past year needs 28" {
+  expect expected_in_june([used("2022-06-01", "2022-06-16", 45)]) == 90
+  expect expected_in_june([used("2022-06-01", "2022-06-15", 42)]) == 30
+  expect expected_in_june([used("2023-04-01", "2023-04-29", 84)]) == 90
+  expect expected_in_june([used("2023-04-01", "2023-04-28", 81)]) == 30
+}
+
 test "a period of no days says nothing, and nothing is expected in one" {
   expect expected_in_june([used("2022-06-10", "2022-06-10", 5)]) == 30
   expect expected_use([june(2022, 60)], 365, day("2023-06-10"), day("2023-06-10")) == 0

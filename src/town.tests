@@ -1,7 +1,7 @@
 // Sends generated requests about two houses, and compares each reply with the water that really
 // flowed. The model's counts never roll over, and it uses none of the server's arithmetic.
 import time { Date }
-import ./samples { day }
+import ./samples { day, field }
 import ./state { State }
 
 // Fewer than none means that the meter stands lower than was recorded.
@@ -63,10 +63,6 @@ fn Town.standing(self, address: Address) -> Standing {
 
 fn Town.is_taken(self, meter: Meter, address: Address) -> Bool {
   Address.all.any(other => other != address and @standing(other).meter.number == meter.number)
-}
-
-fn field(reply: Str, name: Str) -> Int? {
-  reply.words().filter_map(word => word.strip_prefix("{name}=")).first()?.to_int()
 }
 
 fn Town.expect_saved(edit self, address: Address, reply: Str, standing: Standing) {

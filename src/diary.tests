@@ -1,0 +1,79 @@
+// Sends years of generated readings, and compares what the server expects, and its verdicts, with a
+// plain model of the rules in NOTES.md. The model keeps a diary of each day's use.
+import ./samples { ask, day, field }
+import ./state { State }
+
+// A day is none if it doesn't shape what's expected.
+type Diary = List<Int?>
+
+fn average(diary: Diary, from: Int, days: Int, min_known: Int) -> F64? {
+  var known = List<Int>()
+  for at in max(from, 0)..min(from + days, diary.size) {
+    if diary[at] is some(units) { known.push(units) }
+  }
+
+  if known.size < min_known { none } else { F64(known.sum()) / F64(known.size) }
+}
+
+// The use that's expected in the days after the diary ends. The office's figure is two units a day.
+fn expected_next(diary: Diary, days: Int) -> Int {
+  years = [1, 2, 3].filter_map(ago => average(diary, diary.size - 365 * ago, days, (days + 1) / 2))
+  in_order = years.sorted_by(daily => daily)
+  daily = match in_order[..] {
+    [middle] | [_, middle, _] => middle
+    [low, high] => (low + high) / 2.0
+    else => average(diary, diary.size - 365, 365, 28) else 2.0
+  }
+
+  (daily * F64(days)).round().to_int() else panic("the model's numbers are small")
+}
+
+// What ends a stretch of days. `found_lower` is a reading one unit below the last.
+type Ending = read | recorded | replaced | found_lower
+
+data Stretch { days: Int, daily: Int, was_estimated: Bool, ending: Ending }
+  where 1 <= days <= 400 and 0 <= daily <= 12
+
+// Any more could reach the future, which the server refuses.
+type Stretches = List<Stretch> where it.size <= 18
+
+test "what's expected, and each verdict, agree with a diary of every day" (stretches: Stretches) {
+  var state = State.new(), diary: Diary = [], count = 500_000, last_seen = 0
+  expect ask(edit state, "office", "INSTALL elm M1 2020-01-01 {count} 730") == "OK entry=1"
+  for stretch in stretches {
+    date = day("2020-01-01").plus_days(diary.size + stretch.days) else panic("that's too late")
+    units = if stretch.ending is :found_lower { -1 } else { stretch.days * stretch.daily }
+    if stretch.was_estimated {
+      expect ask(edit state, "office", "ESTIMATE M1 {date} {count + 50}").starts_with("OK")
+    }
+
+    count += units
+    report = "M1 {date} {count}"
+    reply = match stretch.ending {
+      :read => read_and_check(edit state, report, units, expected_next(diary, stretch.days))
+      :recorded => ask(edit state, "office", "RECORD {report}")
+      :replaced => ask(edit state, "office", "REPLACE {report} M1 {count}")
+      :found_lower => ask(edit state, "office", "RECORD {report} BACKWARDS")
+    }
+
+    expect reply.contains(" entry=")
+    if stretch.ending is :found_lower {
+      for at in last_seen..diary.size { diary[at] = none }
+    }
+
+    is_ordinary = stretch.ending is :recorded or reply.starts_with("ACCEPT")
+    last_seen = diary.size
+    diary.grow_by(stretch.days, if is_ordinary { stretch.daily } else { none })
+  }
+}
+
+// Sends the reading, stands by it if need be, and returns the reply that saved it.
+fn read_and_check(edit state: State, report: Str, units: Int, expected: Int) -> Text {
+  var reply = ask(edit state, "ann", "READ {report}")
+  expect reply.starts_with("ACCEPT") == (expected / 2 - 2 <= units <= 2 * expected + 2)
+
+  if reply.starts_with("READ-AGAIN") { reply = ask(edit state, "ann", "CONFIRM {report}") }
+  expect field(reply, "expected") == expected + (field(reply, "carried") else 0)
+  expect reply.starts_with("POSSIBLE-LEAK") == (units > 2 * expected + 2)
+  reply
+}
