@@ -1,4 +1,4 @@
-import ./samples { account_at, day, shown }
+import ./samples { account_at, day, shown, slips_of }
 
 fn ann_sees(digits: Str) -> Sighting {
   Sighting { reader: "ann", date: day("2020-01-31"), face: shown(digits) }
@@ -69,15 +69,5 @@ type UsualUse = Int where 13 <= it <= 62
 test "a slip in a usual reading is never called a leak" (last: FourDigits, units: UsualUse) {
   account = account_at(last.zero_pad(4))
   actual = ((last + units) % 10_000).zero_pad(4)
-  var mistyped = List<Text>()
-  for at in 0..3 {
-    mistyped.push("{actual[..at]}{Char(actual[at + 1])}{Char(actual[at])}{actual[at + 2..]}")
-  }
-
-  for digit in 0..10 {
-    mistyped.push("{actual[1..]}{digit}")
-    for at in 0..4 { mistyped.push("{actual[..at]}{digit}{actual[at + 1..]}") }
-  }
-
-  for digits in mistyped { expect verdict(account, digits) != "leak" }
+  for digits in slips_of(actual) { expect verdict(account, digits) != "leak" }
 }

@@ -15,6 +15,21 @@ pub fn day(text: Str) -> Date { Date.parse(text) else panic("that isn't a date")
 
 pub fn account_at(digits: Str) -> Account { Account("M1", shown(digits), day("2020-01-01")) }
 
+// All that a reader might enter after making one slip.
+pub fn slips_of(actual: Str) -> List<Text> {
+  var mistyped = List<Text>()
+  for at in 0..actual.size - 1 {
+    mistyped.push("{actual[..at]}{Char(actual[at + 1])}{Char(actual[at])}{actual[at + 2..]}")
+  }
+
+  for digit in 0..10 {
+    mistyped.push("{actual[1..]}{digit}")
+    for at in 0..actual.size { mistyped.push("{actual[..at]}{digit}{actual[at + 1..]}") }
+  }
+
+  mistyped
+}
+
 // Handles a request as requests.stet does, but without a disk. A refused request's draft is
 // discarded.
 pub fn ask(edit state: State, name: Str, body: Str) -> Text {

@@ -1,4 +1,4 @@
-import ./samples { shown }
+import ./samples { shown, slips_of }
 
 fn slip_between(entered: Str, actual: Str) -> Slip? {
   undo(shown(entered)).first_where(suggestion => suggestion.face == shown(actual))?.slip
@@ -17,4 +17,34 @@ test "suggestions differ from each other and from what was entered" (entered: Fa
   values = Set.of(suggestions.map(suggestion => suggestion.face.value))
   expect values.size == suggestions.size and not values.has(entered.value)
   expect suggestions.all(suggestion => suggestion.face.dials == entered.dials)
+}
+
+// The likeliest slip that turns what a meter shows into what was entered, by README.md's words.
+fn likeliest_slip(entered: [u8], actual: [u8]) -> Slip? {
+  var wrong = List<Int>()
+  for at in 0..actual.size {
+    if entered[at] != actual[at] { wrong.push(at) }
+  }
+
+  match wrong[..] {
+    [] => none
+    [a, b] if b == a + 1 and entered[a] == actual[b] and entered[b] == actual[a] => :swapped
+    [at] if (Int(entered[at]) - actual[at]).abs() is 1 | 9 => :misread
+    _ if entered.starts_with(actual[1..]) => :shifted
+    [_] => :wrong_digit
+    else => none
+  }
+}
+
+test "each suggestion names the likeliest slip that explains it" (entered: Face) {
+  for suggestion in undo(entered) {
+    expect likeliest_slip("{entered}", "{suggestion.face}") == suggestion.slip
+  }
+}
+
+test "every slip is undone, on a meter of any size" (face: Face) {
+  actual = "{face}"
+  for entered in slips_of(actual) {
+    expect slip_between(entered, actual) == likeliest_slip(entered, actual)
+  }
 }
