@@ -119,6 +119,17 @@ test "when two readers send the same meter at once, one reading is saved" {
   })
 }
 
+test "a suggested rollover can't slip in behind an estimate that arrives with its confirmation" {
+  with_server(() => {
+    expect ask("office", 1, "INSTALL elm-1 M1 2020-01-01 9980 365") == "OK entry=1"
+    expect ask("ann", 1, "READ M1 2020-01-31 0100").contains("suggest=0010")
+    racers = [("ann", "CONFIRM M1 2020-01-31 0010"), ("office", "ESTIMATE M1 2020-01-16 9995")]
+    answers = simulate(only: [], () => tasks.map(racers, ((name, body)) => ask(name, 2, body)))
+    expect answers == ["ACCEPT corrected entry=2 digits=0010 use=30 expected=30", "ERROR old-date"]
+      or answers == ["ERROR nothing-to-confirm", "OK entry=2"]
+  })
+}
+
 test "a reading that can't be saved isn't accepted" {
   with_server(() => {
     expect ask("office", 1, install) == "OK entry=1"
@@ -141,6 +152,35 @@ test "whatever fails, an accepted reading is kept, and a retry doesn't count it 
     expect ask("bob", 1, "READ M1 2020-03-01 1264")
       == "ACCEPT usual entry=3 digits=1264 use=30 expected=34"
     expect ask("office", 2, "HISTORY elm-1").count("digits=1234") == 1
+  })
+}
+
+// Sends a request while anything may fail, and again afterward if it got no answer.
+fn ask_through_faults(name: Str, id: Int, body: Str) -> Text {
+  reply = simulate(() => ask(name, id, body))
+  if reply is "" | "ERROR try-later" { ask(name, id, body) } else { reply }
+}
+
+test "whatever fails, a replacement neither loses a unit nor counts one twice" {
+  with_server(() => {
+    expect ask("office", 1, install) == "OK entry=1"
+    expect ask_through_faults("office", 2, "REPLACE M1 2020-01-21 1220 M1 0000") == "OK entry=2"
+    expect ask("ann", 1, "READ M1 2020-01-31 0010")
+      == "ACCEPT usual entry=3 digits=0010 use=30 carried=20 expected=30"
+  })
+}
+
+test "an estimate and an open question survive a power failure" {
+  with_server(() => {
+    expect ask("office", 1, "INSTALL elm-1 M1 2020-01-01 9980 365") == "OK entry=1"
+    expect ask("office", 2, "ESTIMATE M1 2020-01-16 9995") == "OK entry=2"
+    expect ask("ann", 1, "READ M1 2020-01-31 0010") == "READ-AGAIN below-estimate entered=0010"
+
+    power_loss()
+    start([])
+    expect ask("ann", 2, "CONFIRM M1 2020-01-31 0010") == "ERROR movement-needed"
+    expect ask("ann", 3, "CONFIRM M1 2020-01-31 0010 ROLLOVER")
+      == "ACCEPT rollover entry=3 digits=0010 use=30 estimated=15 expected=30"
   })
 }
 
