@@ -98,6 +98,12 @@ test "a confirmation has to answer the latest question" {
   expect state.ask("ann", "CONFIRM M1 2020-01-31 1234") == "ERROR not-suggested"
 }
 
+test "a dropped digit on the second look leaves the question open" {
+  var state = doubted("1200", "1324")
+  expect state.ask("ann", "READ M1 2020-01-31 123").starts_with("READ-AGAIN wrong-length")
+  expect state.ask("ann", "CONFIRM M1 2020-01-31 1234").starts_with("ACCEPT corrected")
+}
+
 test "a reader who confirms lower digits has to say how they got there" {
   var state = doubted("9987", "0177")
   expect state.ask("ann", "CONFIRM M1 2020-01-31 0177") == "ERROR movement-needed"
@@ -168,6 +174,12 @@ test "a reading below an estimate shows that too much was estimated" {
   var state = installed_at("1200", then: ["ESTIMATE M1 2020-01-16 1250"])
   expect state.ask("ann", "READ M1 2020-01-31 1234")
     == "ACCEPT overestimated entry=3 digits=1234 use=34 estimated=50 expected=30"
+}
+
+test "an estimate that was exactly right wasn't too high" {
+  var state = installed_at("1200", then: ["ESTIMATE M1 2020-01-16 1234"])
+  expect state.ask("ann", "READ M1 2020-01-31 1234")
+    == "ACCEPT usual entry=3 digits=1234 use=34 estimated=34 expected=30"
 }
 
 test "a rollover to below an estimate is saved only on the reader's word" {
@@ -265,6 +277,15 @@ test "the history lists a property's own entries, newest first, in pages" {
     == "OK\n1 2020-01-01 installed meter=M1 digits=1200 by=office"
   expect state.ask("office", "HISTORY elm-1 0") == "OK"
   expect state.ask("office", "HISTORY elm") == "ERROR unknown-property"
+}
+
+test "a history that just fills its page has no more" {
+  var state = installed_at("1200")
+  for _ in 0..5 {
+    expect state.ask("office", "ESTIMATE M1 2020-01-31 1230").starts_with("OK")
+  }
+
+  expect state.ask("office", "HISTORY elm-1").starts_with("OK\n6 ")
 }
 
 // ## VOID
