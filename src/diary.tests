@@ -38,6 +38,21 @@ data Stretch { days: Int, daily: Int, was_estimated: Bool, ending: Ending }
 type Stretches = List<Stretch> where it.size <= 18
 
 test "what's expected, and each verdict, agree with a diary of every day" (stretches: Stretches) {
+  compare_with_diary(stretches)
+}
+
+// Generated histories seldom get as far as a third year.
+test "so do six years of monthly or quarterly readings" {
+  days = each(30, 91)
+  compare_with_diary(List.filled_by(6 * 365 / days, at => Stretch {
+    days,
+    daily: 4 + at * at % 7,
+    was_estimated: false,
+    ending: :read,
+  }))
+}
+
+fn compare_with_diary(stretches: [Stretch]) {
   var state = State.new(), diary: Diary = [], count = 500_000, last_seen = 0
   expect ask(edit state, "office", "INSTALL elm M1 2020-01-01 {count} 730") == "OK entry=1"
   for stretch in stretches {
