@@ -26,15 +26,11 @@ pub data Entry {
 
 // Whether this entry carries on from the one before it, with no unit lost or counted twice. It
 // doesn't call the methods of Account that made the entry, so that it can't share their mistakes.
+// Only claims use it, but it's ordinary code so that it can be tested.
 pub fn Entry.follows(self, previous: Entry?) -> Bool {
-  now = @account
-  earlier = previous
-    else return @event is :installed
-      and now.total == 0
-      and @is_sighting()
-      and @leaves_nothing_open()
-
+  earlier = previous else return @is_fresh_installation()
   was = earlier.account
+  now = @account
   units = i128(now.total) - was.total
   earlier.date <= @date and match @event {
     :installed => false
@@ -57,6 +53,10 @@ pub fn Entry.follows(self, previous: Entry?) -> Bool {
       and now.estimated == was.estimated
       and @is_sighting()
   }
+}
+
+fn Entry.is_fresh_installation(self) -> Bool {
+  @event is :installed and @account.total == 0 and @is_sighting() and @leaves_nothing_open()
 }
 
 fn Entry.is_sighting(self) -> Bool {

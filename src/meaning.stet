@@ -57,14 +57,12 @@ spec fn is_as_sent(command: Command, was: Account, entry: Entry) -> Bool {
       and was.face.units_to(face, movement) is some(units)
       and now.estimated is some(estimated)
       and estimated == was.carried + units
-    (:replace(report, movement, new_meter, new_face), :replaced(last_face)) => is_about(
-      report, was, entry,
-    )
-      and last_face == report.face
-      and was.face.units_to(last_face, movement) is some(units)
+    (:replace(report, movement, meter, first_face), :replaced(face)) => is_about(report, was, entry)
+      and face == report.face
+      and was.face.units_to(face, movement) is some(units)
       and now.total == was.total + units
-      and now.meter == new_meter
-      and now.face == new_face
+      and now.meter == meter
+      and now.face == first_face
     else => false
   }
 }
