@@ -103,19 +103,46 @@ To confirm digits that are below the last reading, and weren't suggested, add `R
 
 ## What's proved
 
-These hold for every input to the functions that count units and judge readings.
+**Of every saved history,** whichever commands made it:
 
-- Use of less than a full turn of the dials is counted exactly, across a rollover and across a replacement. An estimate changes nothing that use is measured from.
-- A reading below any estimate made since the dials were last seen counts as a rollover only if the reader states that it's one. Nor is a `READ` ever taken for a rollover of half a turn or more.
-- A `READ` can save only the digits that were entered. A `CONFIRM` can save only the digits in it, and only for the reader who was asked. That reader can always stand by what they entered.
-- Given the expected use, usual use with no rollover is always accepted, unusual use is never accepted at first sight, and confirmed high use is always a possible leak.
+- It begins with an installation, and each entry follows from the one before. A reading's use is what the dials moved, plus what replaced meters measured since the last reading, and the property's total moves with the dials. An estimate changes nothing that use is measured from.
+- The estimated units are counted from the last reading. They outlast a replacement, and the next reading settles them.
+- An entry is never edited. It's removed only by a `VOID` that names it, while it's the latest.
+- A command adds at most one entry, with the meter, date, digits and movement that were sent, under its sender's name.
+- Digits below both the last sighting and an estimate made since then are charged as a rollover only if the command says `ROLLOVER`.
+- Entered digits are replaced only by a `CONFIRM` from the reader who was asked about them, for that date.
 
-Two rules are checked before each change is saved: an entry is never edited, and entered digits are replaced only by the reader who was asked about them.
+That no entry is edited, and who may replace digits, are also checked before each change is saved.
 
-The rest is only tested. That includes working out the expected use, finding slips, parsing, the wording of replies, tokens, and that each command passes the right history to the proved functions. Generated histories are compared with a model of the water that really flowed. Repeats, races, crashes and disk faults are tested by simulation.
+**Of counting and judging,** for any account and any expected use:
 
-**What it can't catch:** a slip that still gives usual use, as a swap of the last two digits often does, and a whole extra turn of the dials between two sightings.
+- Use of less than a full turn of the dials is counted exactly, across a rollover and across a replacement.
+- A `READ` is accepted exactly when the use is usual, and any rollover is of under half a turn and doesn't end below an estimate. It's a possible leak exactly when the use is high, is at most ten times what's expected plus 20, and none of the slips that were found explains it. Otherwise it's read again, for a reason that's true.
+- Each suggestion would have been accepted if it had been entered. Confirming it against the same account and expected use succeeds, and raises no leak.
+- A `CONFIRM` takes only the entered digits or a suggestion. The reader can always stand by what they entered, by saying how the dials moved. The result is a possible leak exactly when the use is higher than usual.
+
+**Of callers:**
+
+- A token that isn't recognized gets only `denied`, and a reader's well-formed office command gets only `office-only`, whatever the records hold.
+- A `READ` of a meter in service is never refused if its date is after the latest entry and no later than tomorrow. The store may still fail.
+
+### Where the proofs stop
+
+They run from a parsed command to the rows that it saves, and take the store's word for its tables. They say nothing of timing, or of a request that panics, which saves nothing. That entries follow each other is proved of an empty store and of every change, and rows that an earlier build saved aren't checked again.
+
+The rest is only tested:
+
+| What | How |
+|-|-|
+| Working out the expected use, and that the commands judge by it and act on the verdict | Generated years of readings are compared with a diary of every day (`diary.tests`). |
+| That replies and `HISTORY` show what was saved, and that a meter serves one property | Generated histories of two houses are compared with the water that really flowed (`town.tests`). |
+| Finding and ranking slips | They're compared with a plain description, on meters of every size. The ranking has examples. |
+| That a saved write is kept, and a repeat counts once | Repeats, races, crashes and disk faults are simulated (`main.tests`). |
+| Parsing, recognizing tokens, and when a `READ-AGAIN` lapses | Examples, and random datagrams for the parser. |
+| Many handhelds, and the largest requests | `test/run.stet` runs the built server. |
+
+**What it can't catch:** a slip that still gives usual use, as a swap of the last two digits often does, and a whole extra turn of the dials between two sightings. A request that's repeated more than a day later is treated as new, so it can bring back an entry that was voided in between.
 
 ## Where things are
 
-In src/, `dials` and `accounts` count units. `seasons`, `slips` and `checks` judge a reading. `state`, `entries` and `receipts` are what's saved. A datagram goes from `main` through `requests`, `protocol` and `callers` to `commands` or `history`, and `replies` words the answer.
+In src/, `dials` and `accounts` count units. `seasons`, `slips` and `checks` judge a reading. `state`, `entries` and `receipts` are what's saved. A datagram goes from `main` through `requests`, `protocol` and `callers` to `commands` or `history`, and `replies` words the answer. `invariants` and `meaning` define what's proved of the saved histories and of each command.
