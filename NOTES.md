@@ -6,7 +6,7 @@
 - **How long does an estimate count as "earlier"?** Until someone next sees the dials. If it counted for ever, a meter that had once been estimated could never roll over unquestioned.
 - **How unusual is unusual?** SPEC.md gives no numbers. Use is usual from half to twice what the season suggests, with two units to spare either way.
 - **Can the dials make a whole turn between two sightings?** The digits can't show it, so the server takes it that they can't. A meter needs enough dials for the longest gap between its readings.
-- **How late can a repeat come?** A reply is remembered for a day. After that, a repeated reading or replacement is refused because of the history, unless its entry has been voided. Then it's saved again.
+- **How late can a repeat come?** A reply is remembered for a day. After that, the history keeps a repeated reading or replacement from counting twice, unless its entry has been voided. Then it's saved again.
 - **Where does the history come from?** SPEC.md doesn't say. The office sends meters, past readings, estimates and replacements over the same protocol.
 
 ## Rules that must always hold

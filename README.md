@@ -135,7 +135,7 @@ The rest is only tested:
 | What | How |
 |-|-|
 | Working out the expected use, and that the commands judge by it and act on the verdict | Generated years of readings are compared with a diary of every day (`diary.tests`). |
-| That replies and `HISTORY` show what was saved, and that a meter serves one property | Generated histories of two houses are compared with the water that really flowed (`town.tests`). |
+| That replies and `HISTORY` show what was saved, and keeping track of which meters are in service | Generated histories of two houses are compared with the water that really flowed (`town.tests`). |
 | Finding and ranking slips | They're compared with a plain description, on meters of every size. The ranking has examples. |
 | That a saved write is kept, and a repeat counts once | Repeats, races, crashes and disk faults are simulated (`main.tests`). |
 | Parsing, recognizing tokens, and when a `READ-AGAIN` lapses | Examples, and random datagrams for the parser. |
