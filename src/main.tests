@@ -6,11 +6,13 @@ import server/scenarios {
 
 with scenarios
 
+// The office's clerk also has a handheld, with a reader's token.
 fn with_server(scenario: fn()) {
+  readers = "ann:{token_of("ann")},bob:{token_of("bob")},cy:short"
   settings: List<Text> = [
     "--listen",
     "127.0.0.1:8090",
-    "READER_TOKENS=ann:{token_of("ann")},bob:{token_of("bob")},cy:short",
+    "READER_TOKENS={readers},office:{token_of("handheld")}",
     "OFFICE_TOKENS=office:{token_of("office")}",
   ]
   scenarios.run(main, settings: settings, scenario)
@@ -59,6 +61,15 @@ test "nobody can tell from a refusal what they aren't allowed to see" {
     token = token_of("ann")
     for guess in [token.trim_suffix("f"), "{token}0", token.upper_ascii(), "ann:{token}"] {
       expect send("stranger", "WM1 1 {guess} {reading}") == "1 ERROR denied"
+    }
+  })
+}
+
+test "a reader's token neither gets nor blocks the replies of the same person's office token" {
+  with_server(() => {
+    for name in each(["office", "handheld"], ["handheld", "office"]) {
+      expected = if name == "office" { "OK entry=1" } else { "ERROR office-only" }
+      expect ask(name, 1, install) == expected
     }
   })
 }
