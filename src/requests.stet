@@ -36,6 +36,14 @@ fn carry_out(staff: Staff, envelope: Envelope) -> Text {
   claim before commands.run(_, sender, _, _) { Staff.identify returned some(sender) }
   claim before history.page(_, sender, _, _) { Staff.identify returned some(sender) }
 
+  // So does a reader who sends one of the office's requests, even if its reply is remembered.
+  claim if any Staff.identify returned some(sender) { sender.role is :reader }
+      and any protocol.parse returned request {
+        request is not :command(:check(_) | :confirm(_, _))
+      } {
+    fails Refusal.office_only
+  }
+
   caller = staff.identify(envelope.token) else fail Refusal.denied
   match protocol.parse(envelope.body) {
     :command(command) => write(caller, envelope, command)
