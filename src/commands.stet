@@ -13,7 +13,7 @@ import ./replies { Saved }
 import ./seasons
 import ./state { State }
 
-table role_for(command: Command) -> Role {
+pub table role_for(command: Command) -> Role {
   :check(_)            => :reader
   :confirm(_, _)       => :reader
   :install(_)          => :office

@@ -4,10 +4,10 @@ import time
 import server/marks
 import server/rules
 import server/store
-import ./callers { Caller, Staff }
+import ./callers { Caller, Role, Staff }
 import ./commands
 import ./history
-import ./protocol { Command, Envelope }
+import ./protocol { Command, Envelope, Request }
 import ./receipts { RequestKey }
 import ./refusal { Refusal }
 import ./replies
@@ -45,10 +45,22 @@ fn carry_out(staff: Staff, envelope: Envelope) -> Text {
   }
 
   caller = staff.identify(envelope.token) else fail Refusal.denied
-  match protocol.parse(envelope.body) {
+  request = protocol.parse(envelope.body)
+
+  // This comes first because replies are remembered by name, and a name can have both roles.
+  caller.check_may_act_as(role_for(request))
+
+  match request {
     :command(command) => write(caller, envelope, command)
     :history(property, before) =>
       store.read_state(database.state(), state => history.page(state, caller, property, before))
+  }
+}
+
+fn role_for(request: Request) -> Role {
+  match request {
+    :command(command) => commands.role_for(command)
+    :history(_, _) => :office
   }
 }
 
