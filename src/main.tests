@@ -113,6 +113,61 @@ test "a replacement that's repeated after its reply is forgotten still counts on
   })
 }
 
+fn let_a_day_pass() {
+  scenarios.move_clock(25h)
+
+  // Each write clears a few old replies.
+  for id in 100..105 {
+    expect ask("office", id, "VOID nowhere 1") == "ERROR unknown-property"
+  }
+}
+
+test "a voided reading isn't brought back by a late repeat" {
+  with_server(() => {
+    expect ask("office", 1, install) == "OK entry=1"
+    expect ask("ann", 1, reading) == accepted
+    expect ask("office", 2, "VOID elm-1 2") == "OK"
+
+    let_a_day_pass()
+    power_loss()
+    start([])
+    late_reply = ask("ann", 1, reading)
+    expect not ask("office", 3, "HISTORY elm-1").contains("digits=1234")
+    expect late_reply == accepted
+
+    // It can still be sent again on purpose, with a new id.
+    expect ask("ann", 2, reading).starts_with("ACCEPT usual entry=3 ")
+  })
+}
+
+test "a late repeat isn't billed to the house that the meter was moved to" {
+  with_server(() => {
+    record = "RECORD M1 2020-01-31 1234"
+    expect ask("office", 1, install) == "OK entry=1"
+    expect ask("office", 2, record) == "OK entry=2 digits=1234 use=34"
+    expect ask("office", 3, "REPLACE M1 2020-01-31 1234 M2 0000") == "OK entry=3"
+    expect ask("office", 4, "INSTALL oak-1 M1 2020-01-31 0000 365") == "OK entry=4"
+
+    let_a_day_pass()
+    expect ask("office", 2, record) == "OK entry=2 digits=1234 use=34"
+    expect not ask("office", 5, "HISTORY oak-1").contains("use=")
+  })
+}
+
+test "a late repeat of an estimate doesn't undo its correction" {
+  with_server(() => {
+    mistake = "ESTIMATE M1 2020-01-16 1290"
+    expect ask("office", 1, install) == "OK entry=1"
+    expect ask("office", 2, mistake) == "OK entry=2"
+    expect ask("office", 3, "ESTIMATE M1 2020-01-16 1215") == "OK entry=3"
+
+    let_a_day_pass()
+    late_reply = ask("office", 2, mistake)
+    expect ask("ann", 1, reading).contains(" use=34 estimated=15 ")
+    expect late_reply == "OK entry=2"
+  })
+}
+
 test "copies of a request that arrive together count once" {
   with_server(() => {
     expect ask("office", 1, install) == "OK entry=1"
