@@ -168,6 +168,53 @@ test "a late repeat of an estimate doesn't undo its correction" {
   })
 }
 
+// With two meters, two dates and a few digits, an old request often fits a later history too.
+type Meter = east | west
+type Action = read | record | estimate | replace(Meter) | install | void
+
+data Step { action: Action, meter: Meter, day: Int, digits: Int }
+  where 30 <= day <= 31 and 1212 <= digits <= 1214
+
+type Steps = List<Step> where it.size <= 12
+
+fn Step.bodies(self) -> List<Text> {
+  report = "{@meter.name} 2020-01-{@day} {@digits}"
+  match @action {
+    :read => ["READ {report}", "CONFIRM {report}"]
+    :record => ["RECORD {report}"]
+    :estimate => ["ESTIMATE {report}"]
+    :replace(new_meter) => ["REPLACE {report} {new_meter.name} 1212"]
+    :install => ["INSTALL oak-1 {report} 365"]
+    :void => ["elm-1", "oak-1"].filter_map(property => {
+      latest = try ask("office", 0, "HISTORY {property}").lines().get(1)
+      "VOID {property} {latest.cut(' ').0}"
+    })
+  }
+}
+
+fn histories() -> List<Text> {
+  ["elm-1", "oak-1"].map(property => ask("office", 0, "HISTORY {property}"))
+}
+
+test "no request that saved an entry is carried out again, however late it comes" (steps: Steps) {
+  with_server(() => {
+    var sent = List<(Text, Text)>()
+    first = "INSTALL elm-1 east 2020-01-01 1200 365"
+    sent.push((first, ask("office", 0, first)))
+    for step in steps {
+      for body in step.bodies() { sent.push((body, ask("office", sent.size, body))) }
+    }
+
+    before = histories()
+    let_a_day_pass()
+    for id, (body, reply) in sent {
+      if reply.contains(" entry=") { expect ask("office", id, body) == reply }
+    }
+
+    expect histories() == before
+  })
+}
+
 test "copies of a request that arrive together count once" {
   with_server(() => {
     expect ask("office", 1, install) == "OK entry=1"
