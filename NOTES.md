@@ -6,7 +6,6 @@
 - **How long does an estimate count as "earlier"?** Until someone next sees the dials. If it counted for ever, a meter that had once been estimated could never roll over unquestioned.
 - **How unusual is unusual?** SPEC.md gives no numbers. Use is usual from half to twice what the season suggests, with two units to spare either way.
 - **Can the dials make a whole turn between two sightings?** The digits can't show it, so the server takes it that they can't. A meter needs enough dials for the longest gap between its readings.
-- **How late can a repeat come?** A reply is remembered for a day. After that, the history keeps a repeated reading or replacement from counting twice, unless its entry has been voided. Then it's saved again.
 - **Where does the history come from?** SPEC.md doesn't say. The office sends meters, past readings, estimates and replacements over the same protocol.
 
 ## Rules that must always hold
@@ -27,5 +26,6 @@
 - A property has one open `READ-AGAIN`. A later one replaces it, unless that's for `wrong-length`, and any change to the property's history ends it.
 - A replaced meter may keep its number, or go back into service at another property.
 - On the date that a new meter takes over an old one's number, digits that were already reported that day for the old one get `meter-replaced`, unless they're also the new one's last digits.
-- Tokens that are listed under the same name belong to one person.
+- Tokens that are listed under the same name belong to one person, but each has only its own role.
+- A repeat is a request with the same name, id and words. If the first copy saved no entry, one that comes more than a day later may be treated as new.
 - A voided entry is gone, and its number isn't used again. Voiding an installation removes the property.

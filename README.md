@@ -39,7 +39,7 @@ Each variable lists `name:token` pairs, separated by commas. Make the tokens ran
 
 A request is one datagram of at most 1,200 bytes: `WM1 id token COMMAND …`. Anything else gets no reply. The reply begins with the same id.
 
-Give each request a new id. If no reply comes, or it's `ERROR try-later`, send the same datagram again. For at least a day, a repeated write gets its first reply and changes nothing.
+Give each request a new id. If no reply comes, or it's `ERROR try-later`, send the same datagram again. A repeated write gets its first reply and changes nothing. That holds for good if it saved an entry, even one that has since been voided, and otherwise for at least a day. So to save the same thing again after a `VOID`, use a new id.
 
 Ids, meters and properties have up to 40 letters, digits or `-_./`, and case matters. Dates are `YYYY-MM-DD`. Send one digit for each dial, up to 12, with the leading zeros and without any fraction.
 
@@ -111,8 +111,9 @@ To confirm digits that are below the last reading, and weren't suggested, add `R
 - A command adds at most one entry, with the meter, date, digits and movement that were sent, under its sender's name.
 - Digits below both the last sighting and an estimate made since then are charged as a rollover only if the command says `ROLLOVER`.
 - Entered digits are replaced only by a `CONFIRM` from the reader who was asked about them, for that date.
+- Each entry is saved together with a record of a request that hadn't saved one before, and that record is never changed or removed. That a repeat is recognized as the same request is only tested.
 
-That no entry is edited, and who may replace digits, are also checked before each change is saved.
+The last two, and that no entry is edited, are also checked before each change is saved.
 
 **Of counting and judging,** for any account and any expected use:
 
@@ -141,7 +142,7 @@ The rest is only tested:
 | Parsing, recognizing tokens, and when a `READ-AGAIN` lapses | Examples, and random datagrams for the parser. |
 | Many handhelds, and the largest requests | `test/run.stet` runs the built server. |
 
-**What it can't catch:** a slip that still gives usual use, as a swap of the last two digits often does, and a whole extra turn of the dials between two sightings. A request that's repeated more than a day later is treated as new, so it can bring back an entry that was voided in between.
+**What it can't catch:** a slip that still gives usual use, as a swap of the last two digits often does, and a whole extra turn of the dials between two sightings.
 
 ## Where things are
 

@@ -104,7 +104,7 @@ fn begin_visit(state: State, caller: Caller, today: Date, report: Report) -> Vis
 }
 
 // If a new meter keeps the old one's number, then on that date only the digits tell them apart. A
-// request that's sent again after its receipt has gone would bill the old digits on the new meter.
+// request that's sent again under a new id would bill the old digits on the new meter.
 fn is_late_copy(state: State, property: PropertyId, latest: Entry, report: Report) -> Bool {
   if report.date != latest.date or report.face == latest.account.face { return false }
   recent = state.entries_back_to(property, report.date)

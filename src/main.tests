@@ -98,7 +98,7 @@ test "a repeated request gets its first reply, even after a restart" {
   })
 }
 
-test "a replacement that's repeated after its reply is forgotten still counts once" {
+test "a replacement that's sent again a day later counts once, even with a new id" {
   with_server(() => {
     replacement = "REPLACE M1 2020-01-21 1220 M1 0000"
     expect ask("office", 1, install) == "OK entry=1"
@@ -106,7 +106,8 @@ test "a replacement that's repeated after its reply is forgotten still counts on
 
     scenarios.move_clock(25h)
     expect ask("office", 3, install) == "ERROR property-exists"  // Any write clears old replies.
-    late_reply = ask("office", 2, replacement)
+    expect ask("office", 2, replacement) == "OK entry=2"
+    late_reply = ask("office", 4, replacement)
     expect ask("ann", 1, "READ M1 2020-01-31 0010")
       == "ACCEPT usual entry=3 digits=0010 use=30 carried=20 expected=30"
     expect late_reply == "ERROR meter-replaced"
@@ -172,8 +173,9 @@ test "a late repeat of an estimate doesn't undo its correction" {
 type Meter = east | west
 type Action = read | record | estimate | replace(Meter) | install | void
 
-data Step { action: Action, meter: Meter, day: Int, digits: Int }
-  where 30 <= day <= 31 and 1212 <= digits <= 1214
+type Day = Int where 30 <= it <= 31
+type Digits = Int where 1212 <= it <= 1214
+data Step { action: Action, meter: Meter, day: Day, digits: Digits }
 
 type Steps = List<Step> where it.size <= 12
 

@@ -23,7 +23,7 @@ pub type State {
   properties: store.Table<PropertyId, Property> = store.Table(),
   meters: store.Table<MeterNumber, Placement> = store.Table(),
   history: store.Table<(PropertyId, EntryId), Entry, store.OnDisk> = store.Table(),
-  entries_made: Int = 0,
+  pub readonly entries_made: Int = 0,
 
   // What a reader was last asked to read again, if the history hasn't changed since.
   pub doubts: store.Table<PropertyId, Doubt> = store.Table(),
@@ -58,6 +58,14 @@ pub State is saved_state.Stored {
       were_asked,
     )
     proved require kept_were_asked
+
+    replies = after.receipts.lasting
+    earlier_replies = before.receipts.lasting
+    counts_once = replies.all_changes(earlier_replies, (_, was, _) => was is none)
+      and replies.size() - earlier_replies.size() == i128(after.entries_made) - before.entries_made
+    kept_counts_once =
+      tx.keeps_rule("each entry comes from a new request, which is never forgotten", counts_once)
+    proved require kept_counts_once
 
     if not tx.skips_proof {
       proved require if before.is_valid() { after.is_valid() }

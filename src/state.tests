@@ -11,8 +11,13 @@ fn installed() -> State {
     account: account_at("1200"),
   }
 
-  _ = state.append("elm-1", entry)
+  state.save_as_request("1", entry)
   state
+}
+
+fn State.save_as_request(edit self, id: Str, entry: Entry) {
+  _ = @append("elm-1", entry)
+  @receipts.add_lasting((entry.author, id, "a request"), "OK")
 }
 
 fn is_allowed(before: State, make_edit: fn(edit State) fails Refusal) -> Bool {
@@ -40,6 +45,19 @@ test "a correction is saved only for the reader who was asked" {
   author = each("ann", "bob")
   if was_asked { before.doubts.put("elm-1", doubt) }
   entry = Entry { date, author, event: :reading(reading, units_used), account }
-  expect is_allowed(before, state => { _ = state.append("elm-1", entry) })
+  expect is_allowed(before, state => state.save_as_request("2", entry))
     == (was_asked and author == "ann")
+}
+
+test "an entry can't be saved without remembering its request" {
+  (_, entry) = installed().latest("elm-1")
+  expect is_allowed(installed(), state => state.save_as_request("2", entry))
+  expect not is_allowed(installed(), state => { _ = state.append("elm-1", entry) })
+}
+
+test "the request behind an entry can't be forgotten" {
+  expect not is_allowed(installed(), state => {
+    state.receipts = Receipts.new()
+    state.receipts.add_lasting(("office", "2", "another request"), "OK")
+  })
 }
