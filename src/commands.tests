@@ -211,6 +211,13 @@ test "a stuck meter doesn't make its successor's ordinary use look like a leak" 
     == "ACCEPT usual entry=3 digits=0030 use=30 expected=30"
 }
 
+test "nor does one that was read on the day that it was replaced" {
+  var state =
+    installed_at("1200", then: ["RECORD M1 2020-03-01 1200", "REPLACE M1 2020-03-01 1200 M2 0000"])
+  expect state.ask("ann", "READ M2 2020-03-31 0030")
+    == "ACCEPT usual entry=4 digits=0030 use=30 expected=30"
+}
+
 test "a replaced meter may keep its number, or go back into service elsewhere" {
   var state = installed_at("1200", then: ["INSTALL elm-2 M2 2020-01-01 0000 365"])
   expect state.ask("office", "REPLACE M2 2020-01-11 0010 M1 0000") == "ERROR meter-in-use"
