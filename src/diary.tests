@@ -17,6 +17,7 @@ fn average(diary: Diary, from: Int, days: Int, min_known: Int) -> F64? {
 
 // The use that's expected in the days after the diary ends. The office's figure is two units a day.
 fn expected_next(diary: Diary, days: Int) -> Int {
+  if days == 0 { return 0 }
   years = [1, 2, 3].filter_map(ago => average(diary, diary.size - 365 * ago, days, (days + 1) / 2))
   in_order = years.sorted_by(daily => daily)
   daily = match in_order[..] {
@@ -32,7 +33,7 @@ fn expected_next(diary: Diary, days: Int) -> Int {
 type Ending = read | recorded | replaced | found_lower
 
 data Stretch { days: Int, daily: Int, was_estimated: Bool, ending: Ending }
-  where 1 <= days <= 400 and 0 <= daily <= 12
+  where 0 <= days <= 400 and 0 <= daily <= 12
 
 // Any more could reach the future, which the server refuses.
 type Stretches = List<Stretch> where it.size <= 18
@@ -53,13 +54,20 @@ test "so do six years of monthly or quarterly readings" {
 }
 
 fn compare_with_diary(stretches: [Stretch]) {
-  var state = State.new(), diary: Diary = [], count = 500_000, last_seen = 0
+  var state = State.new(), diary: Diary = [], count = 500_000, last_seen = 0, was_just_read = false
   expect ask(edit state, "office", "INSTALL elm M1 2020-01-01 {count} 730") == "OK entry=1"
-  for stretch in stretches {
+  for step, stretch in stretches {
     date = day("2020-01-01").plus_days(diary.size + stretch.days) else panic("that's too late")
     units = if stretch.ending is :found_lower { -1 } else { stretch.days * stretch.daily }
-    if stretch.was_estimated {
-      expect ask(edit state, "office", "ESTIMATE M1 {date} {count + 50}").starts_with("OK")
+
+    // Only a replacement can follow a reading on the same date.
+    if was_just_read and stretch.days == 0 {
+      expect ask(edit state, "office", "RECORD M1 {date} {count}") == "ERROR already-read"
+      if stretch.ending is not :replaced { continue }
+    } else if stretch.was_estimated {
+      // Each differs from that date's others, or it would be taken for a replaced meter's.
+      expect ask(edit state, "office", "ESTIMATE M1 {date} {count + 50 + 2 * step}")
+        .starts_with("OK")
     }
 
     count += units
@@ -72,14 +80,18 @@ fn compare_with_diary(stretches: [Stretch]) {
     }
 
     expect reply.contains(" entry=")
-    if stretch.ending is :found_lower {
-      for at in last_seen..diary.size { diary[at] = none }
-    }
+    if stretch.ending is :found_lower { forget(edit diary, last_seen) }
 
     is_ordinary = stretch.ending is :recorded or reply.starts_with("ACCEPT")
-    last_seen = diary.size
+    if stretch.days > 0 { last_seen = diary.size }
     diary.grow_by(stretch.days, if is_ordinary { stretch.daily } else { none })
+    if stretch.ending is :replaced { forget(edit diary, last_seen) }
+    was_just_read = stretch.ending is not :replaced
   }
+}
+
+fn forget(edit diary: Diary, from: Int) {
+  for at in from..diary.size { diary[at] = none }
 }
 
 // Sends the reading, stands by it if need be, and returns the reply that saved it.
