@@ -112,6 +112,8 @@ pub fn ordinary_periods(measured: [Entry]) -> List<Period> {
     } else if later.event is :reading(reading, _) and not reading.is_possible_leak {
       periods.push(Period { from: earlier.date, to: later.date, units })
     }
+
+    if later.event is :replaced(_) { periods.retain(period => period.to != later.date) }
   }
 
   periods
