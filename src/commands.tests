@@ -121,6 +121,16 @@ test "a reading that was too high is given back, and doesn't shape what's expect
     == "ACCEPT usual entry=4 digits=1280 use=25 expected=30"
 }
 
+test "nor do two in a row that were too high" {
+  var state = installed_at("1200", then: [
+    "RECORD M1 2020-01-31 1330",
+    "RECORD M1 2020-03-01 1360",
+    "RECORD M1 2020-03-31 1290 BACKWARDS",
+  ])
+  expect state.ask("ann", "READ M1 2020-04-30 1478")
+    == "POSSIBLE-LEAK high-use entry=5 digits=1478 use=188 expected=30"
+}
+
 // ## The office
 
 test "a property is installed once, and a meter serves one property" {
