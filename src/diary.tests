@@ -29,11 +29,16 @@ fn expected_next(diary: Diary, days: Int) -> Int {
   (daily * F64(days)).round().to_int() else panic("the model's numbers are small")
 }
 
-// What ends a stretch of days. `found_lower` is a reading one unit below the last.
-type Ending = read | recorded | replaced | found_lower
+// What ends a stretch of days. `found_lower` is a reading that many units below the last.
+type Ending = read | recorded | replaced | found_lower(Shortfall)
+type Shortfall = Int where 1 <= it <= 5_000
 
 data Stretch { days: Int, daily: Int, was_estimated: Bool, ending: Ending }
   where 0 <= days <= 400 and 0 <= daily <= 12
+
+fn Stretch.units(self) -> Int {
+  if @ending is :found_lower(shortfall) { -shortfall } else { @days * @daily }
+}
 
 // Any more could reach the future, which the server refuses.
 type Stretches = List<Stretch> where it.size <= 18
@@ -53,40 +58,50 @@ test "so do six years of monthly or quarterly readings" {
   }))
 }
 
+// What the present meter was said to show, and where the days that led up to that begin.
+data Sighting { count: Int, first_day: Int }
+
 fn compare_with_diary(stretches: [Stretch]) {
-  var state = State.new(), diary: Diary = [], count = 500_000, last_seen = 0, was_just_read = false
+  var state = State.new(), diary: Diary = [], sightings = List<Sighting>()
+  var count = 500_000, guess = 0, last_seen = 0
   expect ask(edit state, "office", "INSTALL elm M1 2020-01-01 {count} 730") == "OK entry=1"
-  for step, stretch in stretches {
+  for stretch in stretches {
     date = day("2020-01-01").plus_days(diary.size + stretch.days) else panic("that's too late")
-    units = if stretch.ending is :found_lower { -1 } else { stretch.days * stretch.daily }
 
     // Only a replacement can follow a reading on the same date.
-    if was_just_read and stretch.days == 0 {
+    if stretch.days == 0 and not sightings.is_empty() {
       expect ask(edit state, "office", "RECORD M1 {date} {count}") == "ERROR already-read"
       if stretch.ending is not :replaced { continue }
     } else if stretch.was_estimated {
-      // Each differs from that date's others, or it would be taken for a replaced meter's.
-      expect ask(edit state, "office", "ESTIMATE M1 {date} {count + 50 + 2 * step}")
-        .starts_with("OK")
+      guess = max(guess + 1, count + 50)  // The same digits could be taken for a replaced meter's.
+      expect ask(edit state, "office", "ESTIMATE M1 {date} {guess}").starts_with("OK")
     }
 
+    units = stretch.units()
     count += units
     report = "M1 {date} {count}"
     reply = match stretch.ending {
       :read => read_and_check(edit state, report, units, expected_next(diary, stretch.days))
       :recorded => ask(edit state, "office", "RECORD {report}")
       :replaced => ask(edit state, "office", "REPLACE {report} M1 {count}")
-      :found_lower => ask(edit state, "office", "RECORD {report} BACKWARDS")
+      :found_lower(_) => ask(edit state, "office", "RECORD {report} BACKWARDS")
     }
 
     expect reply.contains(" entry=")
-    if stretch.ending is :found_lower { forget(edit diary, last_seen) }
+    if sightings.first_where(earlier => earlier.count > count) is some(too_high) {
+      forget(edit diary, too_high.first_day)
+    }
+
+    sightings.retain(earlier => earlier.count <= count)
+    sightings.push(Sighting { count, first_day: diary.size })
 
     is_ordinary = stretch.ending is :recorded or reply.starts_with("ACCEPT")
     if stretch.days > 0 { last_seen = diary.size }
     diary.grow_by(stretch.days, if is_ordinary { stretch.daily } else { none })
-    if stretch.ending is :replaced { forget(edit diary, last_seen) }
-    was_just_read = stretch.ending is not :replaced
+    if stretch.ending is :replaced {
+      forget(edit diary, last_seen)
+      sightings.clear()
+    }
   }
 }
 
