@@ -20,7 +20,7 @@
 ## Other rules
 
 - The expected use is the median of the same days in each of the past three years, counting a year if at least half of those days are known. Failing that it's the past year's average, if 28 days are known, and failing that the office's yearly figure.
-- These don't shape what's expected: estimates, possible leaks, the period that ends on the date that a meter is replaced, and the periods on both sides of a reading that a `BACKWARDS` showed to be too high. Confirmed low use does.
+- These don't shape what's expected: estimates, possible leaks, the period that ends on the date that a meter is replaced, and the periods on both sides of each reading that a `BACKWARDS` on the same meter showed to be too high. Confirmed low use does.
 - After a replacement, only the new meter's use is judged. The old meter's last digits are taken on the office's word.
 - High use is read again before it's called a leak if one slip would explain it, or if it's over ten times the expected use plus 20 units.
 - A property has one open `READ-AGAIN`. A later one replaces it, unless that's for `wrong-length`, and any change to the property's history ends it.

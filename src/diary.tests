@@ -1,5 +1,6 @@
 // Sends years of generated readings, and compares what the server expects, and its verdicts, with a
 // plain model of the rules in NOTES.md. The model keeps a diary of each day's use.
+import time { Date }
 import ./samples { ask, day, field }
 import ./state { State }
 
@@ -63,7 +64,7 @@ data Sighting { count: Int, first_day: Int }
 
 fn compare_with_diary(stretches: [Stretch]) {
   var state = State.new(), diary: Diary = [], sightings = List<Sighting>()
-  var count = 500_000, guess = 0, last_seen = 0
+  var count = 500_000, guesses = List<(Date, Int)>(), last_seen = 0
   expect ask(edit state, "office", "INSTALL elm M1 2020-01-01 {count} 730") == "OK entry=1"
   for stretch in stretches {
     date = day("2020-01-01").plus_days(diary.size + stretch.days) else panic("that's too late")
@@ -73,13 +74,21 @@ fn compare_with_diary(stretches: [Stretch]) {
       expect ask(edit state, "office", "RECORD M1 {date} {count}") == "ERROR already-read"
       if stretch.ending is not :replaced { continue }
     } else if stretch.was_estimated {
-      guess = max(guess + 1, count + 50)  // The same digits could be taken for a replaced meter's.
+      guess = max(count + 50, (guesses.last()?.1 else 0) + 1)  // No two are the same.
+      guesses.push((date, guess))
       expect ask(edit state, "office", "ESTIMATE M1 {date} {guess}").starts_with("OK")
     }
 
     units = stretch.units()
+    report = "M1 {date} {count + units}"
+
+    // Digits that were estimated today for the old meter aren't taken for the new one's.
+    if units < 0 and guesses.has((date, count + units)) {
+      expect ask(edit state, "office", "RECORD {report} BACKWARDS") == "ERROR meter-replaced"
+      continue
+    }
+
     count += units
-    report = "M1 {date} {count}"
     reply = match stretch.ending {
       :read => read_and_check(edit state, report, units, expected_next(diary, stretch.days))
       :recorded => ask(edit state, "office", "RECORD {report}")

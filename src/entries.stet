@@ -103,18 +103,26 @@ pub fn ordinary_periods(measured: [Entry]) -> List<Period> {
   require measured.all(entry => entry.event is not :estimate(_))
 
   var periods = List<Period>()
-  for at in 1..measured.size {
+
+  // Going back in time, these say what became of the meter that was in service.
+  var lowest_total = Int.max_value(), removed_on: Date? = none
+  for at in reverse 1..measured.size {
     earlier = measured[at - 1]
     later = measured[at]
-    units = later.account.total - earlier.account.total
-    if units < 0 {
-      periods.retain(period => period.to != earlier.date)
-    } else if later.event is :reading(reading, _) and not reading.is_possible_leak {
-      periods.push(Period { from: earlier.date, to: later.date, units })
+    total = later.account.total
+    if later.event is :replaced(_) {
+      lowest_total = total
+      removed_on = later.date
     }
 
-    if later.event is :replaced(_) { periods.retain(period => period.to != later.date) }
+    lowest_total = min(lowest_total, total)
+    was_too_high = max(earlier.account.total, total) > lowest_total
+    if was_too_high or later.date == removed_on { continue }
+    if later.event is :reading(reading, _) and not reading.is_possible_leak {
+      units = total - earlier.account.total
+      periods.push(Period { from: earlier.date, to: later.date, units })
+    }
   }
 
-  periods
+  periods.reversed()
 }
