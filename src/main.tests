@@ -74,6 +74,16 @@ test "a reader's token neither gets nor blocks the replies of the same person's 
   })
 }
 
+test "tomorrow goes by the server's clock" {
+  with_server(() => {
+    expect ask("office", 1, install) == "OK entry=1"  // The clock starts on 2027-03-01.
+    expect ask("office", 2, "RECORD M1 2027-03-02 1300").starts_with("OK")
+    expect ask("office", 3, "RECORD M1 2027-03-03 1301") == "ERROR future-date"
+    scenarios.move_clock(24h)
+    expect ask("office", 4, "RECORD M1 2027-03-03 1301").starts_with("OK")
+  })
+}
+
 test "a property survives a power failure" {
   with_server(() => {
     expect ask("office", 1, install) == "OK entry=1"
@@ -267,6 +277,16 @@ test "whatever fails, an accepted reading is kept, and a retry doesn't count it 
     expect ask("bob", 1, "READ M1 2020-03-01 1264")
       == "ACCEPT usual entry=3 digits=1264 use=30 expected=34"
     expect ask("office", 2, "HISTORY elm-1").count("digits=1234") == 1
+  })
+}
+
+test "whatever fails, a copy isn't told that a reading is saved before it really is" {
+  with_server(() => {
+    expect ask("office", 1, install) == "OK entry=1"
+    datagram = "WM1 1 {token_of("ann")} {reading}"
+    answers = simulate(() => tasks.map_index(2, i => send("copy-{i}", datagram)))
+    times_saved = ask("office", 2, "HISTORY elm-1").count("digits=1234")
+    expect if answers.has("1 {accepted}") { times_saved == 1 } else { times_saved <= 1 }
   })
 }
 

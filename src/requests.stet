@@ -44,6 +44,10 @@ fn carry_out(staff: Staff, envelope: Envelope) -> Text {
     fails Refusal.office_only
   }
 
+  // The command that's carried out is the one that was sent.
+  claim before protocol.parse(body) { body == envelope.body }
+  claim before commands.run(_, _, _, command) { protocol.parse returned :command(command) }
+
   caller = staff.identify(envelope.token) else fail Refusal.denied
   request = protocol.parse(envelope.body)
 
