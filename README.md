@@ -117,29 +117,29 @@ The last two, and that no entry is edited, are also checked before each change i
 
 **Of counting and judging,** for any account and any expected use:
 
-- Use of less than a full turn of the dials is counted exactly, across a rollover and across a replacement.
+- Use of less than a full turn of the dials is counted exactly, across a rollover and across a replacement, provided that any `ROLLOVER` or `BACKWARDS` is stated truly.
 - A `READ` is accepted exactly when the use is usual, and any rollover is of under half a turn and doesn't end below an estimate. It's a possible leak exactly when the use is high, is at most ten times what's expected plus 20, and none of the slips that were found explains it. Otherwise it's read again, for a reason that's true.
 - Each suggestion would have been accepted if it had been entered. Confirming it against the same account and expected use succeeds, and raises no leak.
 - A `CONFIRM` takes only the entered digits or a suggestion. The reader can always stand by what they entered, by saying how the dials moved. The result is a possible leak exactly when the use is higher than usual.
 
 **Of callers:**
 
-- A token that isn't recognized gets only `denied`, and a reader's well-formed office command gets only `office-only`, whatever the records hold.
+- A token that isn't recognized gets only `denied`, and a reader's well-formed office command gets only `office-only`, whatever the records hold and whatever replies are remembered.
 - A `READ` of a meter in service is never refused if its date is after the latest entry and no later than tomorrow. The store may still fail.
 
 ### Where the proofs stop
 
-They run from a parsed command to the rows that it saves, and take the store's word for its tables. They say nothing of timing, or of a request that panics, which saves nothing. That entries follow each other is proved of an empty store and of every change, and rows that an earlier build saved aren't checked again.
+They run from a parsed command to the rows that it saves, and take the store's word for its tables. They say nothing of timing, or of a request that panics, which saves nothing. That entries follow each other is proved of an empty store and of every change, and rows that an earlier build saved aren't checked again. Their requests may not be remembered.
 
 The rest is only tested:
 
 | What | How |
 |-|-|
 | Working out the expected use, and that the commands judge by it and act on the verdict | Generated years of readings are compared with a diary of every day (`diary.tests`). |
-| That replies and `HISTORY` show what was saved, and keeping track of which meters are in service | Generated histories of two houses are compared with the water that really flowed (`town.tests`). |
+| That valid commands other than `READ` succeed, that replies and `HISTORY` show what was saved, and keeping track of which meters are in service | Generated histories of two houses are compared with the water that really flowed (`town.tests`). |
 | Finding and ranking slips | They're compared with a plain description, on meters of every size. The ranking has examples. |
-| That a saved write is kept, and a repeat counts once | Repeats, races, crashes and disk faults are simulated (`main.tests`). |
-| Parsing, recognizing tokens, and when a `READ-AGAIN` lapses | Examples, and random datagrams for the parser. |
+| That a saved write is kept, and a repeat gets its first reply | Prompt and late repeats, races, crashes and disk faults are simulated (`main.tests`). |
+| Parsing, recognizing tokens, refusing future dates, and when a `READ-AGAIN` lapses | Examples, and random datagrams for the parser. |
 | Many handhelds, and the largest requests | `test/run.stet` runs the built server. |
 
 **What it can't catch:** a slip that still gives usual use, as a swap of the last two digits often does, and a whole extra turn of the dials between two sightings.
