@@ -265,13 +265,29 @@ test "a reading that can't be saved isn't accepted" {
   })
 }
 
+// Uses a new socket, since a copy of the first reply may still be waiting at the old one.
+fn ask_again(name: Str, id: Int, body: Str) -> Text {
+  reply = send("retry", "WM1 {id} {token_of(name)} {body}")
+  expect reply.starts_with("{id} ")
+  reply.trim_prefix("{id} ")
+}
+
+test "a retry is saved once the disk has room, even if the refusal arrived twice" {
+  with_server(() => {
+    expect ask("office", 1, install) == "OK entry=1"
+    faults = "disk_full(write, 1), repeated(datagram, 2)"
+    expect simulate(replay: faults, () => ask("ann", 1, reading)) == "ERROR try-later"
+    expect ask_again("ann", 1, reading) == accepted
+  })
+}
+
 test "whatever fails, an accepted reading is kept, and a retry doesn't count it twice" {
   with_server(() => {
     expect ask("office", 1, install) == "OK entry=1"
     reply = simulate(() => ask("ann", 1, reading))
     if reply != accepted {
       expect reply is "" | "ERROR try-later"
-      expect ask("ann", 1, reading) == accepted
+      expect ask_again("ann", 1, reading) == accepted
     }
 
     expect ask("bob", 1, "READ M1 2020-03-01 1264")
@@ -293,7 +309,7 @@ test "whatever fails, a copy isn't told that a reading is saved before it really
 // Sends a request while anything may fail, and again afterward if it got no answer.
 fn ask_through_faults(name: Str, id: Int, body: Str) -> Text {
   reply = simulate(() => ask(name, id, body))
-  if reply is "" | "ERROR try-later" { ask(name, id, body) } else { reply }
+  if reply is "" | "ERROR try-later" { ask_again(name, id, body) } else { reply }
 }
 
 test "whatever fails, a replacement neither loses a unit nor counts one twice" {
