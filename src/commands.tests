@@ -4,8 +4,17 @@ fn State.ask(edit self, name: Str, body: Str) -> Text { samples.ask(edit self, n
 
 // A property that's expected to use a unit a day, which makes 30 by 2020-01-31.
 fn installed_at(digits: Str, then: [Str] = []) -> State {
+  set_up("INSTALL elm-1 M1 2020-01-01 {digits} 365", then)
+}
+
+// The same in a year with no leap day, as in the owner's examples.
+fn meter_a_at(digits: Str, then: [Str] = []) -> State {
+  set_up("INSTALL P A 2026-01-01 {digits} 365", then)
+}
+
+fn set_up(installation: Str, then: [Str]) -> State {
   var state = State.new()
-  expect state.ask("office", "INSTALL elm-1 M1 2020-01-01 {digits} 365") == "OK entry=1"
+  expect state.ask("office", installation) == "OK entry=1"
   for body in then { expect state.ask("office", body).starts_with("OK") }
 
   state
@@ -226,6 +235,38 @@ test "nor does one that was read on the day that it was replaced" {
     installed_at("1200", then: ["RECORD M1 2020-03-01 1200", "REPLACE M1 2020-03-01 1200 M2 0000"])
   expect state.ask("ann", "READ M2 2020-03-31 0030")
     == "ACCEPT usual entry=4 digits=0030 use=30 expected=30"
+}
+
+test "nor does one that's replaced some days after a reader confirmed no use" {
+  var state = meter_a_at("1000")
+  expect state.ask("ann", "READ A 2026-01-31 1000").starts_with("READ-AGAIN low-use")
+  expect state.ask("ann", "CONFIRM A 2026-01-31 1000").starts_with("ACCEPT confirmed")
+  expect state.ask("office", "REPLACE A 2026-02-10 1000 B 0000") == "OK entry=3"
+  expect state.ask("ann", "READ B 2026-03-12 0033")
+    == "ACCEPT usual entry=4 digits=0033 use=33 expected=30"
+  expect state.ask("ann", "READ B 2026-04-11 0066")
+    == "ACCEPT usual entry=5 digits=0066 use=33 expected=33"
+}
+
+test "the period in which a replaced meter stuck is left out, and those before it count" {
+  var state = meter_a_at("1000", then: [
+    "RECORD A 2026-01-31 1060",
+    "RECORD A 2026-03-02 1065",
+    "RECORD A 2026-04-01 1065",
+    "REPLACE A 2026-04-11 1065 B 0000",
+  ])
+  expect state.ask("ann", "READ B 2026-05-11 0060")
+    == "ACCEPT usual entry=6 digits=0060 use=60 expected=60"
+}
+
+test "a meter's lack of use counts again if its replacement is voided" {
+  var state = meter_a_at("1000", then: [
+    "RECORD A 2026-01-31 1000",
+    "REPLACE A 2026-02-10 1000 B 0000",
+    "VOID P 3",
+  ])
+  expect state.ask("ann", "READ A 2026-03-02 1000")
+    == "ACCEPT usual entry=4 digits=1000 use=0 expected=0"
 }
 
 test "a replaced meter may keep its number, or go back into service elsewhere" {
