@@ -34,8 +34,13 @@ fn expected_next(diary: Diary, days: Int) -> Int {
 type Ending = read | recorded | replaced | found_lower(Shortfall)
 type Shortfall = Int where 1 <= it <= 5_000
 
-data Stretch { days: Int, daily: Int, was_estimated: Bool, ending: Ending }
-  where 0 <= days <= 400 and 0 <= daily <= 12
+data Stretch {
+  days: Int,
+  daily: Int,
+  was_estimated: Bool = false,
+  had_voided_replacement: Bool = false,
+  ending: Ending,
+} where 0 <= days <= 400 and 0 <= daily <= 12
 
 fn Stretch.units(self) -> Int {
   if @ending is :found_lower(shortfall) { -shortfall } else { @days * @daily }
@@ -54,9 +59,24 @@ test "so do six years of monthly or quarterly readings" {
   compare_with_diary(List.filled_by(6 * 365 / days, at => Stretch {
     days,
     daily: 4 + at * at % 7,
-    was_estimated: false,
     ending: :read,
   }))
+}
+
+test "so does every way for meters to stick, move and be replaced over four months" {
+  var stretches = List<Stretch>()
+  for month in 0..4 {
+    (daily, ending) = each(
+      (0, Ending.read),
+      (0, Ending.replaced),
+      (3 + month, Ending.read),
+      (3 + month, Ending.replaced),
+      (0, Ending.found_lower(1)),
+    )
+    stretches.push(Stretch { days: 30, daily, ending })
+  }
+
+  compare_with_diary(stretches + [Stretch { days: 30, daily: 2, ending: :read }])
 }
 
 // What the present meter was said to show, and where the days that led up to that begin.
@@ -65,9 +85,16 @@ data Sighting { count: Int, first_day: Int }
 fn compare_with_diary(stretches: [Stretch]) {
   var state = State.new(), diary: Diary = [], sightings = List<Sighting>()
   var count = 500_000, guesses = List<(Date, Int)>(), last_seen = 0
+  var last_moved = 0  // Where the present meter's last change of digits began, or else its service.
   expect ask(edit state, "office", "INSTALL elm M1 2020-01-01 {count} 730") == "OK entry=1"
   for stretch in stretches {
     date = day("2020-01-01").plus_days(diary.size + stretch.days) else panic("that's too late")
+
+    if stretch.had_voided_replacement {
+      mistake = ask(edit state, "office", "REPLACE M1 {date} {count} M2 000")
+      id = field(mistake, "entry") else panic("the replacement got {mistake}")
+      expect ask(edit state, "office", "VOID elm {id}") == "OK"
+    }
 
     // Only a replacement can follow a reading on the same date.
     if stretch.days == 0 and not sightings.is_empty() {
@@ -106,9 +133,11 @@ fn compare_with_diary(stretches: [Stretch]) {
 
     is_ordinary = stretch.ending is :recorded or reply.starts_with("ACCEPT")
     if stretch.days > 0 { last_seen = diary.size }
+    if units != 0 { last_moved = diary.size }
     diary.grow_by(stretch.days, if is_ordinary { stretch.daily } else { none })
     if stretch.ending is :replaced {
-      forget(edit diary, last_seen)
+      forget(edit diary, min(last_seen, last_moved))
+      last_moved = diary.size
       sightings.clear()
     }
   }

@@ -96,11 +96,30 @@ fn Event.reports(self, face: Face) -> Bool {
 
 // ## Seasons
 
+// Whether the meter that was seen at this entry measured nothing more before it was taken out.
+spec fn stood_still_until_replaced(measured: [Entry], at: Size) -> Bool {
+  any removal in at..measured.size {
+    measured[removal].event is :replaced(_) and every seen in at..removal {
+      measured[seen].account.total == measured[removal].account.total
+    }
+  }
+}
+
 // The periods that show a property's ordinary use, from entries that come oldest first. That leaves
 // out possible leaks, the periods on both sides of a reading that turned out to be too high, and a
 // meter's last period, in which it may have been failing.
 pub fn ordinary_periods(measured: [Entry]) -> List<Period> {
   require measured.all(entry => entry.event is not :estimate(_))
+
+  // **Stuck meters.** Each period lies between two sightings in a row. If its meter has been
+  // replaced, that meter moved again afterward.
+  claim every period in result {
+    any at in 1..measured.size {
+      (period.from, period.to) == (measured[at - 1].date, measured[at].date)
+        and period.units == measured[at].account.total - measured[at - 1].account.total
+        and not stood_still_until_replaced(measured, at)
+    }
+  }
 
   var periods = List<Period>()
 
