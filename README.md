@@ -122,6 +122,10 @@ The last two, and that no entry is edited, are also checked before each change i
 - Each suggestion would have been accepted if it had been entered. Confirming it against the same account and expected use succeeds, and raises no leak.
 - A `CONFIRM` takes only the entered digits or a suggestion. The reader can always stand by what they entered, by saying how the dials moved. The result is a possible leak exactly when the use is higher than usual.
 
+**Of what's expected:**
+
+- A replaced meter's period is chosen to shape it only if that meter moved again afterward. That the periods that should count are chosen, and working out a figure from them, are only tested.
+
 **Of callers:**
 
 - A token that isn't recognized gets only `denied`, and a reader's well-formed office command gets only `office-only`, whatever the records hold and whatever replies are remembered.

@@ -259,6 +259,20 @@ test "the period in which a replaced meter stuck is left out, and those before i
     == "ACCEPT usual entry=6 digits=0060 use=60 expected=60"
 }
 
+test "an empty house counts if its meter moved again before it was replaced, but not by estimate" {
+  (last_digits, fields) = each(
+    ("1001", "use=1 carried=1 estimated=5 expected=1"),
+    ("1000", "use=0 estimated=5 expected=2"),
+  )
+  var state = meter_a_at("1000", then: [
+    "RECORD A 2026-01-31 1000",
+    "ESTIMATE A 2026-02-05 1005",
+    "REPLACE A 2026-02-10 {last_digits} B 0000",
+  ])
+  expect state.ask("ann", "READ B 2026-02-12 0000")
+    == "ACCEPT overestimated entry=5 digits=0000 {fields}"
+}
+
 test "a meter's lack of use counts again if its replacement is voided" {
   var state = meter_a_at("1000", then: [
     "RECORD A 2026-01-31 1000",

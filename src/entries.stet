@@ -105,38 +105,47 @@ spec fn stood_still_until_replaced(measured: [Entry], at: Size) -> Bool {
   }
 }
 
+spec fn is_from_a_working_meter(measured: [Entry], period: Period) -> Bool {
+  any at in 1..measured.size {
+    (period.from, period.to) == (measured[at - 1].date, measured[at].date)
+      and period.units == measured[at].account.total - measured[at - 1].account.total
+      and not stood_still_until_replaced(measured, at)
+  }
+}
+
 // The periods that show a property's ordinary use, from entries that come oldest first. That leaves
-// out possible leaks, the periods on both sides of a reading that turned out to be too high, and a
-// meter's last period, in which it may have been failing.
+// out possible leaks, the periods on both sides of a reading that turned out to be too high, and
+// those in which a replaced meter may have been failing: the last in which it moved, all after
+// that, and any that ends on the date that it was taken out.
 pub fn ordinary_periods(measured: [Entry]) -> List<Period> {
   require measured.all(entry => entry.event is not :estimate(_))
 
-  // **Stuck meters.** Each period lies between two sightings in a row. If its meter has been
-  // replaced, that meter moved again afterward.
-  claim every period in result {
-    any at in 1..measured.size {
-      (period.from, period.to) == (measured[at - 1].date, measured[at].date)
-        and period.units == measured[at].account.total - measured[at - 1].account.total
-        and not stood_still_until_replaced(measured, at)
-    }
-  }
+  // **Stuck meters.** A replaced meter's period counts only if that meter moved again afterward.
+  claim every period in result { is_from_a_working_meter(measured, period) }
 
   var periods = List<Period>()
 
   // Going back in time, these say what became of the meter that was in service.
-  var lowest_total = Int.max_value(), removed_on: Date? = none
+  var lowest_total = Int.max_value(), removed_on: Date? = none, stopped_at: Int? = none
   for at in reverse 1..measured.size {
+    invariant every period in periods { is_from_a_working_meter(measured, period) }
+    invariant if stood_still_until_replaced(measured, at) {
+      stopped_at == measured[at].account.total
+    }
+
     earlier = measured[at - 1]
     later = measured[at]
     total = later.account.total
     if later.event is :replaced(_) {
       lowest_total = total
       removed_on = later.date
+      stopped_at = total
     }
 
+    if total != stopped_at { stopped_at = none }  // It moved after this sighting.
     lowest_total = min(lowest_total, total)
     was_too_high = max(earlier.account.total, total) > lowest_total
-    if was_too_high or later.date == removed_on { continue }
+    if was_too_high or stopped_at is not none or later.date == removed_on { continue }
     if later.event is :reading(reading, _) and not reading.is_possible_leak {
       units = total - earlier.account.total
       periods.push(Period { from: earlier.date, to: later.date, units })
