@@ -283,6 +283,25 @@ test "a meter's lack of use counts again if its replacement is voided" {
     == "ACCEPT usual entry=4 digits=1000 use=0 expected=0"
 }
 
+test "the office is told when a replaced meter's last use is higher than usual" {
+  var state = meter_a_at("9980")
+  expect state.ask("office", "REPLACE A 2026-01-31 0042 B 0000 ROLLOVER") == "OK entry=2"
+  expect state.ask("office", "REPLACE B 2026-03-02 0063 C 0000")
+    == "POSSIBLE-LEAK high-use entry=3 digits=0063 use=63 expected=30"
+  expect state.ask("office", "HISTORY P") == """
+    OK
+    3 2026-03-02 replaced meter=C digits=0000 old-digits=0063 possible-leak=63 by=office
+    2 2026-01-31 replaced meter=B digits=0000 old-digits=0042 by=office
+    1 2026-01-01 installed meter=A digits=9980 by=office
+    """
+}
+
+test "that use is judged as a reading would be, while the meter's own periods still count" {
+  var state = meter_a_at("1000", then: ["RECORD A 2026-01-31 1000", "ESTIMATE A 2026-02-20 1020"])
+  expect state.ask("office", "REPLACE A 2026-03-02 1030 B 0000")
+    == "POSSIBLE-LEAK high-use entry=4 digits=1030 use=30 expected=0"
+}
+
 test "a replaced meter may keep its number, or go back into service elsewhere" {
   var state = installed_at("1200", then: ["INSTALL elm-2 M2 2020-01-01 0000 365"])
   expect state.ask("office", "REPLACE M2 2020-01-11 0010 M1 0000") == "ERROR meter-in-use"

@@ -335,6 +335,23 @@ test "an estimate and an open question survive a power failure" {
   })
 }
 
+test "a replacement's possible leak survives a power failure, and isn't put to the next reader" {
+  with_server(() => {
+    replacement = "REPLACE A 2026-01-31 9030 B 0000"
+    warning = "POSSIBLE-LEAK high-use entry=2 digits=9030 use=8030 expected=30"
+    expect ask("office", 1, "INSTALL P A 2026-01-01 1000 365") == "OK entry=1"
+    expect ask("office", 2, replacement) == warning
+
+    power_loss()
+    start([])
+    expect ask("office", 2, replacement) == warning
+    expect ask("office", 3, "HISTORY P").lines()[1]
+      == "2 2026-01-31 replaced meter=B digits=0000 old-digits=9030 possible-leak=8030 by=office"
+    expect ask("ann", 1, "READ B 2026-03-02 0030")
+      == "ACCEPT usual entry=3 digits=0030 use=8060 carried=8030 expected=8060"
+  })
+}
+
 test "a datagram that isn't a request gets no reply" {
   with_server(() => {
     expect send("stranger", "1 ERROR bad-request") == ""
