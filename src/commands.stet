@@ -233,6 +233,13 @@ fn replace_meter(edit state: State, visit: Visit, replacement: Replacement) -> T
     meaning.is_carried_out(command, visit.author, old state, state)
   }
 
+  // **Last use.** The office is warned just when it's higher than usual.
+  claim if succeeds
+      and visit.latest.account.face.units_to(visit.face, replacement.movement) is some(units) {
+    last Visit.expected_use(visit) returned expected
+      and result.starts_with(if units > 2 * expected + 2 { "POSSIBLE-LEAK " } else { "OK " })
+  }
+
   var account = visit.latest.account
   account.replace_meter(visit.date, replacement)
   state.place_meter(replacement.new_meter, visit.property)

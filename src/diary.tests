@@ -116,10 +116,11 @@ fn compare_with_diary(stretches: [Stretch]) {
     }
 
     count += units
+    expected = expected_next(diary, stretch.days)
     reply = match stretch.ending {
-      :read => read_and_check(edit state, report, units, expected_next(diary, stretch.days))
+      :read => read_and_check(edit state, report, units, expected)
       :recorded => ask(edit state, "office", "RECORD {report}")
-      :replaced => ask(edit state, "office", "REPLACE {report} M1 {count}")
+      :replaced => replace_and_check(edit state, date, count, units, expected)
       :found_lower(_) => ask(edit state, "office", "RECORD {report} BACKWARDS")
     }
 
@@ -155,5 +156,21 @@ fn read_and_check(edit state: State, report: Str, units: Int, expected: Int) -> 
   if reply.starts_with("READ-AGAIN") { reply = ask(edit state, "ann", "CONFIRM {report}") }
   expect field(reply, "expected") == expected + (field(reply, "carried") else 0)
   expect reply.starts_with("POSSIBLE-LEAK") == (units > 2 * expected + 2)
+  reply
+}
+
+// Puts in a meter that shows the same count, and returns the reply.
+fn replace_and_check(edit state: State, date: Date, count: Int, units: Int, expected: Int) -> Text {
+  reply = ask(edit state, "office", "REPLACE M1 {date} {count} M1 {count}")
+  entry = "entry={state.entries_made}"
+  line = ask(edit state, "office", "HISTORY elm").lines()[1]
+  if units > 2 * expected + 2 {
+    expect reply == "POSSIBLE-LEAK high-use {entry} digits={count} use={units} expected={expected}"
+    expect line.ends_with(" old-digits={count} possible-leak={units} by=office")
+  } else {
+    expect reply == "OK {entry}"
+    expect line.ends_with(" old-digits={count} by=office")
+  }
+
   reply
 }
