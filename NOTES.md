@@ -6,7 +6,6 @@
 - **How long does an estimate count as "earlier"?** Until someone next sees the dials. If it counted for ever, a meter that had once been estimated could never roll over unquestioned.
 - **How unusual is unusual?** SPEC.md gives no numbers. Use is usual from half to twice what the season suggests, with two units to spare either way.
 - **Can the dials make a whole turn between two sightings?** The digits can't show it, so the server takes it that they can't. A meter needs enough dials for the longest gap between its readings. If 1,600 units are expected of three dials and 1,850 go through them, 850 are accepted as usual. The alternative is to ask the reader whenever one more turn would be usual too, and let them state it.
-- **Should a replaced meter's last use be judged?** It's taken on the office's word, so 8,000 units in a month of 30 are billed with the next reading, whose reply is still `ACCEPT usual`. The alternative is to report a possible leak to the office, or to that reader.
 - **Should one reader be limited?** There's no quota, so a faulty handheld or a stolen token can slow the server, or fill the disk with a day's remembered replies. A reader's `BACKWARDS` can also credit almost a whole turn of the dials. The alternative is a daily limit for each name, and leaving large credits to the office.
 - **Where does the history come from?** SPEC.md doesn't say. The office sends meters, past readings, estimates and replacements over the same protocol.
 
@@ -19,6 +18,7 @@
 5. An unusual reading never passes as an ordinary one before the reader has looked again.
 6. A reading that the server says it has saved is kept, and counts once, however often the network repeats it.
 7. What a replaced meter showed after it last moved never shapes what's expected.
+8. A replacement whose last use is higher than usual is never answered with a plain `OK`.
 
 ## Other rules
 
@@ -26,6 +26,7 @@
 - These don't shape what's expected: estimates, possible leaks, the period that ends on the date that a meter is replaced, and the periods on both sides of each reading that a `BACKWARDS` on the same meter showed to be too high. Confirmed low use does, while its meter is in service.
 - Once a meter has been replaced, the last period in which its digits changed at that property doesn't shape what's expected, and nor do its later ones. If they never changed, none of its periods do. Voiding the replacement brings them back.
 - For that rule, the stretch that ends with a `REPLACE`'s last digits is a period too, and going `BACKWARDS` is a change, but an estimate isn't. Each `REPLACE` starts a new meter, even if its number has served there before.
+- A replacement's last use is judged once, by the history as it stood just before. Nothing is expected on the date that the dials were last seen, so three more units on that date are a possible leak. A replacement that was saved without being judged isn't marked, and its repeat gets its first reply.
 - High use is read again before it's called a leak if one slip would explain it, or if it's over ten times the expected use plus 20 units.
 - A property has one open `READ-AGAIN`. A later one replaces it, unless that's for `wrong-length`, and any change to the property's history ends it.
 - A replaced meter may keep its number, or go back into service at another property. Its dates at the two aren't compared.

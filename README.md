@@ -82,6 +82,7 @@ To confirm digits that are below the last reading, and weren't suggested, add `R
 
 - `INSTALL` adds a property and its first meter. `yearly-use` is a guess in the meter's units, which stands in until there's a history.
 - `RECORD` saves a reading without judging it. Use it to load past years, oldest first.
+- `REPLACE` compares the old meter's use since it was last seen with what a reading on that date would expect. If that's higher than usual, the replacement is still saved, but the reply is `POSSIBLE-LEAK high-use entry=N digits=LAST-DIGITS use=U expected=E`, and its line in `HISTORY` has `possible-leak=U`. U and E leave out any carried units. Look into it, or void it and send it again, because the next reading is judged only by the new meter's use.
 - `ROLLOVER` or `BACKWARDS` is needed exactly when the digits are below those last seen on that meter. An estimate doesn't count as seen.
 - `HISTORY` lists six entries, newest first. If it says `more-before=N`, ask again with N. A confirmed reading also shows what was first `entered`.
 - `VOID` removes a property's latest entry. If a possible leak turns out to be ordinary use, as when a family moves in, void it and `RECORD` it, so that it counts toward what's expected.
@@ -121,6 +122,7 @@ The last two, and that no entry is edited, are also checked before each change i
 - A `READ` is accepted exactly when the use is usual, and any rollover is of under half a turn and doesn't end below an estimate. It's a possible leak exactly when the use is high, is at most ten times what's expected plus 20, and none of the slips that were found explains it. Otherwise it's read again, for a reason that's true.
 - Each suggestion would have been accepted if it had been entered. Confirming it against the same account and expected use succeeds, and raises no leak.
 - A `CONFIRM` takes only the entered digits or a suggestion. The reader can always stand by what they entered, by saying how the dials moved. The result is a possible leak exactly when the use is higher than usual.
+- A saved `REPLACE` is answered with `POSSIBLE-LEAK`, and its entry is marked with the old meter's last use, exactly when that use is higher than usual. Otherwise it gets `OK`.
 
 **Of what's expected:**
 

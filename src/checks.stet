@@ -221,7 +221,7 @@ pub fn confirm(
   if face != asked.face and not doubt.suggests(face) { fail Refusal.not_suggested }
 
   movement = stated else usual_advance(account, expected, face)?.movement else Movement.forward
-  is_possible_leak = seasons.level(account.units_to(face, movement), expected) is :high | :extreme
+  is_possible_leak = seasons.is_above_usual(account.units_to(face, movement), expected)
   Reading { entered: asked.face, face, movement, is_possible_leak, is_confirmed: true }
 }
 

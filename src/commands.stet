@@ -126,8 +126,15 @@ fn Visit.expected_use(self, state: State) -> seasons.Expected {
   state.expected_use(@property, @latest.account.seen_on, @date)
 }
 
-fn save(edit state: State, visit: Visit, event: Event, account: Account) -> EntryId {
-  state.append(visit.property, Entry { date: visit.date, author: visit.author, event, account })
+fn save(
+  edit state: State,
+  visit: Visit,
+  event: Event,
+  account: Account,
+  high_last_use: Int? = none,
+) -> EntryId {
+  entry = Entry { date: visit.date, author: visit.author, event, account, high_last_use }
+  state.append(visit.property, entry)
 }
 
 fn save_reading(edit state: State, visit: Visit, reading: Reading) -> Saved {
@@ -233,15 +240,27 @@ fn replace_meter(edit state: State, visit: Visit, replacement: Replacement) -> T
     meaning.is_carried_out(command, visit.author, old state, state)
   }
 
-  // **Last use.** The office is warned just when it's higher than usual.
-  claim if succeeds
-      and visit.latest.account.face.units_to(visit.face, replacement.movement) is some(units) {
-    last Visit.expected_use(visit) returned expected
-      and result.starts_with(if units > 2 * expected + 2 { "POSSIBLE-LEAK " } else { "OK " })
+  // **Last use.** The office is warned, and the entry is marked, just when it's higher than usual.
+  claim if succeeds {
+    visit.latest.account.face.units_to(visit.face, replacement.movement) is some(units)
+      and state.only_addition(old state, visit.property) is some(entry)
+      and last Visit.expected_use(visit) returned usual
+      and if units > 2 * usual + 2 {
+        result.starts_with("POSSIBLE-LEAK ") and entry.high_last_use == units
+      } else {
+        result.starts_with("OK ") and entry.high_last_use is none
+      }
   }
 
   var account = visit.latest.account
+  last_use = account.units_to(visit.face, replacement.movement)
   account.replace_meter(visit.date, replacement)
   state.place_meter(replacement.new_meter, visit.property)
-  replies.added(save(edit state, visit, :replaced(replacement.last_face), account))
+
+  // This comes before saving, which would leave out some of the old meter's periods.
+  expected = visit.expected_use(state)
+  high_last_use = if seasons.is_above_usual(last_use, expected) { some(last_use) } else { none }
+  id = save(edit state, visit, :replaced(replacement.last_face), account, high_last_use)
+  if high_last_use is none { return replies.added(id) }
+  replies.high_last_use(id, visit.face, last_use, expected)
 }

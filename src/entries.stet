@@ -20,6 +20,9 @@ pub data Entry {
   author: Text,
   event: Event,
   account: Account,  // As it stood afterward.
+
+  // A replaced meter's units since it was last seen, if the office was warned about them.
+  high_last_use: Int? = none,
 }
 
 // ## What may come next in a history

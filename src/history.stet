@@ -31,8 +31,11 @@ fn describe(entry: Entry) -> Text {
       units = account.estimated else panic("an estimate leaves its units in the account")
       "estimate meter={account.meter} digits={face} estimated={units}"
     }
-    :replaced(last_face) =>
-      "replaced meter={account.meter} digits={account.face} old-digits={last_face}"
+    :replaced(last_face) => {
+      var text = "replaced meter={account.meter} digits={account.face} old-digits={last_face}"
+      if entry.high_last_use is some(units) { text.add(" possible-leak={units}") }
+      text
+    }
     :reading(reading, units_used) => {
       kind = if reading.is_possible_leak { "possible-leak" } else { "reading" }
       var text = "{kind} meter={account.meter} digits={reading.face} use={units_used}"

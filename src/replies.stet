@@ -52,4 +52,8 @@ pub fn recorded(saved: Saved) -> Text { "OK {details(saved)}" }
 
 pub fn added(id: EntryId) -> Text { "OK entry={Int(id)}" }
 
+pub fn high_last_use(id: EntryId, last_face: Face, units: Int, expected: Int) -> Text {
+  "POSSIBLE-LEAK high-use entry={Int(id)} digits={last_face} use={units} expected={expected}"
+}
+
 pub fn refused(refusal: Refusal) -> Text { "ERROR {refusal.word}" }

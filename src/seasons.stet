@@ -79,3 +79,7 @@ pub fn level(units: Int, expected: Expected) -> Level {
   if units <= 2 * i128(expected) + spare_units { return :usual }
   if units <= 10 * (i128(expected) + spare_units) { :high } else { :extreme }
 }
+
+pub fn is_above_usual(units: Int, expected: Expected) -> Bool {
+  level(units, expected) is :high | :extreme
+}

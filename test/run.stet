@@ -73,6 +73,14 @@ fn try_the_largest(port: net.Port) {
   }
 
   office.check("HISTORY {name}", "OK more-before=")
+
+  // Replacements with possible leaks have the longest lines.
+  for last_digit in 1..=6 {
+    digits = "{"8".repeat(11)}{last_digit}"
+    office.check("REPLACE {name} 2020-01-09 {digits} {name} {most} ROLLOVER", "POSSIBLE-LEAK")
+  }
+
+  office.check("HISTORY {name}", " old-digits=888888888881 possible-leak=888888888891 by=office")
 }
 
 fn start_server(port: net.Port) -> exec.Child {
