@@ -140,7 +140,52 @@ test "nor do two in a row that were too high" {
     == "POSSIBLE-LEAK high-use entry=5 digits=1478 use=188 expected=30"
 }
 
+test "one wrong word doesn't credit most of a turn, and the question stays open" {
+  var state = meter_a_at("9980")
+  expect state.ask("ann", "READ A 2026-01-31 0100").starts_with("READ-AGAIN")
+  expect state.ask("ann", "CONFIRM A 2026-01-31 0010 BACKWARDS") == "ERROR too-far-back"
+  expect state.ask("ann", "CONFIRM A 2026-01-31 0010")
+    == "ACCEPT corrected entry=2 digits=0010 use=30 expected=30"
+}
+
+test "nobody can confirm that the dials went back by half a turn" {
+  var state = meter_a_at("6000")
+  name = each("ann", "office")
+  expect state.ask(name, "READ A 2026-01-31 1000").starts_with("READ-AGAIN")
+  expect state.ask(name, "CONFIRM A 2026-01-31 1000 BACKWARDS") == "ERROR too-far-back"
+  expect state.ask(name, "READ A 2026-01-31 1001").starts_with("READ-AGAIN")
+  expect state.ask(name, "CONFIRM A 2026-01-31 1001 BACKWARDS")
+    == "ACCEPT backwards entry=2 digits=1001 use=-4999 expected=30"
+}
+
+test "a confirmation's other errors come before that one" {
+  var state = doubted("6000", "1000")
+  expect state.ask("bob", "CONFIRM M1 2020-01-31 1000 BACKWARDS") == "ERROR nothing-to-confirm"
+  expect state.ask("ann", "CONFIRM M1 2020-01-31 0777 BACKWARDS") == "ERROR not-suggested"
+  expect state.ask("ann", "READ M1 2020-01-31 9999").starts_with("READ-AGAIN")
+  expect state.ask("ann", "CONFIRM M1 2020-01-31 9999 BACKWARDS") == "ERROR not-lower"
+}
+
+test "carried units count neither toward that half turn nor against it" {
+  replacement =
+    each("REPLACE A 2026-01-21 6020 B 6000", "REPLACE A 2026-01-21 5980 B 6000 BACKWARDS")
+  var state = meter_a_at("6000", then: [replacement])
+  (digits, outcome) = each(("1000", "ERROR too-far-back"), ("1001", "ACCEPT backwards"))
+  expect state.ask("ann", "READ B 2026-01-31 {digits}").starts_with("READ-AGAIN")
+  expect state.ask("ann", "CONFIRM B 2026-01-31 {digits} BACKWARDS").starts_with(outcome)
+}
+
 // ## The office
+
+test "the office's own commands may go back by half a turn" {
+  var state = meter_a_at("6000")
+  (body, reply) = each(
+    ("RECORD A 2026-01-31 1000 BACKWARDS", "OK entry=2 digits=1000 use=-5000"),
+    ("ESTIMATE A 2026-01-31 1000 BACKWARDS", "OK entry=2"),
+    ("REPLACE A 2026-01-31 1000 B 0000 BACKWARDS", "OK entry=2"),
+  )
+  expect state.ask("office", body) == reply
+}
 
 test "a property is installed once, and a meter serves one property" {
   var state = installed_at("1200")
