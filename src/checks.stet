@@ -193,10 +193,11 @@ pub fn confirm(
     result.movement is :rollover and is_ordinary(account, expected, sighting.face)
   }
 
-  // A reader can always stand by what they entered, if they say truly how the dials moved.
+  // A reader can stand by what they entered, if they say truly how the dials moved, unless that's
+  // back by half a turn or more.
   claim if sighting == doubt.sighting
-      and account.face.units_to(sighting.face, stated else Movement.forward) is not none {
-    succeeds
+      and account.face.units_to(sighting.face, stated else Movement.forward) is some(moved) {
+    succeeds == (-2 * moved < turn)
   }
 
   // **Estimates.** Confirming the digits isn't enough. The reader has to state the rollover.

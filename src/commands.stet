@@ -37,6 +37,11 @@ pub fn run(edit state: State, caller: Caller, today: Date, command: Command) -> 
     not meaning.charges_below_an_estimate(old state, state)
   }
 
+  // **Credits.** No CONFIRM takes the dials back by half a turn or more.
+  claim if succeeds and command is :confirm(_, _) {
+    not meaning.credits_half_a_turn(old state, state)
+  }
+
   // A server that refused everything would meet those, so a valid READ has to get its verdict.
   claim if command is :check(report)
       and (old state).is_due_a_reading(report.meter, report.date)
@@ -175,6 +180,8 @@ fn confirm(edit state: State, visit: Visit, stated: Movement?) -> Text {
   claim if succeeds {
     meaning.is_carried_out(:confirm(visit.report(), stated), visit.author, old state, state)
   }
+
+  claim if succeeds { not meaning.credits_half_a_turn(old state, state) }
 
   doubt = state.doubts.get(visit.property) else fail Refusal.nothing_to_confirm
   expected = visit.expected_use(state)

@@ -105,3 +105,17 @@ spec fn is_below_both(was: Account, entry: Entry) -> Bool {
 pub spec fn states_rollover(command: Command) -> Bool {
   command is :confirm(_, some(:rollover)) | :record(_, :rollover) | :replace(_, :rollover, _, _)
 }
+
+// ## The harm that a mistaken BACKWARDS would do
+
+// Whether a new entry lowers a property's total by half a turn of its meter's dials, or more.
+pub spec fn credits_half_a_turn(before: State, after: State) -> Bool {
+  any property: PropertyId, last: EntryId, id: EntryId {
+    before.is_latest(property, last)
+      and before.entry(property, last) is some(latest)
+      and before.entry(property, id) is none
+      and after.entry(property, id) is some(entry)
+      and 2 * (latest.account.total - entry.account.total)
+        >= dials.full_turn(latest.account.face.dials)
+  }
+}
