@@ -6,7 +6,7 @@
 - **How long does an estimate count as "earlier"?** Until someone next sees the dials. If it counted for ever, a meter that had once been estimated could never roll over unquestioned.
 - **How unusual is unusual?** SPEC.md gives no numbers. Use is usual from half to twice what the season suggests, with two units to spare either way.
 - **Can the dials make a whole turn between two sightings?** The digits can't show it, so the server takes it that they can't. A meter needs enough dials for the longest gap between its readings. If 1,600 units are expected of three dials and 1,850 go through them, 850 are accepted as usual. The alternative is to ask the reader whenever one more turn would be usual too, and let them state it.
-- **Should one reader be limited?** There's no quota, so a faulty handheld or a stolen token can slow the server, or fill the disk with a day's remembered replies. A reader's `BACKWARDS` can also credit almost a whole turn of the dials. The alternative is a daily limit for each name, and leaving large credits to the office.
+- **Should one reader be limited?** There's no quota, so a faulty handheld or a stolen token can slow the server, or fill the disk with a day's remembered replies. The alternative is a daily limit for each name.
 - **Where does the history come from?** SPEC.md doesn't say. The office sends meters, past readings, estimates and replacements over the same protocol.
 
 ## Rules that must always hold
@@ -19,6 +19,7 @@
 6. A reading that the server says it has saved is kept, and counts once, however often the network repeats it.
 7. What a replaced meter showed after it last moved never shapes what's expected.
 8. A replacement whose last use is higher than usual is never answered with a plain `OK`.
+9. No `CONFIRM` takes the dials back by half a turn or more.
 
 ## Other rules
 
@@ -28,6 +29,7 @@
 - For that rule, the stretch that ends with a `REPLACE`'s last digits is a period too, and going `BACKWARDS` is a change, but an estimate isn't. Each `REPLACE` starts a new meter, even if its number has served there before.
 - A replacement's last use is judged once, by the history as it stood just before. Nothing is expected on the date that the dials were last seen, so three more units on that date are a possible leak. A replacement that was saved without being judged isn't marked, and its repeat gets its first reply.
 - High use is read again before it's called a leak if one slip would explain it, or if it's over ten times the expected use plus 20 units.
+- A `CONFIRM` gets `too-far-back` only if no other error applies.
 - A property has one open `READ-AGAIN`. A later one replaces it, unless that's for `wrong-length`, and any change to the property's history ends it.
 - A replaced meter may keep its number, or go back into service at another property. Its dates at the two aren't compared.
 - On the date that a new meter takes over an old one's number, digits that were already reported that day for the old one get `meter-replaced`, unless they're also the new one's last digits.

@@ -50,7 +50,7 @@ Ids, meters and properties have up to 40 letters, digits or `-_./`, and case mat
 
 `ACCEPT` and `POSSIBLE-LEAK` mean that the reading is saved. After `READ-AGAIN` it isn't. The reader looks again, and then either sends a new `READ`, or sends `CONFIRM` with the same digits or one of the suggestions.
 
-To confirm digits that are below the last reading, and weren't suggested, add `ROLLOVER` if the dials passed zero. Add `BACKWARDS` if they didn't, as when the last reading was wrong, and the use is then negative.
+To confirm digits that are below the last reading, and weren't suggested, add `ROLLOVER` if the dials passed zero. Add `BACKWARDS` if they didn't, as when the last reading was wrong, and the use is then negative. Nobody can confirm going back by half a turn of the dials or more. If such a credit is real, the office saves it by `RECORD`.
 
 | Reply | Reason | Meaning |
 |-|-|-|
@@ -99,6 +99,7 @@ To confirm digits that are below the last reading, and weren't suggested, add `R
 | `wrong-length` | There isn't one digit for each dial. |
 | `movement-needed`, `not-lower` | `ROLLOVER` or `BACKWARDS` is missing, or doesn't apply. |
 | `nothing-to-confirm`, `not-suggested` | This reader has no open `READ-AGAIN` for that meter and date, or the digits weren't in it. |
+| `too-far-back` | The `CONFIRM` would take the dials back by half a turn or more, not counting carried units. The `READ-AGAIN` stays open. |
 | `not-latest` | That isn't the property's latest entry. |
 | `try-later` | The store failed, and a write may or may not have been saved. |
 
@@ -111,6 +112,7 @@ To confirm digits that are below the last reading, and weren't suggested, add `R
 - An entry is never edited. It's removed only by a `VOID` that names it, while it's the latest.
 - A command adds at most one entry, with the meter, date, digits and movement that were sent, under its sender's name.
 - Digits below both the last sighting and an estimate made since then are charged as a rollover only if the command says `ROLLOVER`.
+- No `CONFIRM` takes the dials back by half a turn or more.
 - Entered digits are replaced only by a `CONFIRM` from the reader who was asked about them, for that date.
 - Each entry is saved together with a record of a request that hadn't saved one before, and that record is never changed or removed. That a repeat is recognized as the same request is only tested.
 
@@ -121,7 +123,7 @@ The last two, and that no entry is edited, are also checked before each change i
 - Use of less than a full turn of the dials is counted exactly, across a rollover and across a replacement, provided that any `ROLLOVER` or `BACKWARDS` is stated truly.
 - A `READ` is accepted exactly when the use is usual, and any rollover is of under half a turn and doesn't end below an estimate. It's a possible leak exactly when the use is high, is at most ten times what's expected plus 20, and none of the slips that were found explains it. Otherwise it's read again, for a reason that's true.
 - Each suggestion would have been accepted if it had been entered. Confirming it against the same account and expected use succeeds, and raises no leak.
-- A `CONFIRM` takes only the entered digits or a suggestion. The reader can always stand by what they entered, by saying how the dials moved. The result is a possible leak exactly when the use is higher than usual.
+- A `CONFIRM` takes only the entered digits or a suggestion. The reader can stand by what they entered, by saying how the dials moved, unless that's back by half a turn or more. The result is a possible leak exactly when the use is higher than usual.
 - A saved `REPLACE` is answered with `POSSIBLE-LEAK`, and its entry is marked with the old meter's last use, exactly when that use is higher than usual. Otherwise it gets `OK`.
 
 **Of what's expected:**

@@ -222,7 +222,10 @@ pub fn confirm(
   if face != asked.face and not doubt.suggests(face) { fail Refusal.not_suggested }
 
   movement = stated else usual_advance(account, expected, face)?.movement else Movement.forward
-  is_possible_leak = seasons.is_above_usual(account.units_to(face, movement), expected)
+  units = account.units_to(face, movement)
+  if -units >= dials.full_turn(face.dials) / 2 { fail Refusal.too_far_back }
+
+  is_possible_leak = seasons.is_above_usual(units, expected)
   Reading { entered: asked.face, face, movement, is_possible_leak, is_confirmed: true }
 }
 

@@ -19,6 +19,7 @@ pub table Refusal    | word: Str {
   already_read       | "already-read"
   nothing_to_confirm | "nothing-to-confirm"
   not_suggested      | "not-suggested"
+  too_far_back       | "too-far-back"
   unknown_property   | "unknown-property"
   not_latest         | "not-latest"
 }
