@@ -2,12 +2,7 @@
 
 ## Open questions
 
-- **What if a reading is below an estimate, and the dials really did roll over?** Say the last reading was 9950, the estimate 9990, and the meter shows 0030. The server never decides that by itself. It asks the reader, who has to confirm the rollover in so many words.
-- **How long does an estimate count as "earlier"?** Until someone next sees the dials. If it counted for ever, a meter that had once been estimated could never roll over unquestioned.
-- **How unusual is unusual?** SPEC.md gives no numbers. Use is usual from half to twice what the season suggests, with two units to spare either way.
-- **Can the dials make a whole turn between two sightings?** The digits can't show it, so the server takes it that they can't. A meter needs enough dials for the longest gap between its readings. If 1,600 units are expected of three dials and 1,850 go through them, 850 are accepted as usual. The alternative is to ask the reader whenever one more turn would be usual too, and let them state it.
-- **Should one reader be limited?** There's no quota, so a faulty handheld or a stolen token can slow the server, or fill the disk with a day's remembered replies. The alternative is a daily limit for each name.
-- **Where does the history come from?** SPEC.md doesn't say. The office sends meters, past readings, estimates and replacements over the same protocol.
+- **Should any change of a stuck meter's digits count as moving?** It does, however small. If a meter shows 1000 for months and is taken out at 1001, or a misreading of it is put right by `BACKWARDS`, its earlier months of no use still count, as they would for an empty house. The new meter's ordinary use can then be questioned. The alternative is to let the office say in `REPLACE` that the meter had stuck.
 
 ## Rules that must always hold
 
@@ -28,11 +23,13 @@
 - Once a meter has been replaced, the last period in which its digits changed at that property doesn't shape what's expected, and nor do its later ones. If they never changed, none of its periods do. Voiding the replacement brings them back.
 - For that rule, the stretch that ends with a `REPLACE`'s last digits is a period too, and going `BACKWARDS` is a change, but an estimate isn't. Each `REPLACE` starts a new meter, even if its number has served there before.
 - A replacement's last use is judged once, by the history as it stood just before. Nothing is expected on the date that the dials were last seen, so three more units on that date are a possible leak. A replacement that was saved without being judged isn't marked, and its repeat gets its first reply.
+- Use is usual from half to twice what's expected, with two units to spare either way.
 - High use is read again before it's called a leak if one slip would explain it, or if it's over ten times the expected use plus 20 units.
+- An estimate counts as "earlier" until someone next sees the dials.
 - A `CONFIRM` gets `too-far-back` only if no other error applies.
 - A property has one open `READ-AGAIN`. A later one replaces it, unless that's for `wrong-length`, and any change to the property's history ends it.
 - A replaced meter may keep its number, or go back into service at another property. Its dates at the two aren't compared.
 - On the date that a new meter takes over an old one's number, digits that were already reported that day for the old one get `meter-replaced`, unless they're also the new one's last digits.
-- Tokens that are listed under the same name belong to one person, but each has only its own role.
+- Tokens that are listed under the same name belong to one person, but each has only its own role. Readers have no quota.
 - A repeat is a request with the same name, id and words. If the first copy saved no entry, one that comes more than a day later may be treated as new.
 - A voided entry is gone, and its number isn't used again. Voiding an installation removes the property.
