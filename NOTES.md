@@ -19,7 +19,7 @@
 ## Other rules
 
 - The expected use is the median of the same days in each of the past three years, counting a year if at least half of those days are known. Failing that it's the past year's average, if 28 days are known, and failing that the office's yearly figure.
-- These don't shape what's expected: estimates, possible leaks, the period that ends on the date that a meter is replaced, and the periods on both sides of each reading that a `BACKWARDS` on the same meter showed to be too high. Confirmed low use does, while its meter is in service.
+- These don't shape what's expected: estimates, possible leaks, the period that ends on the date that a meter is replaced, and the periods on both sides of each reading that a `BACKWARDS` on the same meter showed to be too high. Confirmed low use does, unless the next rule leaves it out.
 - Once a meter has been replaced, the last period in which its digits changed at that property doesn't shape what's expected, and nor do its later ones. If they never changed, none of its periods do. Voiding the replacement brings them back.
 - For that rule, the stretch that ends with a `REPLACE`'s last digits is a period too, and going `BACKWARDS` is a change, but an estimate isn't. Each `REPLACE` starts a new meter, even if its number has served there before.
 - A replacement's last use is judged once, by the history as it stood just before. Nothing is expected on the date that the dials were last seen, so three more units on that date are a possible leak. A replacement that was saved without being judged isn't marked, and its repeat gets its first reply.

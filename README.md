@@ -124,7 +124,7 @@ The last two, and that no entry is edited, are also checked before each change i
 - A `READ` is accepted exactly when the use is usual, and any rollover is of under half a turn and doesn't end below an estimate. It's a possible leak exactly when the use is high, is at most ten times what's expected plus 20, and none of the slips that were found explains it. Otherwise it's read again, for a reason that's true.
 - Each suggestion would have been accepted if it had been entered. Confirming it against the same account and expected use succeeds, and raises no leak.
 - A `CONFIRM` takes only the entered digits or a suggestion. The reader can stand by what they entered, by saying how the dials moved, unless that's back by half a turn or more. The result is a possible leak exactly when the use is higher than usual.
-- A saved `REPLACE` is answered with `POSSIBLE-LEAK`, and its entry is marked with the old meter's last use, exactly when that use is higher than usual. Otherwise it gets `OK`.
+- A saved `REPLACE` is answered with `POSSIBLE-LEAK`, and its entry is marked with the old meter's last use, exactly when that use is higher than usual. Otherwise it gets `OK`. The rest of that reply is only tested.
 
 **Of what's expected:**
 
