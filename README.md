@@ -37,7 +37,7 @@ Each variable lists `name:token` pairs, separated by commas. Make the tokens ran
 
 ## The protocol
 
-A request is one datagram of at most 1,200 bytes: `WM1 id token COMMAND …`. Anything else gets no reply. The reply begins with the same id.
+A request is one datagram of at most 1,200 bytes: `WM1 id token COMMAND …`. Anything else gets no reply. The reply begins with the same id, and fits in 1,200 bytes too.
 
 Give each request a new id. If no reply comes, or it's `ERROR try-later`, send the same datagram again. A repeated write gets its first reply and changes nothing. That holds for good if it saved an entry, even one that has since been voided, and otherwise for at least a day. So to save the same thing again after a `VOID`, use a new id.
 
@@ -84,7 +84,7 @@ To confirm digits that are below the last reading, and weren't suggested, add `R
 - `RECORD` saves a reading without judging it. Use it to load past years, oldest first.
 - `REPLACE` compares the old meter's use since it was last seen with what a reading on that date would expect. If that's higher than usual, the replacement is still saved, but the reply is `POSSIBLE-LEAK high-use entry=N digits=LAST-DIGITS use=U expected=E`, and its line in `HISTORY` has `possible-leak=U`. U and E leave out any carried units. Look into it, or void it and send it again, because the next reading is judged only by the new meter's use.
 - `ROLLOVER` or `BACKWARDS` is needed exactly when the digits are below those last seen on that meter. An estimate doesn't count as seen.
-- `HISTORY` lists six entries, newest first. If it says `more-before=N`, ask again with N. A confirmed reading also shows what was first `entered`.
+- `HISTORY` lists up to six entries, newest first. If it says `more-before=N`, ask again with N. A confirmed reading also shows what was first `entered`.
 - `VOID` removes a property's latest entry. If a possible leak turns out to be ordinary use, as when a family moves in, void it and `RECORD` it, so that it counts toward what's expected.
 
 ### Errors

@@ -2,25 +2,18 @@
 import ./callers { Caller }
 import ./entries { Entry, EntryId }
 import ./names { PropertyId }
+import ./pages
 import ./refusal { Refusal }
 import ./state { State }
-
-// A page has to fit in one packet, since a datagram is lost if any of its fragments is.
-const page_size = 6
 
 pub fn page(state: State, caller: Caller, property: PropertyId, before: EntryId?) -> Text {
   // A reader gets the same refusal, whatever the records hold.
   claim if caller.role is :reader { fails Refusal.office_only }
 
   caller.check_may_act_as(:office)
-  found = state.entries_before(property, before, page_size + 1)
-  var reply = "OK"
-  if found.size > page_size { reply.add(" more-before={Int(found[page_size - 1].0)}") }
-  for (id, entry) in found.first_items(page_size) {
-    reply.add("\n{Int(id)} {entry.date} {describe(entry)} by={entry.author}")
-  }
-
-  reply
+  found = state.entries_before(property, before, pages.lines_needed)
+  lines = found.map(((id, entry)) => "{Int(id)} {entry.date} {describe(entry)} by={entry.author}")
+  pages.first_of(lines, "more-before")
 }
 
 fn describe(entry: Entry) -> Text {
