@@ -87,6 +87,15 @@ To confirm digits that are below the last reading, and weren't suggested, add `R
 - `HISTORY` lists up to six entries, newest first. If it says `more-before=N`, ask again with N. A confirmed reading also shows what was first `entered`.
 - `VOID` removes a property's latest entry. If a possible leak turns out to be ordinary use, as when a family moves in, void it and `RECORD` it, so that it counts toward what's expected.
 
+### Following up
+
+These are for the office too.
+
+    UNANSWERED [after-property]
+
+- `UNANSWERED` lists every open `READ-AGAIN`, in byte order of property name, as `P DATE REASON meter=M entered=DIGITS by=READER`. A `wrong-length` is never listed.
+- A list's reply is `OK` and then up to six lines. If it says `more-after=X`, ask again with X, which needn't still be listed.
+
 ### Errors
 
 | `ERROR` | Meaning |

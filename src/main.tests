@@ -53,7 +53,13 @@ test "nobody can tell from a refusal what they aren't allowed to see" {
     }
 
     // These have the same id as the requests above, whose replies are remembered.
-    for body in [install, "HISTORY elm-1", "VOID elm-1 2", "RECORD M1 2020-01-31 1234"] {
+    for body in [
+      install,
+      "HISTORY elm-1",
+      "VOID elm-1 2",
+      "RECORD M1 2020-01-31 1234",
+      "UNANSWERED",
+    ] {
       expect ask("stranger", 1, body) == "ERROR denied"
       expect ask("bob", 1, body) == "ERROR office-only"
     }

@@ -13,7 +13,10 @@ pub data Report { meter: MeterNumber, date: Date, face: Face }
 
 pub data Installation { property: PropertyId, report: Report, yearly_use: dials.Value }
 
-pub type Request = command(Command) | history(PropertyId, before: EntryId?)
+pub type Request =
+  | command(Command)
+  | history(PropertyId, before: EntryId?)
+  | unanswered(after: PropertyId?)
 
 pub type Command =
   | check(Report)
@@ -39,6 +42,8 @@ pub fn parse(body: Str) -> Request {
     ["HISTORY", property] => :history(parse_property(property), none)
     ["HISTORY", property, before] =>
       :history(parse_property(property), EntryId(parse_number(before)))
+    ["UNANSWERED"] => :unanswered(none)
+    ["UNANSWERED", after] => :unanswered(parse_property(after))
     else => :command(parse_command(words))
   }
 }

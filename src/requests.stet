@@ -6,6 +6,7 @@ import server/rules
 import server/store
 import ./callers { Caller, Role, Staff }
 import ./commands
+import ./follow_ups
 import ./history
 import ./protocol { Command, Envelope, Request }
 import ./receipts { RequestKey }
@@ -35,6 +36,7 @@ fn carry_out(staff: Staff, envelope: Envelope) -> Text {
   claim before Staff.identify(_, token) { token == envelope.token }
   claim before commands.run(_, sender, _, _) { Staff.identify returned some(sender) }
   claim before history.page(_, sender, _, _) { Staff.identify returned some(sender) }
+  claim before follow_ups.unanswered(_, sender, _) { Staff.identify returned some(sender) }
 
   // So does a reader who sends one of the office's requests, even if its reply is remembered.
   claim if any Staff.identify returned some(sender) { sender.role is :reader }
@@ -58,13 +60,15 @@ fn carry_out(staff: Staff, envelope: Envelope) -> Text {
     :command(command) => write(caller, envelope, command)
     :history(property, before) =>
       store.read_state(database.state(), state => history.page(state, caller, property, before))
+    :unanswered(after) =>
+      store.read_state(database.state(), state => follow_ups.unanswered(state, caller, after))
   }
 }
 
 fn role_for(request: Request) -> Role {
   match request {
     :command(command) => commands.role_for(command)
-    :history(_, _) => :office
+    :history(_, _) | :unanswered(_) => :office
   }
 }
 

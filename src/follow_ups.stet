@@ -1,0 +1,21 @@
+// Lists what the office has to follow up across the town, a page at a time.
+import ./callers { Caller }
+import ./names { PropertyId }
+import ./pages
+import ./refusal { Refusal }
+import ./state { State }
+
+pub fn unanswered(state: State, caller: Caller, after: PropertyId?) -> Text {
+  claim if caller.role is :reader { fails Refusal.office_only }
+
+  caller.check_may_act_as(:office)
+  found = state.doubts.all().after(after).limit(pages.lines_needed).to_list()
+  lines = found.map(((property, doubt)) => {
+    (_, latest) = state.latest(property)  // A change of meter would have ended the doubt.
+    asked = doubt.sighting
+    fields = "meter={latest.account.meter} entered={asked.face} by={asked.reader}"
+    "{property} {asked.date} {doubt.concern.word} {fields}"
+  })
+
+  pages.first_of(lines, "more-after")
+}

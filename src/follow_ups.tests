@@ -1,0 +1,87 @@
+import ./samples
+
+fn State.ask(edit self, name: Str, body: Str) -> Text { samples.ask(edit self, name, body) }
+
+// Ann sends each READ and CONFIRM, and the office sends the rest.
+fn State.send_all(edit self, bodies: [Str]) {
+  for body in bodies {
+    name = if body.cut(' ').0 is "READ" | "CONFIRM" { "ann" } else { "office" }
+    expect not @ask(name, body).starts_with("ERROR")
+  }
+}
+
+// A page's heading, and then the first word of each line.
+fn State.outline(edit self, body: Str) -> Text {
+  page = @ask("office", body)
+  lines = page.lines()
+  "{lines[0]}: {lines[1..].map(line => line.cut(' ').0).join(" ")}"
+}
+
+fn town_after(bodies: [Str]) -> State {
+  var state = State.new()
+  state.send_all(["INSTALL P A 2026-01-01 1000 365"])
+  state.send_all(bodies)
+  state
+}
+
+// Each of Q4 to Q10 has a possible leak, and then an open READ-AGAIN.
+fn seven_properties() -> State {
+  var state = town_after([])
+  for n in 4..=10 {
+    state.send_all([
+      "INSTALL Q{n} M{n} 2026-01-01 1000 365",
+      "READ M{n} 2026-01-31 1188",
+      "READ M{n} 2026-03-02 1188",
+    ])
+  }
+
+  state
+}
+
+// ## UNANSWERED
+
+test "open questions are listed in pages, which may start after one that has ended" {
+  var state = seven_properties()
+  expect state.outline("UNANSWERED") == "OK more-after=Q8: Q10 Q4 Q5 Q6 Q7 Q8"
+  state.send_all(["ESTIMATE M8 2026-03-02 1218"])
+  expect state.outline("UNANSWERED") == "OK: Q10 Q4 Q5 Q6 Q7 Q9"
+  expect state.ask("office", "UNANSWERED Q8")
+    == "OK\nQ9 2026-03-02 low-use meter=M9 entered=1188 by=ann"
+}
+
+test "they're in byte order, and may start after a property that doesn't exist" {
+  var state = town_after([])
+  for name in ["a-", "a", "_", "Z", "9", "-"] {
+    state.send_all(["INSTALL {name} {name} 2026-01-01 1000 365", "READ {name} 2026-01-31 1000"])
+  }
+
+  expect state.outline("UNANSWERED") == "OK: - 9 Z _ a a-"
+  expect state.outline("UNANSWERED Y") == "OK: Z _ a a-"
+  expect state.outline("UNANSWERED a") == "OK: a-"
+  expect state.ask("office", "UNANSWERED b") == "OK"
+}
+
+test "a property's latest question is listed, with its present meter, but never wrong-length" {
+  var state = town_after(["REPLACE A 2026-01-01 1000 B 0500", "READ B 2026-01-31 530"])
+  expect state.ask("office", "UNANSWERED") == "OK"
+
+  state.send_all(["READ B 2026-01-31 0500"])
+  expect state.ask("bob", "READ B 2026-02-01 0350").starts_with("READ-AGAIN")
+  state.send_all(["READ B 2026-02-02 530"])
+  expect state.ask("office", "UNANSWERED")
+    == "OK\nP 2026-02-01 below-last-reading meter=B entered=0350 by=bob"
+}
+
+test "a question leaves the list when it's answered or lapses" {
+  var state = town_after(["READ A 2026-01-31 1000"])
+  expect state.outline("UNANSWERED") == "OK: P"
+  ending = each(
+    "READ A 2026-01-31 1030",
+    "CONFIRM A 2026-01-31 1000",
+    "RECORD A 2026-01-31 1030",
+    "REPLACE A 2026-01-31 1000 B 0000",
+    "VOID P 1",
+  )
+  state.send_all([ending])
+  expect state.ask("office", "UNANSWERED") == "OK"
+}
