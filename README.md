@@ -91,8 +91,10 @@ To confirm digits that are below the last reading, and weren't suggested, add `R
 
 These are for the office too.
 
+    LEAKS [after-entry]
     UNANSWERED [after-property]
 
+- `LEAKS` lists the town's possible leaks, both readings and replacements, by rising entry number, as `N DATE property=P meter=M units=U days=D`. M is the meter that measured the use. U and D count from when its dials were last seen before that, without carried units. Later entries, even a `BACKWARDS`, take nothing off the list.
 - `UNANSWERED` lists every open `READ-AGAIN`, in byte order of property name, as `P DATE REASON meter=M entered=DIGITS by=READER`. A `wrong-length` is never listed.
 - A list's reply is `OK` and then up to six lines. If it says `more-after=X`, ask again with X, which needn't still be listed.
 

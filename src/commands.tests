@@ -199,6 +199,7 @@ test "a reader can't use the office's commands" {
   body = each(
     "INSTALL elm-2 M2 2020-01-01 0000 365",
     "HISTORY elm-1",
+    "LEAKS",
     "UNANSWERED",
     "VOID elm-1 1",
     "RECORD M1 2020-01-31 1230",

@@ -25,6 +25,14 @@ pub data Entry {
   high_last_use: Int? = none,
 }
 
+pub fn Entry.is_possible_leak(self) -> Bool {
+  match @event {
+    :reading(reading, _) => reading.is_possible_leak
+    :replaced(_) => @high_last_use is not none
+    :installed | :estimate(_) => false
+  }
+}
+
 // ## What may come next in a history
 
 // Whether this entry carries on from the one before it, with no unit lost or counted twice. It

@@ -38,6 +38,45 @@ fn seven_properties() -> State {
   state
 }
 
+// ## LEAKS
+
+fn three_leaks() -> State {
+  town_after([
+    "READ A 2026-01-31 1188",
+    "ESTIMATE A 2026-02-15 1200",
+    "REPLACE A 2026-03-02 1400 B 0000",
+    "READ B 2026-04-01 0188",
+    "CONFIRM B 2026-04-01 0188",
+  ])
+}
+
+test "each possible leak is listed with what its own meter measured since it was last seen" {
+  var state = town_after([])
+  expect state.ask("office", "LEAKS") == "OK"
+
+  state = three_leaks()
+  expect state.ask("office", "LEAKS") == """
+    OK
+    2 2026-01-31 property=P meter=A units=188 days=30
+    4 2026-03-02 property=P meter=A units=212 days=30
+    5 2026-04-01 property=P meter=B units=188 days=30
+    """
+}
+
+test "possible leaks are listed in pages, which may start after any number" {
+  var state = seven_properties()
+  expect state.outline("LEAKS") == "OK more-after=13: 3 5 7 9 11 13"
+  expect state.outline("LEAKS {each(3, 4)}") == "OK: 5 7 9 11 13 15"
+  expect state.ask("office", "LEAKS {each(15, Int.max_value())}") == "OK"
+}
+
+test "a BACKWARDS takes no possible leak off the list, but voiding it does" {
+  var state = town_after(["READ A 2026-01-31 1188", "RECORD A 2026-03-02 1060 BACKWARDS"])
+  expect state.ask("office", "LEAKS") == "OK\n2 2026-01-31 property=P meter=A units=188 days=30"
+  state.send_all(["VOID P 3", "VOID P 2"])
+  expect state.ask("office", "LEAKS") == "OK"
+}
+
 // ## UNANSWERED
 
 test "open questions are listed in pages, which may start after one that has ended" {

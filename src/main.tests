@@ -58,6 +58,7 @@ test "nobody can tell from a refusal what they aren't allowed to see" {
       "HISTORY elm-1",
       "VOID elm-1 2",
       "RECORD M1 2020-01-31 1234",
+      "LEAKS",
       "UNANSWERED",
     ] {
       expect ask("stranger", 1, body) == "ERROR denied"

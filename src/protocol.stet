@@ -16,6 +16,7 @@ pub data Installation { property: PropertyId, report: Report, yearly_use: dials.
 pub type Request =
   | command(Command)
   | history(PropertyId, before: EntryId?)
+  | leaks(after: EntryId?)
   | unanswered(after: PropertyId?)
 
 pub type Command =
@@ -42,6 +43,8 @@ pub fn parse(body: Str) -> Request {
     ["HISTORY", property] => :history(parse_property(property), none)
     ["HISTORY", property, before] =>
       :history(parse_property(property), EntryId(parse_number(before)))
+    ["LEAKS"] => :leaks(none)
+    ["LEAKS", after] => :leaks(EntryId(parse_number(after)))
     ["UNANSWERED"] => :unanswered(none)
     ["UNANSWERED", after] => :unanswered(parse_property(after))
     else => :command(parse_command(words))

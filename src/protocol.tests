@@ -16,6 +16,8 @@ test "a malformed request is told which part is wrong" {
   expect parse("INSTALL elm-1 M1 2020-02-30 0000 365") fails :bad_date
   expect parse("INSTALL elm-1 M1 2020-01-01 00x0 365") fails :bad_digits
   expect parse("INSTALL elm-1 M1 2020-01-01 0000 {each("-1", "1000000000000")}") fails :bad_number
+  expect parse("LEAKS {each("x", "-1", "99999999999999999999")}") fails :bad_number
+  expect parse("LEAKS 1 2") fails :bad_request
   expect parse("UNANSWERED elm=1") fails :bad_name
   expect parse("UNANSWERED elm-1 elm-2") fails :bad_request
 }

@@ -36,6 +36,7 @@ fn carry_out(staff: Staff, envelope: Envelope) -> Text {
   claim before Staff.identify(_, token) { token == envelope.token }
   claim before commands.run(_, sender, _, _) { Staff.identify returned some(sender) }
   claim before history.page(_, sender, _, _) { Staff.identify returned some(sender) }
+  claim before follow_ups.leaks(_, sender, _) { Staff.identify returned some(sender) }
   claim before follow_ups.unanswered(_, sender, _) { Staff.identify returned some(sender) }
 
   // So does a reader who sends one of the office's requests, even if its reply is remembered.
@@ -60,6 +61,8 @@ fn carry_out(staff: Staff, envelope: Envelope) -> Text {
     :command(command) => write(caller, envelope, command)
     :history(property, before) =>
       store.read_state(database.state(), state => history.page(state, caller, property, before))
+    :leaks(after) =>
+      store.read_state(database.state(), state => follow_ups.leaks(state, caller, after))
     :unanswered(after) =>
       store.read_state(database.state(), state => follow_ups.unanswered(state, caller, after))
   }
@@ -68,7 +71,7 @@ fn carry_out(staff: Staff, envelope: Envelope) -> Text {
 fn role_for(request: Request) -> Role {
   match request {
     :command(command) => commands.role_for(command)
-    :history(_, _) | :unanswered(_) => :office
+    :history(_, _) | :leaks(_) | :unanswered(_) => :office
   }
 }
 

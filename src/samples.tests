@@ -46,6 +46,7 @@ fn carry_out(edit state: State, caller: Caller, body: Str) -> Text {
   match protocol.parse(body) {
     :command(command) => commands.run(edit state, caller, day("2040-01-01"), command)
     :history(property, before) => history.page(state, caller, property, before)
+    :leaks(after) => follow_ups.leaks(state, caller, after)
     :unanswered(after) => follow_ups.unanswered(state, caller, after)
   }
 }

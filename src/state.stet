@@ -19,10 +19,19 @@ data Property {
 // Where a meter is, or was when it was last in service.
 data Placement { property: PropertyId }
 
+// The store keeps this up to date, and builds it for entries that were saved without it.
+data HistoryIndexes { open_leaks: store.Index<EntryId> }
+
+HistoryIndexes is store.Indexes<(PropertyId, EntryId), Entry> {
+  fn add_keys(edit self, key: (PropertyId, EntryId), entry: Entry) {
+    if entry.is_possible_leak() { @open_leaks.add(key.1) }
+  }
+}
+
 pub type State {
   properties: store.Table<PropertyId, Property> = store.Table(),
   meters: store.Table<MeterNumber, Placement> = store.Table(),
-  history: store.Table<(PropertyId, EntryId), Entry, store.OnDisk> = store.Table(),
+  history: store.Table<(PropertyId, EntryId), Entry, store.OnDisk, HistoryIndexes> = store.Table(),
   pub readonly entries_made: Int = 0,
 
   // What a reader was last asked to read again, if the history hasn't changed since.
@@ -188,4 +197,15 @@ pub fn State.expected_use(self, property: PropertyId, from: Date, to: Date) -> s
 
   yearly_use = @properties.get(property)?.yearly_use else panic("a history has a property")
   seasons.expected_use(entries.ordinary_periods(recent.reversed()), yearly_use, from, to)
+}
+
+// ## Possible leaks
+
+// Returns at most `count` of them, from any property, by rising id.
+pub fn State.open_leaks_after(
+  self,
+  after: EntryId?,
+  count: Size,
+) -> List<((PropertyId, EntryId), Entry)> {
+  @history.all_by(it => it.open_leaks).after(after).limit(count).to_list()
 }
