@@ -39,7 +39,7 @@ Each variable lists `name:token` pairs, separated by commas. Make the tokens ran
 
 A request is one datagram of at most 1,200 bytes: `WM1 id token COMMAND …`. Anything else gets no reply. The reply begins with the same id, and fits in 1,200 bytes too.
 
-Give each request a new id. If no reply comes, or it's `ERROR try-later`, send the same datagram again. A repeated write gets its first reply and changes nothing. That holds for good if it saved an entry, even one that has since been voided, and otherwise for at least a day. So to save the same thing again after a `VOID`, use a new id.
+Give each request a new id. If no reply comes, or it's `ERROR try-later`, send the same datagram again. A repeated write gets its first reply and changes nothing. That holds for good if it saved an entry or a finding, even one that has since been voided or replaced, and otherwise for at least a day. So to save the same thing again after a `VOID`, use a new id.
 
 Ids, meters and properties have up to 40 letters, digits or `-_./`, and case matters. Dates are `YYYY-MM-DD`. Send one digit for each dial, up to 12, with the leading zeros and without any fraction.
 
@@ -93,10 +93,12 @@ These are for the office too.
 
     LEAKS [after-entry]
     UNANSWERED [after-property]
+    SETTLE property entry LEAK | ORDINARY | CHANGED
 
-- `LEAKS` lists the town's possible leaks, both readings and replacements, by rising entry number, as `N DATE property=P meter=M units=U days=D`. M is the meter that measured the use. U and D count from when its dials were last seen before that, without carried units. Later entries, even a `BACKWARDS`, take nothing off the list.
+- `LEAKS` lists the town's unsettled possible leaks, both readings and replacements, by rising entry number, as `N DATE property=P meter=M units=U days=D`. M is the meter that measured the use. U and D count from when its dials were last seen before that, without carried units. Later entries, even a `BACKWARDS`, take nothing off the list.
 - `UNANSWERED` lists every open `READ-AGAIN`, in byte order of property name, as `P DATE REASON meter=M entered=DIGITS by=READER`. A `wrong-length` is never listed.
 - A list's reply is `OK` and then up to six lines. If it says `more-after=X`, ask again with X, which needn't still be listed.
+- `SETTLE` records what the office found about a possible leak, however old, and replies `OK`. That entry leaves `LEAKS`, and its line in `HISTORY` gains `settled=leak`, `settled=ordinary` or `settled=changed`. Settling again replaces the finding, and `VOID` removes it with its entry.
 
 ### Errors
 
@@ -112,6 +114,7 @@ These are for the office too.
 | `nothing-to-confirm`, `not-suggested` | This reader has no open `READ-AGAIN` for that meter and date, or the digits weren't in it. |
 | `too-far-back` | The `CONFIRM` would take the dials back by half a turn or more, not counting carried units. The `READ-AGAIN` stays open. |
 | `not-latest` | That isn't the property's latest entry. |
+| `not-a-leak` | The property has no such entry, or it isn't a possible leak. |
 | `try-later` | The store failed, and a write may or may not have been saved. |
 
 ## What's proved

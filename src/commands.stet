@@ -21,6 +21,7 @@ pub table role_for(command: Command) -> Role {
   :estimate(_, _)      => :office
   :replace(_, _, _, _) => :office
   :void(_, _)          => :office
+  :settle(_, _, _)     => :office
 }
 
 // Returns the reply. `today` is the date in UTC.
@@ -70,6 +71,10 @@ pub fn run(edit state: State, caller: Caller, today: Date, command: Command) -> 
     }
     :void(property, id) => {
       state.remove_latest(property, id)
+      "OK"
+    }
+    :settle(property, id, finding) => {
+      state.settle(property, id, finding)
       "OK"
     }
   }

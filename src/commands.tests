@@ -201,6 +201,7 @@ test "a reader can't use the office's commands" {
     "HISTORY elm-1",
     "LEAKS",
     "UNANSWERED",
+    "SETTLE elm-1 1 LEAK",
     "VOID elm-1 1",
     "RECORD M1 2020-01-31 1230",
     "ESTIMATE M1 2020-01-31 1230",

@@ -15,6 +15,12 @@ pub type Event =
   | estimate(Face)
   | replaced(last_face: Face)
 
+// What the office found when it looked into a possible leak.
+pub type Finding =
+  | leak      // It was a leak or a one-off.
+  | ordinary  // It was ordinary use.
+  | changed   // Use has changed for good, as with a new household.
+
 pub data Entry {
   date: Date,
   author: Text,
@@ -23,6 +29,9 @@ pub data Entry {
 
   // A replaced meter's units since it was last seen, if the office was warned about them.
   high_last_use: Int? = none,
+
+  // This is all that can change once the entry is saved, and only if it's a possible leak.
+  finding: Finding? = none,
 }
 
 pub fn Entry.is_possible_leak(self) -> Bool {

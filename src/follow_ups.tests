@@ -124,3 +124,57 @@ test "a question leaves the list when it's answered or lapses" {
   state.send_all([ending])
   expect state.ask("office", "UNANSWERED") == "OK"
 }
+
+// ## SETTLE
+
+test "a settled leak leaves the list, and its finding shows in the history" {
+  var state = three_leaks()
+  expect state.ask("office", "SETTLE P 4 LEAK") == "OK"
+  state.send_all(["VOID P 5"])
+  expect state.outline("LEAKS") == "OK: 2"
+  expect state.ask("office", "HISTORY P")
+    .lines()[1]
+    .ends_with("possible-leak=212 settled=leak by=office")
+}
+
+test "a page may start after a leak that has been settled" {
+  var state = seven_properties()
+  state.send_all(["SETTLE Q9 13 LEAK"])
+  expect state.ask("office", "LEAKS 13")
+    == "OK\n15 2026-01-31 property=Q10 meter=M10 units=188 days=30"
+  expect state.outline("LEAKS") == "OK: 3 5 7 9 11 15"
+}
+
+test "settling again replaces the finding, takes no number, and doesn't outlast a VOID" {
+  var state = town_after(["READ A 2026-01-31 1188", "SETTLE P 2 ORDINARY", "SETTLE P 2 CHANGED"])
+  expect state.ask("office", "HISTORY P").lines()[1]
+    == "2 2026-01-31 possible-leak meter=A digits=1188 use=188 settled=changed by=ann"
+
+  state.send_all(["VOID P 2"])
+  expect state.ask("office", "SETTLE P 2 LEAK") == "ERROR not-a-leak"
+  expect state.ask("ann", "READ A 2026-01-31 1188")
+    == "POSSIBLE-LEAK high-use entry=3 digits=1188 use=188 expected=30"
+  expect state.outline("LEAKS") == "OK: 3"
+}
+
+test "only the office can settle, and only a property's own possible leak" {
+  var state = town_after([
+    "READ A 2026-01-31 1188",
+    "INSTALL Q B 2026-01-01 1000 365",
+    "REPLACE B 2026-01-31 1030 C 0000",
+  ])
+  (name, body, refusal) = each(
+    ("office", "SETTLE X 2 LEAK", "unknown-property"),
+    ("office", "SETTLE P 1 LEAK", "not-a-leak"),
+    ("office", "SETTLE P 9 LEAK", "not-a-leak"),
+    ("office", "SETTLE Q 2 LEAK", "not-a-leak"),
+    ("office", "SETTLE Q 4 LEAK", "not-a-leak"),
+    ("office", "SETTLE P 2 FIXED", "bad-request"),
+    ("office", "LEAKS x", "bad-number"),
+    ("ann", "LEAKS", "office-only"),
+    ("ann", "UNANSWERED", "office-only"),
+    ("ann", "SETTLE P 2 LEAK", "office-only"),
+  )
+  expect state.ask(name, body) == "ERROR {refusal}"
+  expect state.outline("LEAKS") == "OK: 2"
+}

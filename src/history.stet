@@ -12,7 +12,11 @@ pub fn page(state: State, caller: Caller, property: PropertyId, before: EntryId?
 
   caller.check_may_act_as(:office)
   found = state.entries_before(property, before, pages.lines_needed)
-  lines = found.map(((id, entry)) => "{Int(id)} {entry.date} {describe(entry)} by={entry.author}")
+  lines = found.map(((id, entry)) => {
+    settled = if entry.finding is some(finding) { " settled={finding.name}" } else { "" }
+    "{Int(id)} {entry.date} {describe(entry)}{settled} by={entry.author}"
+  })
+
   pages.first_of(lines, "more-before")
 }
 

@@ -18,6 +18,7 @@ import ./state { database, State }
 // So the claims of `commands.run` cover every change to a history.
 claim never uses State.append except [commands.run]
 claim never uses State.remove_latest except [commands.run]
+claim never uses State.settle except [commands.run]
 
 const max_request_size = 1_200  // A longer datagram is dropped.
 

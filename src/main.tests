@@ -60,6 +60,7 @@ test "nobody can tell from a refusal what they aren't allowed to see" {
       "RECORD M1 2020-01-31 1234",
       "LEAKS",
       "UNANSWERED",
+      "SETTLE elm-1 2 LEAK",
     ] {
       expect ask("stranger", 1, body) == "ERROR denied"
       expect ask("bob", 1, body) == "ERROR office-only"
@@ -356,6 +357,27 @@ test "a replacement's possible leak survives a power failure, and isn't put to t
       == "2 2026-01-31 replaced meter=B digits=0000 old-digits=9030 possible-leak=8030 by=office"
     expect ask("ann", 1, "READ B 2026-03-02 0030")
       == "ACCEPT usual entry=3 digits=0030 use=8060 carried=8030 expected=8060"
+  })
+}
+
+fn raise_a_leak() {
+  expect ask("office", 1, "INSTALL P A 2026-01-01 1000 365") == "OK entry=1"
+  expect ask("ann", 1, "READ A 2026-01-31 1188").starts_with("POSSIBLE-LEAK high-use entry=2 ")
+}
+
+test "a late repeat of a SETTLE doesn't undo a newer finding, even if it changed nothing itself" {
+  with_server(() => {
+    raise_a_leak()
+    expect ask("office", 2, "SETTLE P 2 ORDINARY") == "OK"
+    expect ask("office", 3, "SETTLE P 2 ORDINARY") == "OK"
+    expect ask("office", 4, "SETTLE P 2 LEAK") == "OK"
+
+    scenarios.move_clock(24h * 6)
+    let_a_day_pass()
+    expect ask("office", each(2, 3), "SETTLE P 2 ORDINARY") == "OK"
+    expect ask("office", 5, "HISTORY P").contains(" settled=leak ")
+    expect ask("ann", 2, "READ A 2026-03-02 1218")
+      == "ACCEPT usual entry=3 digits=1218 use=30 expected=30"
   })
 }
 

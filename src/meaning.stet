@@ -18,6 +18,9 @@ pub spec fn is_carried_out(command: Command, author: Str, before: State, after: 
     :void(property, id) => before.is_latest(property, id)
       and after.entry(property, id) is none
       and after.differs_only_at(before, property, id)
+    :settle(property, id, finding) => before.entry(property, id) is some(entry)
+      and after.entry(property, id) == Entry { ..entry, finding }
+      and after.differs_only_at(before, property, id)
     :check(_) => after.has_same_entries(before) or adds_one_entry(command, author, before, after)
     :confirm(_, _) | :record(_, _) | :estimate(_, _) | :replace(_, _, _, _) =>
       adds_one_entry(command, author, before, after)

@@ -1,7 +1,7 @@
 // Parses a datagram into a request. README.md describes the protocol.
 import time { Date }
 import ./dials { Face, Movement }
-import ./entries { EntryId }
+import ./entries { EntryId, Finding }
 import ./names { MeterNumber, PropertyId }
 import ./refusal { Refusal }
 
@@ -27,6 +27,7 @@ pub type Command =
   | estimate(Report, Movement)
   | replace(Report, Movement, new_meter: MeterNumber, new_face: Face)
   | void(PropertyId, EntryId)
+  | settle(PropertyId, EntryId, Finding)
 
 // Returns none for a datagram of some other protocol. That includes this server's own replies, so
 // two servers can't be set to answer each other for ever.
@@ -72,6 +73,8 @@ fn parse_command(words: [Str]) -> Command {
       parse_face(new_digits),
     )
     ["VOID", property, id] => :void(parse_property(property), EntryId(parse_number(id)))
+    ["SETTLE", property, id, finding] =>
+      :settle(parse_property(property), EntryId(parse_number(id)), parse_finding(finding))
     else => fail Refusal.bad_request
   }
 }
@@ -85,6 +88,15 @@ fn parse_movement(last_words: [Str]) -> Movement? {
     [] => none
     ["ROLLOVER"] => :rollover
     ["BACKWARDS"] => :backwards
+    else => fail Refusal.bad_request
+  }
+}
+
+fn parse_finding(word: Str) -> Finding {
+  match word {
+    "LEAK" => :leak
+    "ORDINARY" => :ordinary
+    "CHANGED" => :changed
     else => fail Refusal.bad_request
   }
 }

@@ -18,6 +18,9 @@ test "a malformed request is told which part is wrong" {
   expect parse("INSTALL elm-1 M1 2020-01-01 0000 {each("-1", "1000000000000")}") fails :bad_number
   expect parse("LEAKS {each("x", "-1", "99999999999999999999")}") fails :bad_number
   expect parse("LEAKS 1 2") fails :bad_request
+  expect parse("SETTLE elm-1 2 {each("", "leak", "LEAK LEAK")}") fails :bad_request
+  expect parse("SETTLE elm=1 2 LEAK") fails :bad_name
+  expect parse("SETTLE elm-1 x LEAK") fails :bad_number
   expect parse("UNANSWERED elm=1") fails :bad_name
   expect parse("UNANSWERED elm-1 elm-2") fails :bad_request
 }

@@ -21,8 +21,8 @@ ReceiptIndexes is store.Indexes<RequestKey, Receipt> {
 pub type Receipts {
   rows: store.Table<RequestKey, Receipt, store.OnDisk, ReceiptIndexes> = store.Table(),
 
-  // The replies to requests that saved an entry. They never expire, even if the entry is voided,
-  // since a handheld can be out of reach for any length of time.
+  // The replies to requests that saved an entry or a finding. They never expire, even if the entry
+  // is voided, since a handheld can be out of reach for any length of time.
   pub readonly lasting: store.Table<RequestKey, Text, store.OnDisk> = store.Table(),
 }
 

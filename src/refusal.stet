@@ -22,4 +22,5 @@ pub table Refusal    | word: Str {
   too_far_back       | "too-far-back"
   unknown_property   | "unknown-property"
   not_latest         | "not-latest"
+  not_a_leak         | "not-a-leak"
 }

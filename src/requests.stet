@@ -94,9 +94,9 @@ fn change_once(
 ) -> Text {
   database.change(rules.no_caller(), (state, tx) => {
     if state.receipts.reply_to(key) is some(first_reply) { return first_reply }
-    made_before = state.entries_made
+    lasting_before = state.lasting_requests()
     reply = apply(edit state, time.date(tx.now))
-    if state.entries_made == made_before {
+    if state.lasting_requests() == lasting_before {
       state.receipts.add(key, reply, tx.now)
     } else {
       state.receipts.add_lasting(key, reply)

@@ -6,7 +6,7 @@ import server/saved_state
 import server/store
 import ./checks { Doubt, Sighting }
 import ./dials
-import ./entries { Entry, EntryId }
+import ./entries { Entry, EntryId, Finding }
 import ./names { MeterNumber, PropertyId }
 import ./receipts { Receipts }
 import ./refusal { Refusal }
@@ -24,7 +24,7 @@ data HistoryIndexes { open_leaks: store.Index<EntryId> }
 
 HistoryIndexes is store.Indexes<(PropertyId, EntryId), Entry> {
   fn add_keys(edit self, key: (PropertyId, EntryId), entry: Entry) {
-    if entry.is_possible_leak() { @open_leaks.add(key.1) }
+    if entry.is_possible_leak() and entry.finding is none { @open_leaks.add(key.1) }
   }
 }
 
@@ -33,8 +33,9 @@ pub type State {
   meters: store.Table<MeterNumber, Placement> = store.Table(),
   history: store.Table<(PropertyId, EntryId), Entry, store.OnDisk, HistoryIndexes> = store.Table(),
   pub readonly entries_made: Int = 0,
+  findings_made: Int = 0,  // Including those that replaced another, or said the same again.
 
-  // What a reader was last asked to read again, if the history hasn't changed since.
+  // What a reader was last asked to read again, if no entry has been added or voided since.
   pub doubts: store.Table<PropertyId, Doubt> = store.Table(),
 
   pub receipts: Receipts = Receipts.new(),
@@ -46,12 +47,22 @@ pub const database = saved_state.Database<State>.new()
 
 pub fn State.new() -> State { State {} }
 
+// The requests that have saved an entry or a finding. Each has to be remembered for good.
+pub fn State.lasting_requests(self) -> i128 { i128(@entries_made) + @findings_made }
+
 pub State is saved_state.Stored {
   // This runs after every change, and nothing is saved if a rule is broken.
   fn rules(before: State, after: State, edit tx: saved_state.Tx) {
-    is_unedited =
-      after.history.all_changes(before.history, (_, was, now) => was is none or now is none)
-    kept_unedited = tx.keeps_rule("an entry is never edited", is_unedited)
+    is_unedited = after.history.all_changes(before.history, (_, was, now) => {
+      saved = was else return true
+      edited = now else return true
+      edited == Entry { ..saved, finding: edited.finding }
+        and edited.finding is not none
+        and after.findings_made > before.findings_made
+    })
+
+    kept_unedited =
+      tx.keeps_rule("an entry is never edited, except to record a finding", is_unedited)
     proved require kept_unedited
 
     were_asked = after.history.all_changes(before.history, ((property, _), _, now) => {
@@ -71,9 +82,12 @@ pub State is saved_state.Stored {
     replies = after.receipts.lasting
     earlier_replies = before.receipts.lasting
     counts_once = replies.all_changes(earlier_replies, (_, was, _) => was is none)
-      and replies.size() - earlier_replies.size() == i128(after.entries_made) - before.entries_made
-    kept_counts_once =
-      tx.keeps_rule("each entry comes from a new request, which is never forgotten", counts_once)
+      and replies.size() - earlier_replies.size()
+        == after.lasting_requests() - before.lasting_requests()
+    kept_counts_once = tx.keeps_rule(
+      "each entry or finding comes from a new request, which is never forgotten",
+      counts_once,
+    )
     proved require kept_counts_once
 
     if not tx.skips_proof {
@@ -201,11 +215,21 @@ pub fn State.expected_use(self, property: PropertyId, from: Date, to: Date) -> s
 
 // ## Possible leaks
 
-// Returns at most `count` of them, from any property, by rising id.
+// Returns at most `count` unsettled ones, from any property, by rising id.
 pub fn State.open_leaks_after(
   self,
   after: EntryId?,
   count: Size,
 ) -> List<((PropertyId, EntryId), Entry)> {
   @history.all_by(it => it.open_leaks).after(after).limit(count).to_list()
+}
+
+// Records the finding in place of any earlier one.
+pub fn State.settle(edit self, property: PropertyId, id: EntryId, finding: Finding) {
+  if not @properties.has(property) { fail Refusal.unknown_property }
+  entry = @history.get((property, id)) else fail Refusal.not_a_leak
+  if not entry.is_possible_leak() { fail Refusal.not_a_leak }
+
+  @findings_made += 1
+  @history.put((property, id), Entry { ..entry, finding })
 }

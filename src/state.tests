@@ -33,6 +33,22 @@ test "an entry can't be edited" {
   })
 }
 
+test "a finding has to be counted and remembered, and can't bring another edit with it" {
+  is_counted = each(true, false)
+  is_remembered = each(true, false)
+  author = each("office", "ann")
+  was_allowed = is_allowed(installed(), state => {
+    (id, entry) = state.latest("elm-1")
+    state.history.put(("elm-1", id), Entry { ..entry, author, finding: :leak })
+    if is_counted { state.findings_made += 1 }
+    if is_remembered {
+      state.receipts.add_lasting(("office", "2", "a finding"), "OK")
+    }
+  })
+
+  expect was_allowed == (is_counted and is_remembered and author == "office")
+}
+
 test "a correction is saved only for the reader who was asked" {
   date = day("2020-01-31")
   entered = Sighting { reader: "ann", date, face: shown("1324") }
