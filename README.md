@@ -85,7 +85,7 @@ To confirm digits that are below the last reading, and weren't suggested, add `R
 - `REPLACE` compares the old meter's use since it was last seen with what a reading on that date would expect. If that's higher than usual, the replacement is still saved, but the reply is `POSSIBLE-LEAK high-use entry=N digits=LAST-DIGITS use=U expected=E`, and its line in `HISTORY` has `possible-leak=U`. U and E leave out any carried units. Look into it, or void it and send it again, because the next reading is judged only by the new meter's use.
 - `ROLLOVER` or `BACKWARDS` is needed exactly when the digits are below those last seen on that meter. An estimate doesn't count as seen.
 - `HISTORY` lists up to six entries, newest first. If it says `more-before=N`, ask again with N. A confirmed reading also shows what was first `entered`.
-- `VOID` removes a property's latest entry. If a possible leak turns out to be ordinary use, as when a family moves in, void it and `RECORD` it, so that it counts toward what's expected.
+- `VOID` removes a property's latest entry. If a possible leak turns out to be ordinary use, as when a family moves in, don't void it, but `SETTLE` it as `ORDINARY` or `CHANGED`.
 
 ### Following up
 
@@ -99,6 +99,14 @@ These are for the office too.
 - `UNANSWERED` lists every open `READ-AGAIN`, in byte order of property name, as `P DATE REASON meter=M entered=DIGITS by=READER`. A `wrong-length` is never listed.
 - A list's reply is `OK` and then up to six lines. If it says `more-after=X`, ask again with X, which needn't still be listed.
 - `SETTLE` records what the office found about a possible leak, however old, and replies `OK`. That entry leaves `LEAKS`, and its line in `HISTORY` gains `settled=leak`, `settled=ordinary` or `settled=changed`. Settling again replaces the finding, and `VOID` removes it with its entry.
+
+| Finding | Meaning | What's expected afterward |
+|-|-|-|
+| `LEAK` | It was a leak or a one-off. | Its period still doesn't count. |
+| `ORDINARY` | It was ordinary use. | Its period counts, as an accepted reading's would. |
+| `CHANGED` | Use has changed for good, as with a new household. | As for `ORDINARY`, and no earlier period at that property counts any more, on any meter. |
+
+NOTES.md has the other rules that leave periods out, which still apply. `SETTLE` adds no entry, and doesn't rejudge any. An open `READ-AGAIN` stays open, and its `CONFIRM` is judged by what's expected by then. So a suggested rollover that's no longer usual needs `ROLLOVER`.
 
 ### Errors
 
@@ -165,6 +173,8 @@ The rest is only tested:
 | Many handhelds, and the largest requests | `test/run.stet` runs the built server. |
 
 **What it can't catch:** a slip that still gives usual use, as a swap of the last two digits often does, and a whole extra turn of the dials between two sightings.
+
+**A stuck meter** has its months of no use left out once it's replaced, but any change of its digits counts as moving. If it shows 1000 for months and is taken out at 1001, those months still count, and the new meter's ordinary use can be questioned. Once the new meter raises a possible leak, settling that as `CHANGED` mends it.
 
 ## Where things are
 

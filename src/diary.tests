@@ -1,6 +1,7 @@
 // Sends years of generated readings, and compares what the server expects, and its verdicts, with a
 // plain model of the rules in NOTES.md. The model keeps a diary of each day's use.
 import time { Date }
+import ./entries { Finding }
 import ./samples { ask, day, field }
 import ./state { State }
 
@@ -30,6 +31,24 @@ fn expected_next(diary: Diary, days: Int) -> Int {
   (daily * F64(days)).round().to_int() else panic("the model's numbers are small")
 }
 
+// A possible leak, and the days that led up to it.
+data Leak { entry: Int, first_day: Int, days: Int, finding: Finding? = none }
+
+// The diary without the days that its possible leaks rule out, by their latest findings.
+fn after_findings(take diary: Diary, leaks: [Leak]) -> Diary {
+  for leak in leaks {
+    (from, to) = match leak.finding {
+      none | some(:leak) => (leak.first_day, leak.first_day + leak.days)
+      some(:ordinary) => continue
+      some(:changed) => (0, leak.first_day)
+    }
+
+    for at in from..to { diary[at] = none }
+  }
+
+  diary
+}
+
 // What ends a stretch of days. `found_lower` is a reading that many units below the last.
 type Ending = read | recorded | replaced | found_lower(Shortfall)
 type Shortfall = Int where 1 <= it <= 5_000
@@ -39,6 +58,7 @@ data Stretch {
   daily: Int,
   was_estimated: Bool = false,
   had_voided_replacement: Bool = false,
+  settles: (Size, Finding)? = none,  // Picks one of the earlier possible leaks.
   ending: Ending,
 } where 0 <= days <= 400 and 0 <= daily <= 12
 
@@ -79,16 +99,38 @@ test "so does every way for meters to stick, move and be replaced over four mont
   compare_with_diary(stretches + [Stretch { days: 30, daily: 2, ending: :read }])
 }
 
+test "so does every way to settle two possible leaks, and the first of them again" {
+  compare_with_diary([
+    Stretch { days: 30, daily: 1, ending: :read },
+    Stretch { days: 30, daily: 3, ending: each(Ending.read, Ending.replaced) },
+    Stretch { days: 30, daily: 12, settles: (0, each(Finding.all)), ending: :read },
+    Stretch {
+      days: 30,
+      daily: 0,
+      settles: (1, each(Finding.all)),
+      ending: each(Ending.read, Ending.replaced, Ending.found_lower(1)),
+    },
+    Stretch { days: 30, daily: 2, settles: (0, each(Finding.all)), ending: :read },
+  ])
+}
+
 // What the present meter was said to show, and where the days that led up to that begin.
 data Sighting { count: Int, first_day: Int }
 
 fn compare_with_diary(stretches: [Stretch]) {
   var state = State.new(), diary: Diary = [], sightings = List<Sighting>()
-  var count = 500_000, guesses = List<(Date, Int)>(), last_seen = 0
+  var count = 500_000, guesses = List<(Date, Int)>(), last_seen = 0, leaks = List<Leak>()
   var last_moved = 0  // Where the present meter's last change of digits began, or else its service.
   expect ask(edit state, "office", "INSTALL elm M1 2020-01-01 {count} 730") == "OK entry=1"
   for stretch in stretches {
     date = day("2020-01-01").plus_days(diary.size + stretch.days) else panic("that's too late")
+
+    if stretch.settles is some((pick, finding)) and not leaks.is_empty() {
+      edit leak = leaks[pick % leaks.size]
+      leak.finding = finding
+      expect ask(edit state, "office", "SETTLE elm {leak.entry} {finding.name.upper_ascii()}")
+        == "OK"
+    }
 
     if stretch.had_voided_replacement {
       mistake = ask(edit state, "office", "REPLACE M1 {date} {count} M2 000")
@@ -116,7 +158,7 @@ fn compare_with_diary(stretches: [Stretch]) {
     }
 
     count += units
-    expected = expected_next(diary, stretch.days)
+    expected = expected_next(after_findings(diary, leaks), stretch.days)
     reply = match stretch.ending {
       :read => read_and_check(edit state, report, units, expected)
       :recorded => ask(edit state, "office", "RECORD {report}")
@@ -132,10 +174,16 @@ fn compare_with_diary(stretches: [Stretch]) {
     sightings.retain(earlier => earlier.count <= count)
     sightings.push(Sighting { count, first_day: diary.size })
 
-    is_ordinary = stretch.ending is :recorded or reply.starts_with("ACCEPT")
+    if reply.starts_with("POSSIBLE-LEAK") {
+      leaks.push(Leak { entry: state.entries_made, first_day: diary.size, days: stretch.days })
+    }
+
     if stretch.days > 0 { last_seen = diary.size }
     if units != 0 { last_moved = diary.size }
-    diary.grow_by(stretch.days, if is_ordinary { stretch.daily } else { none })
+    diary.grow_by(
+      stretch.days,
+      if stretch.ending is :read | :recorded { stretch.daily } else { none },
+    )
     if stretch.ending is :replaced {
       forget(edit diary, min(last_seen, last_moved))
       last_moved = diary.size

@@ -134,9 +134,10 @@ spec fn is_from_a_working_meter(measured: [Entry], period: Period) -> Bool {
 }
 
 // The periods that show a property's ordinary use, from entries that come oldest first. That leaves
-// out possible leaks, the periods on both sides of a reading that turned out to be too high, and
-// those in which a replaced meter may have been failing: the last in which it moved, all after
-// that, and any that ends on the date that it was taken out.
+// out those that may have leaked, those from before use changed for good, those on both sides of a
+// reading that turned out to be too high, and those in which a replaced meter may have been
+// failing: the last in which it moved, all after that, and any that ends on the date that it was
+// taken out.
 pub fn ordinary_periods(measured: [Entry]) -> List<Period> {
   require measured.all(entry => entry.event is not :estimate(_))
 
@@ -165,12 +166,18 @@ pub fn ordinary_periods(measured: [Entry]) -> List<Period> {
     if total != stopped_at { stopped_at = none }  // It moved after this sighting.
     lowest_total = min(lowest_total, total)
     was_too_high = max(earlier.account.total, total) > lowest_total
-    if was_too_high or stopped_at is not none or later.date == removed_on { continue }
-    if later.event is :reading(reading, _) and not reading.is_possible_leak {
+    is_unreliable = was_too_high or stopped_at is not none or later.date == removed_on
+    if later.shows_ordinary_use() and not is_unreliable {
       units = total - earlier.account.total
       periods.push(Period { from: earlier.date, to: later.date, units })
     }
+
+    if later.finding is some(:changed) { break }
   }
 
   periods.reversed()
+}
+
+fn Entry.shows_ordinary_use(self) -> Bool {
+  @event is :reading(_, _) and (not @is_possible_leak() or @finding is some(:ordinary | :changed))
 }

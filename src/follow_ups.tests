@@ -178,3 +178,76 @@ test "only the office can settle, and only a property's own possible leak" {
   expect state.ask(name, body) == "ERROR {refusal}"
   expect state.outline("LEAKS") == "OK: 2"
 }
+
+// ## What's expected after a finding
+
+test "CHANGED leaves out the earlier periods, until another finding replaces it" {
+  var state =
+    town_after(["RECORD A 2026-01-31 1030", "READ A 2026-03-02 1218", "SETTLE P 3 CHANGED"])
+  expect state.ask("ann", "READ A 2026-04-01 1406")
+    == "ACCEPT usual entry=4 digits=1406 use=188 expected=188"
+  state.send_all(["VOID P 4", "SETTLE P 3 ORDINARY"])
+  expect state.ask("ann", "READ A 2026-04-01 1406")
+    == "ACCEPT usual entry=5 digits=1406 use=188 expected=109"
+}
+
+test "a new family that uses four times the water raises one possible leak" {
+  var state = town_after([]), count = 1000
+  state.send_all(["INSTALL Q B 2020-01-01 {count} 365"])
+  for quarter in 1..=26 {
+    count += if quarter <= 12 { 91 } else { 364 }
+    date = samples.day("2020-01-01").plus_days(91 * quarter) else panic("that's too late")
+    report = "B {date} {count}"
+    reply = state.ask("ann", "READ {report}")
+    expect reply.starts_with("ACCEPT usual ") == (quarter != 13)
+    if reply.starts_with("READ-AGAIN") { state.send_all(["CONFIRM {report}"]) }
+    if quarter == 13 { state.send_all(["SETTLE Q 15 CHANGED"]) }
+  }
+}
+
+test "CHANGED mends what a stuck meter that moved a little left behind" {
+  var state = town_after([
+    "RECORD A 2026-04-01 1000",
+    "REPLACE A 2026-05-01 1001 B 0000",
+    "READ B 2026-05-31 0030",
+    "CONFIRM B 2026-05-31 0030",
+    "SETTLE P 4 CHANGED",
+  ])
+  expect state.ask("ann", "READ B 2026-06-30 0060")
+    == "ACCEPT usual entry=5 digits=0060 use=30 expected=30"
+}
+
+test "a settled replacement's own period stays out, but CHANGED drops those before it" {
+  (finding, units) = each(("LEAK", 60), ("ORDINARY", 60), ("CHANGED", 30))
+  var state = town_after([
+    "RECORD A 2026-01-31 1060",
+    "REPLACE A 2026-03-02 1400 B 0000",
+    "SETTLE P 3 {finding}",
+  ])
+  expect state.ask("ann", "READ B 2026-04-01 0045")
+    == "ACCEPT usual entry=4 digits=0045 use=385 carried=340 expected={340 + units}"
+}
+
+test "a question stays open, and its answer is judged by what's expected by then" {
+  var state = town_after(["READ A 2026-01-31 1188", "READ A 2026-03-02 1318"])
+  listed = "OK\nP 2026-03-02 high-use meter=A entered=1318 by=ann"
+  expect state.ask("office", "UNANSWERED") == listed
+  state.send_all(["SETTLE P 2 ORDINARY"])
+  expect state.ask("office", "UNANSWERED") == listed
+  expect state.ask("ann", "CONFIRM A 2026-03-02 1318")
+    == "ACCEPT confirmed entry=3 digits=1318 use=130 expected=188"
+  expect state.ask("office", "UNANSWERED") == "OK"
+}
+
+test "a suggested rollover needs the reader's word if a finding has made it unusual" {
+  var state = town_after([
+    "REPLACE A 2026-01-01 1000 B 9500",
+    "READ B 2026-01-31 9980",
+    "CONFIRM B 2026-01-31 9980",
+  ])
+  expect state.ask("ann", "READ B 2026-03-02 0100").contains(" suggest=0010:")
+  state.send_all(["SETTLE P 3 ORDINARY"])
+  expect state.ask("ann", "CONFIRM B 2026-03-02 0010") == "ERROR movement-needed"
+  expect state.ask("ann", "CONFIRM B 2026-03-02 0010 ROLLOVER")
+    == "ACCEPT corrected entry=4 digits=0010 use=30 expected=480"
+}

@@ -365,6 +365,21 @@ fn raise_a_leak() {
   expect ask("ann", 1, "READ A 2026-01-31 1188").starts_with("POSSIBLE-LEAK high-use entry=2 ")
 }
 
+test "a finding survives a power failure, with all its effects" {
+  with_server(() => {
+    raise_a_leak()
+    expect ask("office", 2, "SETTLE P 2 ORDINARY") == "OK"
+
+    power_loss()
+    start([])
+    expect ask("office", 3, "LEAKS") == "OK"
+    expect ask("office", 4, "HISTORY P").lines()[1]
+      == "2 2026-01-31 possible-leak meter=A digits=1188 use=188 settled=ordinary by=ann"
+    expect ask("ann", 2, "READ A 2026-03-02 1376")
+      == "ACCEPT usual entry=3 digits=1376 use=188 expected=188"
+  })
+}
+
 test "a late repeat of a SETTLE doesn't undo a newer finding, even if it changed nothing itself" {
   with_server(() => {
     raise_a_leak()
