@@ -396,6 +396,50 @@ test "a late repeat of a SETTLE doesn't undo a newer finding, even if it changed
   })
 }
 
+test "whatever fails, a possible leak is listed once" {
+  with_server(() => {
+    expect ask("office", 1, install) == "OK entry=1"
+    expect ask_through_faults("ann", 1, "READ M1 2020-01-31 1388").starts_with("POSSIBLE-LEAK")
+    expect ask("office", 2, "LEAKS") == "OK\n2 2020-01-31 property=elm-1 meter=M1 units=188 days=30"
+  })
+}
+
+test "whatever fails, a finding is kept, and so is the record of its request" {
+  with_server(() => {
+    raise_a_leak()
+    expect ask_through_faults("office", 2, "SETTLE P 2 CHANGED") == "OK"
+    expect ask("office", 3, "LEAKS") == "OK"
+    expect ask("office", 4, "SETTLE P 2 LEAK") == "OK"
+    expect ask("office", 2, "SETTLE P 2 CHANGED") == "OK"
+    expect ask("office", 5, "HISTORY P").contains(" settled=leak ")
+  })
+}
+
+test "a reading and a list that arrive with a finding each see it whole or not at all" {
+  with_server(() => {
+    raise_a_leak()
+    racers = [
+      ("office", "SETTLE P 2 ORDINARY"),
+      ("ann", "READ A 2026-03-02 1376"),
+      ("office", "LEAKS"),
+    ]
+    answers = simulate(only: [], () => tasks.map_index(3, at => {
+      (name, body) = racers[at]
+      copy send("racer-{at}", "WM1 2 {token_of(name)} {body}").trim_prefix("2 ")
+    }))
+
+    expect answers[0] == "OK"
+    expect answers[2] is "OK" | "OK\n2 2026-01-31 property=P meter=A units=188 days=30"
+    expect [
+      ("ACCEPT usual entry=3 digits=1376 use=188 expected=188", "OK"),
+      (
+        "POSSIBLE-LEAK high-use entry=3 digits=1376 use=188 expected=30",
+        "OK\n3 2026-03-02 property=P meter=A units=188 days=30",
+      ),
+    ].has((answers[1], ask("office", 3, "LEAKS")))
+  })
+}
+
 test "a datagram that isn't a request gets no reply" {
   with_server(() => {
     expect send("stranger", "1 ERROR bad-request") == ""

@@ -1,6 +1,7 @@
 // Sends generated requests about two houses, and compares each reply with the water that really
 // flowed. The model's counts never roll over, and it uses none of the server's arithmetic.
 import time { Date }
+import ./entries { Finding }
 import ./samples { day, field }
 import ./state { State }
 
@@ -20,6 +21,7 @@ type Step =
   | estimate(Units)
   | replace(Units, Meter)
   | void
+  | settle(pick: Size, finding: Finding)
 
 // A step a week. Any more would reach the future, which the server refuses.
 type Weeks = List<(Address, Step)> where it.size <= 1040
@@ -28,6 +30,7 @@ type Weeks = List<(Address, Step)> where it.size <= 1040
 data Standing {
   entry: Int = 0,
   meter: Meter,
+  seen_on: Date,
   count: Int,                // What the meter had counted when it was last seen.
   unbilled: Int = 0,         // What replaced meters have measured since the last reading.
   estimated: Int? = none,    // The units since the last reading, by the latest estimate.
@@ -48,11 +51,15 @@ fn Standing.word_for(self, count: Int) -> Str {
   if count < @count { "BACKWARDS" } else if count / turn > @count / turn { "ROLLOVER" } else { "" }
 }
 
+// A possible leak that hasn't been voided, and how LEAKS should list it.
+data Leak { entry: Int, line: Text, is_settled: Bool = false }
+
 type Town {
   server: State = State.new(),
   date: Date,
   entries_made: Int = 0,
   houses: Map<Address, List<Standing>> = Map(),
+  leaks: List<Leak> = [],
 }
 
 fn Town.ask(edit self, name: Str, body: Str) -> Text { samples.ask(edit @server, name, body) }
@@ -71,13 +78,24 @@ fn Town.expect_saved(edit self, address: Address, reply: Str, standing: Standing
   @houses.get_or_insert(address, []).push(Standing { ..standing, entry: @entries_made })
 }
 
+// Call this before `expect_saved`. `count` is what the meter was seen to have counted.
+fn Town.note_any_leak(edit self, address: Address, reply: Str, count: Int) {
+  if not reply.starts_with("POSSIBLE-LEAK") { return }
+  was = @standing(address)
+  entry = @entries_made + 1
+  measured = "units={count - was.count} days={time.days_between(was.seen_on, @date)}"
+  line = "{entry} {@date} property={address.name} meter=M{was.meter.number} {measured}"
+  @leaks.push(Leak { entry, line })
+}
+
 fn Town.expect_billed(edit self, address: Address, reply: Str, count: Int) {
   was = @standing(address)
   billed = was.unbilled + count - was.count
   expect reply.contains(" digits={was.meter.shows(count)} ") and field(reply, "use") == billed
   expect (field(reply, "carried") else 0) == was.unbilled
   expect field(reply, "estimated") == was.estimated
-  @expect_saved(address, reply, Standing { meter: was.meter, count, billed })
+  @note_any_leak(address, reply, count)
+  @expect_saved(address, reply, Standing { meter: was.meter, seen_on: @date, count, billed })
 }
 
 // ## The steps
@@ -85,7 +103,7 @@ fn Town.expect_billed(edit self, address: Address, reply: Str, count: Int) {
 fn Town.install(edit self, address: Address, meter: Meter) {
   count = meter.first_count()
   reply = @ask("office", "INSTALL {address.name} M{meter.number} {@date} {meter.shows(count)} 365")
-  @expect_saved(address, reply, Standing { meter, count })
+  @expect_saved(address, reply, Standing { meter, seen_on: @date, count })
 }
 
 fn Town.read(edit self, address: Address, units: Units) {
@@ -180,7 +198,14 @@ fn Town.replace(edit self, address: Address, units: Units, meter: Meter) {
   }
 
   unbilled = was.unbilled + last_count - was.count
-  @expect_saved(address, reply, Standing { meter, count, unbilled, estimated: was.estimated })
+  @note_any_leak(address, reply, last_count)
+  @expect_saved(address, reply, Standing {
+    meter,
+    seen_on: @date,
+    count,
+    unbilled,
+    estimated: was.estimated,
+  })
 }
 
 fn Town.void(edit self, address: Address) {
@@ -193,7 +218,31 @@ fn Town.void(edit self, address: Address) {
   }
 
   expect reply == "OK"
+  @leaks.retain(leak => leak.entry != latest.entry)
   @houses[address] = copy standings[..standings.size - 1]
+}
+
+fn Town.settle(edit self, address: Address, pick: Size, finding: Finding) {
+  standings = copy @houses.get(address) else []
+  entry = standings[pick % standings.size].entry
+  reply = @ask("office", "SETTLE {address.name} {entry} {finding.name.upper_ascii()}")
+  if edit @leaks.first_where(leak => leak.entry == entry) is some(leak) {
+    expect reply == "OK"
+    leak.is_settled = true
+  } else {
+    expect reply == "ERROR not-a-leak"
+  }
+}
+
+// The lines from all the pages of LEAKS.
+fn Town.listed_leaks(edit self) -> List<Text> {
+  var listed = List<Text>(), body = "LEAKS"
+  loop {
+    page = @ask("office", body)
+    for line in page.lines()[1..] { listed.push(line) }
+    after = field(page, "more-after") else return listed
+    body = "LEAKS {after}"
+  }
 }
 
 // Each entry's number and use, newest first, from all the pages of HISTORY.
@@ -220,7 +269,11 @@ test "each reading comes to the water that was really used" (elm: Meter, oak: Me
       :estimate(units) => town.estimate(address, units)
       :replace(units, meter) => town.replace(address, units, meter)
       :void => town.void(address)
+      :settle(pick, finding) => town.settle(address, pick, finding)
     }
+
+    expect town.listed_leaks()
+      == town.leaks.filter(leak => not leak.is_settled).map(leak => leak.line)
   }
 
   for address, standings in copy town.houses {
