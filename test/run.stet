@@ -11,7 +11,12 @@ const handhelds = 50
 const meters_each = 40
 const reader_token: Literal = "reader-0123456789abcdef"
 const office_token: Literal = "office-0123456789abcdef"
+const long_name_token: Literal = "long-0123456789abcdef"
+const leaks_each = 25
 const max_datagram_size = 1_200
+
+// Five of these make the longest name that a caller can have, which is 255 bytes.
+const part: Literal = "nnnnnnnnnnnnnnnnnnnnnnnnnnnnnnnnnnnnnnnnnnnnnnnnnnn"
 
 type Client { socket: net.Socket, token: Text, requests_made: Int = 0 }
 
@@ -60,6 +65,29 @@ fn walk_route(port: net.Port, route: Int) {
   }
 }
 
+// Nothing is expected on the date of a reading, so each of these is a possible leak.
+fn raise_leaks(port: net.Port, route: Int) {
+  var office = Client(port, office_token)
+  for stop in 0..meters_each {
+    meter = "M{route}-{stop}"
+    for at in 0..leaks_each {
+      digits = 1000 + 100 * at
+      office.check("REPLACE {meter} 2020-04-20 {digits} {meter} {digits}", "POSSIBLE-LEAK")
+    }
+  }
+}
+
+fn Client.check_length(edit self, list: Str, wanted: Int) {
+  var length = 0, after = ""
+  loop {
+    page = @ask("{list} {after}")
+    length += page.lines().size - 1
+    after = page.lines()[0].cut('=').1 else break
+  }
+
+  if length != wanted { panic("{list} has {length} lines in all, and not {wanted}") }
+}
+
 // The longest names, the most dials, and two thousand years between readings.
 fn try_the_largest(port: net.Port) {
   var office = Client(port, office_token)
@@ -83,6 +111,27 @@ fn try_the_largest(port: net.Port) {
   office.check("HISTORY {name}", " old-digits=888888888881 possible-leak=888888888891 by=office")
 }
 
+// Six lines with this caller's name wouldn't fit in a packet, and a Client drops a longer reply.
+fn try_the_longest_lines(port: net.Port) {
+  var office = Client(port, long_name_token)
+  most = "9".repeat(12)
+  for house in 0..7 {
+    name = "{house}".repeat(40)
+    office.check("INSTALL {name} {name} 0000-01-01 {most} 0", "OK")
+    for last_digit in 1..=6 {
+      digits = "{"8".repeat(11)}{last_digit}"
+      reply = office.ask("REPLACE {name} 2020-01-09 {digits} {name} {most} ROLLOVER")
+      entry = reply.cut_text("entry=").1 else panic("a replacement got {reply}")
+      office.check("SETTLE {name} {entry.cut(' ').0} ORDINARY", "OK")
+    }
+
+    office.check("READ {name} 2020-01-10 {"7".repeat(12)}", "READ-AGAIN below-last-reading")
+    office.check_length("HISTORY {name}", 7)
+  }
+
+  office.check_length("UNANSWERED", 7)
+}
+
 fn start_server(port: net.Port) -> exec.Child {
   program = Env.get("PROGRAM") else panic("PROGRAM isn't set")
   command = exec.any_program(program, ["--listen", "127.0.0.1:{port}"])
@@ -91,7 +140,10 @@ fn start_server(port: net.Port) -> exec.Child {
     error: :inherit,
     settings: [
       exec.EnvVar { name: "READER_TOKENS", value: "ann:{reader_token}" },
-      exec.EnvVar { name: "OFFICE_TOKENS", value: "office:{office_token}" },
+      exec.EnvVar {
+        name: "OFFICE_TOKENS",
+        value: "office:{office_token},{part}{part}{part}{part}{part}:{long_name_token}",
+      },
     ],
   }
 
@@ -108,6 +160,11 @@ fn main() {
 
   second = start_server(port)
   _ = tasks.map_index(handhelds, route => walk_route(port, route))
+  _ = tasks.map_index(handhelds, route => raise_leaks(port, route))
+  var office = Client(port, office_token)
+  office.check_length("LEAKS", handhelds * meters_each * leaks_each)
+
   try_the_largest(port)
+  try_the_longest_lines(port)
   if exec.stop(second, :term, 10s) is not :exited(0) { panic("the server didn't stop cleanly") }
 }
