@@ -43,6 +43,11 @@ pub fn run(edit state: State, caller: Caller, today: Date, command: Command) -> 
     not meaning.credits_half_a_turn(old state, state)
   }
 
+  // **Findings.** Settling never changes anyone's digits, or the units that they're charged.
+  claim if succeeds and command is :settle(_, _, _) {
+    meaning.keeps_digits_and_units(old state, state)
+  }
+
   // A server that refused everything would meet those, so a valid READ has to get its verdict.
   claim if command is :check(report)
       and (old state).is_due_a_reading(report.meter, report.date)

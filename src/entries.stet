@@ -35,6 +35,10 @@ pub data Entry {
 }
 
 pub fn Entry.is_possible_leak(self) -> Bool {
+  claim result
+    == ((@event is :reading(reading, _) and reading.is_possible_leak)
+      or (@event is :replaced(_) and @high_last_use is not none))
+
   match @event {
     :reading(reading, _) => reading.is_possible_leak
     :replaced(_) => @high_last_use is not none
@@ -133,6 +137,15 @@ spec fn is_from_a_working_meter(measured: [Entry], period: Period) -> Bool {
   }
 }
 
+spec fn is_allowed_by_findings(measured: [Entry], period: Period) -> Bool {
+  any at in 1..measured.size {
+    (period.from, period.to) == (measured[at - 1].date, measured[at].date)
+      and period.units == measured[at].account.total - measured[at - 1].account.total
+      and not (measured[at].is_possible_leak() and measured[at].finding is none | some(:leak))
+      and every next in at + 1..measured.size { measured[next].finding is not some(:changed) }
+  }
+}
+
 // The periods that show a property's ordinary use, from entries that come oldest first. That leaves
 // out those that may have leaked, those from before use changed for good, those on both sides of a
 // reading that turned out to be too high, and those in which a replaced meter may have been
@@ -144,12 +157,17 @@ pub fn ordinary_periods(measured: [Entry]) -> List<Period> {
   // **Stuck meters.** A replaced meter's period counts only if that meter moved again afterward.
   claim every period in result { is_from_a_working_meter(measured, period) }
 
+  // **Findings.** No real or unsettled leak counts, and nor does a period from before a change.
+  claim every period in result { is_allowed_by_findings(measured, period) }
+
   var periods = List<Period>()
 
   // Going back in time, these say what became of the meter that was in service.
   var lowest_total = Int.max_value(), removed_on: Date? = none, stopped_at: Int? = none
   for at in reverse 1..measured.size {
     invariant every period in periods { is_from_a_working_meter(measured, period) }
+    invariant every period in periods { is_allowed_by_findings(measured, period) }
+    invariant every next in at..measured.size { measured[next].finding is not some(:changed) }
     invariant if stood_still_until_replaced(measured, at) {
       stopped_at == measured[at].account.total
     }

@@ -396,6 +396,20 @@ test "a late repeat of a SETTLE doesn't undo a newer finding, even if it changed
   })
 }
 
+test "a correction that a finding has turned into a possible leak can be settled in its turn" {
+  with_server(() => {
+    raise_a_leak()
+    expect ask("office", 2, "SETTLE P 2 ORDINARY") == "OK"
+    expect ask("ann", 2, "READ A 2026-03-02 3176").contains(" suggest=1376:")
+    expect ask("office", 3, "SETTLE P 2 LEAK") == "OK"
+    expect ask("ann", 3, "CONFIRM A 2026-03-02 1376")
+      == "POSSIBLE-LEAK high-use entry=3 digits=1376 use=188 expected=30"
+    expect ask("office", 4, "SETTLE P 3 LEAK") == "OK"
+    expect ask("office", 5, "HISTORY P").lines()[1]
+      == "3 2026-03-02 possible-leak meter=A digits=1376 use=188 entered=3176 settled=leak by=ann"
+  })
+}
+
 test "whatever fails, a possible leak is listed once" {
   with_server(() => {
     expect ask("office", 1, install) == "OK entry=1"

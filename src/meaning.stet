@@ -33,6 +33,7 @@ spec fn adds_one_entry(command: Command, author: Str, before: State, after: Stat
       and before.entry(property, id) is some(latest)
       and after.only_addition(before, property) is some(entry)
       and entry.author == author
+      and entry.finding is none
       and entry.follows(latest)
       and is_as_sent(command, latest.account, entry)
   }
@@ -120,5 +121,16 @@ pub spec fn credits_half_a_turn(before: State, after: State) -> Bool {
       and after.entry(property, id) is some(entry)
       and 2 * (latest.account.total - entry.account.total)
         >= dials.full_turn(latest.account.face.dials)
+  }
+}
+
+// ## The harm that settling could do
+
+// Whether the same entries are saved, each with the digits, use and totals that it had.
+pub spec fn keeps_digits_and_units(before: State, after: State) -> Bool {
+  every property: PropertyId, id: EntryId {
+    was = before.entry(property, id)
+    now = after.entry(property, id)
+    now?.event == was?.event and now?.account == was?.account
   }
 }

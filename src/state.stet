@@ -24,6 +24,12 @@ data HistoryIndexes { open_leaks: store.Index<EntryId> }
 
 HistoryIndexes is store.Indexes<(PropertyId, EntryId), Entry> {
   fn add_keys(edit self, key: (PropertyId, EntryId), entry: Entry) {
+    claim every id: EntryId {
+      @open_leaks.has(id)
+        == ((old @open_leaks).has(id)
+          or (id == key.1 and entry.is_possible_leak() and entry.finding is none))
+    }
+
     if entry.is_possible_leak() and entry.finding is none { @open_leaks.add(key.1) }
   }
 }
@@ -65,7 +71,8 @@ pub State is saved_state.Stored {
       tx.keeps_rule("an entry is never edited, except to record a finding", is_unedited)
     proved require kept_unedited
 
-    were_asked = after.history.all_changes(before.history, ((property, _), _, now) => {
+    were_asked = after.history.all_changes(before.history, ((property, _), was, now) => {
+      if was is not none { return true }  // By the rule above, its digits haven't changed.
       entry = now else return true
       :reading(reading, _) = entry.event else return true
       entry.account.face == reading.entered
@@ -226,6 +233,20 @@ pub fn State.open_leaks_after(
 
 // Records the finding in place of any earlier one.
 pub fn State.settle(edit self, property: PropertyId, id: EntryId, finding: Finding) {
+  claim if succeeds and (old self).is_valid() { @is_valid() }
+  claim if succeeds {
+    (old self).entry(property, id) is some(was)
+      and @entry(property, id) == Entry { ..was, finding }
+      and @differs_only_at(old self, property, id)
+  }
+
+  // Any possible leak can be settled, however old, and nothing else can.
+  claim if (old self).is_valid() {
+    succeeds == ((old self).entry(property, id) is some(was) and was.is_possible_leak())
+  }
+
+  claim @entries_made == old @entries_made and identical(@doubts, old @doubts)
+
   if not @properties.has(property) { fail Refusal.unknown_property }
   entry = @history.get((property, id)) else fail Refusal.not_a_leak
   if not entry.is_possible_leak() { fail Refusal.not_a_leak }
