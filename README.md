@@ -82,7 +82,7 @@ To confirm digits that are below the last reading, and weren't suggested, add `R
 
 - `INSTALL` adds a property and its first meter. `yearly-use` is a guess in the meter's units, which stands in until there's a history.
 - `RECORD` saves a reading without judging it. Use it to load past years, oldest first.
-- `REPLACE` compares the old meter's use since it was last seen with what a reading on that date would expect. If that's higher than usual, the replacement is still saved, but the reply is `POSSIBLE-LEAK high-use entry=N digits=LAST-DIGITS use=U expected=E`, and its line in `HISTORY` has `possible-leak=U`. U and E leave out any carried units. Look into it, or void it and send it again, because the next reading is judged only by the new meter's use.
+- `REPLACE` compares the old meter's use since it was last seen with what a reading on that date would expect. If that's higher than usual, the replacement is still saved, but the reply is `POSSIBLE-LEAK high-use entry=N digits=LAST-DIGITS use=U expected=E`, and its line in `HISTORY` has `possible-leak=U`. U and E leave out any carried units. Look into it and `SETTLE` it, or if the digits were wrong, void it and send it again, because the next reading is judged only by the new meter's use.
 - `ROLLOVER` or `BACKWARDS` is needed exactly when the digits are below those last seen on that meter. An estimate doesn't count as seen.
 - `HISTORY` lists up to six entries, newest first. If it says `more-before=N`, ask again with N. A confirmed reading also shows what was first `entered`.
 - `VOID` removes a property's latest entry. If a possible leak turns out to be ordinary use, as when a family moves in, don't void it, but `SETTLE` it as `ORDINARY` or `CHANGED`.
@@ -131,14 +131,15 @@ NOTES.md has the other rules that leave periods out, which still apply. `SETTLE`
 
 - It begins with an installation, and each entry follows from the one before. A reading's use is what the dials moved, plus what replaced meters measured since the last reading, and the property's total moves with the dials. An estimate changes nothing that use is measured from.
 - The estimated units are counted from the last reading. They outlast a replacement, and the next reading settles them.
-- An entry is never edited. It's removed only by a `VOID` that names it, while it's the latest.
+- An entry is never edited, except that a `SETTLE` that names it records the finding that was sent. It's removed only by a `VOID` that names it, while it's the latest.
+- A possible leak is saved unsettled. Any saved one can be settled, and no other entry can. Settling changes no entry's digits or units, takes no number, and ends no `READ-AGAIN`.
 - A command adds at most one entry, with the meter, date, digits and movement that were sent, under its sender's name.
 - Digits below both the last sighting and an estimate made since then are charged as a rollover only if the command says `ROLLOVER`.
 - No `CONFIRM` takes the dials back by half a turn or more.
 - Entered digits are replaced only by a `CONFIRM` from the reader who was asked about them, for that date.
-- Each entry is saved together with a record of a request that hadn't saved one before, and that record is never changed or removed. That a repeat is recognized as the same request is only tested.
+- Each entry or finding is saved together with a record of a request that hadn't saved one before, and that record is never changed or removed. That a repeat is recognized as the same request is only tested.
 
-The last two, and that no entry is edited, are also checked before each change is saved.
+The last two, and that only an entry's finding is edited, are also checked before each change is saved.
 
 **Of counting and judging,** for any account and any expected use:
 
@@ -150,7 +151,9 @@ The last two, and that no entry is edited, are also checked before each change i
 
 **Of what's expected:**
 
-- A replaced meter's period is chosen to shape it only if that meter moved again afterward. That the periods that should count are chosen, and working out a figure from them, are only tested.
+- A replaced meter's period is chosen to shape it only if that meter moved again afterward.
+- A possible leak's period is chosen only if it's settled as `ORDINARY` or `CHANGED`, and no period before a `CHANGED` one is.
+- That the periods that should count are chosen, and working out a figure from them, are only tested.
 
 **Of callers:**
 
@@ -165,12 +168,14 @@ The rest is only tested:
 
 | What | How |
 |-|-|
-| Working out the expected use, and that the commands judge by it and act on the verdict | Generated years of readings are compared with a diary of every day (`diary.tests`). |
+| Working out the expected use, and that the commands judge by it and act on the verdict | Generated years of readings and findings are compared with a diary of every day (`diary.tests`). |
 | That valid commands other than `READ` succeed, that replies and `HISTORY` show what was saved, and keeping track of which meters are in service | Generated histories of two houses are compared with the water that really flowed (`town.tests`). |
+| That `LEAKS` lists each unsettled possible leak once. It reads an index, and all that's proved is that just those entries are given a key in it | The same histories compare every page after every step. |
+| `UNANSWERED`, and that a reply fits in a packet | Examples, and the longest lines in `test/run.stet`. Each page's size is checked as it's made. |
 | Finding and ranking slips | They're compared with a plain description, on meters of every size. The ranking has examples. |
 | That a saved write is kept, and a repeat gets its first reply | Prompt and late repeats, races, crashes and disk faults are simulated (`main.tests`). |
 | Parsing, recognizing tokens, refusing future dates, and when a `READ-AGAIN` lapses | Examples, and random datagrams for the parser. |
-| Many handhelds, and the largest requests | `test/run.stet` runs the built server. |
+| Many handhelds, 50,000 possible leaks, and the largest requests | `test/run.stet` runs the built server. |
 
 **What it can't catch:** a slip that still gives usual use, as a swap of the last two digits often does, and a whole extra turn of the dials between two sightings.
 
@@ -178,4 +183,4 @@ The rest is only tested:
 
 ## Where things are
 
-In src/, `dials` and `accounts` count units. `seasons`, `slips` and `checks` judge a reading. `state`, `entries` and `receipts` are what's saved. A datagram goes from `main` through `requests`, `protocol` and `callers` to `commands` or `history`, and `replies` words the answer. `invariants` and `meaning` define what's proved of the saved histories and of each command.
+In src/, `dials` and `accounts` count units. `seasons`, `slips` and `checks` judge a reading. `state`, `entries` and `receipts` are what's saved. A datagram goes from `main` through `requests`, `protocol` and `callers` to `commands`, `history` or `follow_ups`, and `replies` or `pages` words the answer. `invariants` and `meaning` define what's proved of the saved histories and of each command.

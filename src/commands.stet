@@ -48,6 +48,15 @@ pub fn run(edit state: State, caller: Caller, today: Date, command: Command) -> 
     meaning.keeps_digits_and_units(old state, state)
   }
 
+  // The office can settle any possible leak, which takes no number and ends no READ-AGAIN.
+  claim if command is :settle(property, id, _)
+      and caller.role is :office
+      and (old state).is_valid() {
+    succeeds == ((old state).entry(property, id) is some(entry) and entry.is_possible_leak())
+      and state.entries_made == (old state).entries_made
+      and identical(state.doubts, (old state).doubts)
+  }
+
   // A server that refused everything would meet those, so a valid READ has to get its verdict.
   claim if command is :check(report)
       and (old state).is_due_a_reading(report.meter, report.date)
