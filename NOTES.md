@@ -2,7 +2,7 @@
 
 ## Open questions
 
-- **Should a suggested rollover outlast a `SETTLE`?** A `CONFIRM` is judged by what's expected by then, and a rollover is assumed only for usual use. So if a finding makes a suggested rollover unusual while its `READ-AGAIN` is open, confirming it gets `movement-needed`, and the reader has to add `ROLLOVER`. The alternative is to assume the rollover because it was suggested.
+- **May a reader take back a possible leak that the office hasn't settled?** The ticket for `UNDO` doesn't mention leaks, and rule 10 keeps each one in `LEAKS` until the office settles or voids it. So a reader's `UNDO` of one gets `ask-office`, even if it came from a slip. The office may take back its own, which is voiding it, and a reader may take back one that's settled. The alternative is to loosen rule 10, and then a leak could leave the list before the office has seen it.
 
 ## Rules that must always hold
 
@@ -11,7 +11,7 @@
 3. A reading below an earlier estimate is never assumed to be a rollover.
 4. The digits that the reader entered are never replaced by a suggestion, unless that reader confirms it.
 5. An unusual reading never passes as an ordinary one before the reader has looked again.
-6. A reading that the server says it has saved is kept, and counts once, however often the network repeats it.
+6. A reading that the server says it has saved is kept until it's voided or taken back, and counts once, however often the network repeats it.
 7. What a replaced meter showed after it last moved never shapes what's expected.
 8. A replacement whose last use is higher than usual is never answered with a plain `OK`.
 9. No `CONFIRM` takes the dials back by half a turn or more.
@@ -19,6 +19,8 @@
 11. Settling never changes anyone's digits, or the units that they're charged.
 12. A repeat of a `SETTLE` that succeeded never undoes a newer finding, however late it comes.
 13. Every reply fits in one packet, which is taken to be 1,200 bytes, as for a request.
+14. An `UNDO` never removes someone else's entry, or one dated before yesterday.
+15. After an `UNDO`, the customer is charged just as if that reading had never been saved.
 
 ## Other rules
 
@@ -32,10 +34,12 @@
 - High use is read again before it's called a leak if one slip would explain it, or if it's over ten times the expected use plus 20 units.
 - An estimate counts as "earlier" until someone next sees the dials.
 - A `CONFIRM` gets `too-far-back` only if no other error applies.
-- A property has one open `READ-AGAIN`. A later one replaces it, unless that's for `wrong-length`, and adding or voiding one of the property's entries ends it. A `SETTLE` doesn't.
+- A property has one open `READ-AGAIN`. A later one replaces it, unless that's for `wrong-length`, and adding, voiding or taking back one of the property's entries ends it. A `SETTLE` doesn't.
 - A replaced meter may keep its number, or go back into service at another property. Its dates at the two aren't compared.
 - On the date that a new meter takes over an old one's number, digits that were already reported that day for the old one get `meter-replaced`, unless they're also the new one's last digits.
 - Tokens that are listed under the same name belong to one person, but each has only its own role. Readers have no quota.
 - A repeat is a request with the same name, id and words. If the first copy saved no entry or finding, one that comes more than a day later may be treated as new.
 - A voided entry is gone, and its number isn't used again. Voiding an installation removes the property.
+- `UNDO` goes by the name that a reading was saved under, whichever of that name's tokens sent it. A `RECORD` is a reading too, but an installation or a replacement isn't.
+- Once a reading is taken back, the entry before it is the latest again, and may be taken back on the same terms.
 - A page of `HISTORY`, `LEAKS` or `UNANSWERED` ends early if its next line wouldn't fit in the packet beside the longest id. That takes a long name in `by=`.
