@@ -39,7 +39,7 @@ Each variable lists `name:token` pairs, separated by commas. Make the tokens ran
 
 A request is one datagram of at most 1,200 bytes: `WM1 id token COMMAND …`. Anything else gets no reply. The reply begins with the same id, and fits in 1,200 bytes too.
 
-Give each request a new id. If no reply comes, or it's `ERROR try-later`, send the same datagram again. A repeated write gets its first reply and changes nothing. That holds for good if it saved an entry or a finding, even one that has since been voided or replaced, and otherwise for at least a day. So to save the same thing again after a `VOID`, use a new id.
+Give each request a new id. If no reply comes, or it's `ERROR try-later`, send the same datagram again. A repeated write gets its first reply and changes nothing. That holds for good if it saved an entry or a finding, even one that has since been voided or replaced, and otherwise for at least a day. So to save the same thing again after a `VOID` or an `UNDO`, use a new id.
 
 Ids, meters and properties have up to 40 letters, digits or `-_./`, and case matters. Dates are `YYYY-MM-DD`. Send one digit for each dial, up to 12, with the leading zeros and without any fraction.
 
@@ -47,10 +47,13 @@ Ids, meters and properties have up to 40 letters, digits or `-_./`, and case mat
 
     READ meter date digits
     CONFIRM meter date digits [ROLLOVER | BACKWARDS]
+    UNDO meter entry
 
 `ACCEPT` and `POSSIBLE-LEAK` mean that the reading is saved. After `READ-AGAIN` it isn't. The reader looks again, and then either sends a new `READ`, or sends `CONFIRM` with the same digits or one of the suggestions.
 
 To confirm digits that are below the last reading, and weren't suggested, add `ROLLOVER` if the dials passed zero. Add `BACKWARDS` if they didn't, as when the last reading was wrong, and the use is then negative. Nobody can confirm going back by half a turn of the dials or more. If such a credit is real, the office saves it by `RECORD`.
+
+`UNDO` takes back a reading that was saved under the sender's name, and replies `OK`. `entry` is the number from the reading's reply. It has to be the property's latest entry, and be dated yesterday or later in UTC. As with a `VOID`, the entry is gone and any open `READ-AGAIN` there ends, and the reader can send a new `READ` for that date. A reader can't take back a possible leak that the office hasn't settled, since only the office takes one off its list.
 
 | Reply | Reason | Meaning |
 |-|-|-|
@@ -122,6 +125,7 @@ NOTES.md has the other rules that leave periods out, which still apply. `SETTLE`
 | `nothing-to-confirm`, `not-suggested` | This reader has no open `READ-AGAIN` for that meter and date, or the digits weren't in it. |
 | `too-far-back` | The `CONFIRM` would take the dials back by half a turn or more, not counting carried units. The `READ-AGAIN` stays open. |
 | `not-latest` | That isn't the property's latest entry. |
+| `ask-office` | `UNDO` can't take that entry back. It's someone else's, is dated before yesterday, isn't a reading, or is a reader's unsettled possible leak. |
 | `not-a-leak` | The property has no such entry, or it isn't a possible leak. |
 | `try-later` | The store failed, and a write may or may not have been saved. |
 

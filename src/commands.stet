@@ -6,7 +6,7 @@ import ./checks { Reading, Sighting }
 import ./dials { Face, Movement }
 import ./entries { Entry, EntryId, Event }
 import ./meaning
-import ./names { PropertyId }
+import ./names { MeterNumber, PropertyId }
 import ./protocol { Command, Installation, Report }
 import ./refusal { Refusal }
 import ./replies { Saved }
@@ -16,6 +16,7 @@ import ./state { State }
 pub table role_for(command: Command) -> Role {
   :check(_)            => :reader
   :confirm(_, _)       => :reader
+  :undo(_, _)          => :reader
   :install(_)          => :office
   :record(_, _)        => :office
   :estimate(_, _)      => :office
@@ -64,7 +65,7 @@ pub fn run(edit state: State, caller: Caller, today: Date, command: Command) -> 
     succeeds
   }
 
-  claim if caller.role is :reader and command is not :check(_) | :confirm(_, _) {
+  claim if caller.role is :reader and command is not :check(_) | :confirm(_, _) | :undo(_, _) {
     fails Refusal.office_only
   }
 
@@ -74,6 +75,7 @@ pub fn run(edit state: State, caller: Caller, today: Date, command: Command) -> 
     :check(report) => check_reading(edit state, begin_visit(state, caller, today, report))
     :confirm(report, stated) =>
       confirm(edit state, begin_visit(state, caller, today, report), stated)
+    :undo(meter, id) => undo(edit state, caller, today, meter, id)
     :install(installation) => install(edit state, caller, today, installation)
     :record(report, movement) =>
       record(edit state, begin_visit(state, caller, today, report), movement)
@@ -206,6 +208,25 @@ fn confirm(edit state: State, visit: Visit, stated: Movement?) -> Text {
   expected = visit.expected_use(state)
   reading = checks.confirm(visit.latest.account, expected, doubt, visit.sighting(), stated)
   replies.verdict(save_reading(edit state, visit, reading), expected)
+}
+
+fn undo(edit state: State, caller: Caller, today: Date, meter: MeterNumber, id: EntryId) -> Text {
+  property = state.property_served_by(meter)
+  (latest_id, latest) = state.latest(property)
+  if latest_id != id { fail Refusal.not_latest }
+  if not may_take_back(caller, today, latest) { fail Refusal.ask_office }
+
+  state.remove_latest(property, id)
+  "OK"
+}
+
+// A reading from before yesterday may have been billed, and only the office may take a possible
+// leak off its list.
+fn may_take_back(caller: Caller, today: Date, entry: Entry) -> Bool {
+  entry.event is :reading(_, _)
+    and entry.author == caller.name
+    and time.days_between(entry.date, today) <= 1
+    and (caller.role is :office or not entry.is_open_leak())
 }
 
 // ## The office's commands

@@ -1,4 +1,4 @@
-import ./samples
+import ./samples { day }
 
 fn State.ask(edit self, name: Str, body: Str) -> Text { samples.ask(edit self, name, body) }
 
@@ -457,4 +457,118 @@ test "a question lapses when the entry behind it is voided" {
   expect state.ask("office", "VOID elm-1 1") == "OK"
   expect state.ask("office", "INSTALL elm-1 M1 2020-01-01 1300 365") == "OK entry=2"
   expect state.ask("ann", "CONFIRM M1 2020-01-31 1234") == "ERROR nothing-to-confirm"
+}
+
+// ## UNDO
+
+// In the owner's examples, today is 2026-01-31.
+fn State.ask_today(edit self, name: Str, body: Str) -> Text {
+  samples.ask(edit self, name, body, today: day("2026-01-31"))
+}
+
+test "taking back a new meter's first reading leaves its carried and estimated units to the next" {
+  var state =
+    meter_a_at("1000", then: ["ESTIMATE A 2026-01-11 1015", "REPLACE A 2026-01-30 1029 B 0000"])
+  expect state.ask_today("ann", "READ B 2026-01-31 0003").starts_with("ACCEPT usual entry=4 ")
+  expect state.ask_today("ann", "UNDO A 4") == "ERROR meter-replaced"
+  expect state.ask_today("ann", "UNDO B 4") == "OK"
+  expect state.ask_today("ann", "UNDO B 3") == "ERROR ask-office"
+  expect state.ask_today("ann", "READ B 2026-01-31 0002")
+    == "ACCEPT usual entry=5 digits=0002 use=31 carried=29 estimated=15 expected=30"
+}
+
+test "taking back a confirmed reading doesn't reopen its question" {
+  var state = meter_a_at("1000")
+  expect state.ask_today("ann", "READ A 2026-01-31 1000").starts_with("READ-AGAIN low-use")
+  expect state.ask_today("ann", "CONFIRM A 2026-01-31 1000")
+    .starts_with("ACCEPT confirmed entry=2 ")
+  expect state.ask_today("ann", "UNDO A 2") == "OK"
+  expect state.ask_today("office", "UNANSWERED") == "OK"
+  expect state.ask_today("ann", "CONFIRM A 2026-01-31 1000") == "ERROR nothing-to-confirm"
+}
+
+test "a reading from before yesterday can't be taken back" {
+  var state = meter_a_at("1000")
+  expect state.ask_today("ann", "READ A 2026-01-29 1028").starts_with("ACCEPT usual entry=2 ")
+  expect state.ask_today("ann", "UNDO A 2") == "ERROR ask-office"
+  expect state.ask_today("ann", "READ A 2026-01-30 1029").starts_with("ACCEPT usual entry=3 ")
+  expect state.ask_today("ann", "UNDO A 2") == "ERROR not-latest"
+  expect state.ask_today("ann", "UNDO A 3") == "OK"
+}
+
+test "tomorrow's, today's and yesterday's readings can be taken back in turn" {
+  var state = meter_a_at("1000")
+  for report in ["2026-01-30 1029", "2026-01-31 1030", "2026-02-01 1031"] {
+    expect state.ask_today("ann", "READ A {report}").starts_with("ACCEPT")
+  }
+
+  for id in reverse 2..=4 { expect state.ask_today("ann", "UNDO A {id}") == "OK" }
+}
+
+test "only its own reader can take back a reading, which ends the question that followed it" {
+  var state = meter_a_at("1000")
+  expect state.ask_today("ann", "READ A 2026-01-30 1052").starts_with("ACCEPT usual entry=2 ")
+  expect state.ask_today("ann", "READ A 2026-01-31 1026")
+    .starts_with("READ-AGAIN below-last-reading")
+  for name in ["bob", "office"] {
+    expect state.ask_today(name, "UNDO A 2") == "ERROR ask-office"
+    expect state.ask_today("office", "UNANSWERED").starts_with("OK\nP ")
+  }
+
+  expect state.ask_today("ann", "UNDO A 2") == "OK"
+  expect state.ask_today("office", "UNANSWERED") == "OK"
+  expect state.ask_today("ann", "READ A 2026-01-31 1026")
+    == "ACCEPT usual entry=3 digits=1026 use=26 expected=30"
+}
+
+test "an UNDO has to name a meter in service, and that property's latest entry" {
+  var state = meter_a_at("1000")
+  expect state.ask_today("ann", "READ A 2026-01-31 1030").starts_with("ACCEPT usual entry=2 ")
+  expect state.ask_today("ann", "UNDO X 2") == "ERROR unknown-meter"
+  expect state.ask_today("ann", "UNDO A 9") == "ERROR not-latest"
+  expect state.ask_today("ann", "UNDO A x") == "ERROR bad-number"
+  expect state.ask_today("ann", "UNDO A") == "ERROR bad-request"
+  expect state.ask_today("ann", "VOID P 2") == "ERROR office-only"
+
+  expect state.ask_today("office", "INSTALL Q B 2026-01-01 1000 365") == "OK entry=3"
+  expect state.ask_today("ann", "UNDO B 2") == "ERROR not-latest"
+  expect state.ask_today("office", "HISTORY P").starts_with("OK\n2 ")
+}
+
+test "the office can take back its own recent reading, but no other kind of entry" {
+  (body, reply) = each(
+    ("READ A 2026-01-31 1030", "OK"),
+    ("READ A 2026-01-31 1188", "OK"),
+    ("RECORD A 2026-01-30 1029", "OK"),
+    ("RECORD A 2026-01-29 1028", "ERROR ask-office"),
+    ("ESTIMATE A 2026-01-31 1030", "ERROR ask-office"),
+    ("REPLACE A 2026-01-31 1030 A 0000", "ERROR ask-office"),
+  )
+  var state = meter_a_at("1000")
+  expect state.ask_today("office", body).contains(" entry=2")
+  expect state.ask_today("office", "UNDO A 2") == reply
+
+  expect state.ask_today("office", "INSTALL Q B 2026-01-31 1000 365") == "OK entry=3"
+  expect state.ask_today("office", "UNDO B 3") == "ERROR ask-office"
+}
+
+test "a reader can't take a possible leak off the office's list, but can take back a settled one" {
+  var state = meter_a_at("1000")
+  expect state.ask_today("ann", "READ A 2026-01-31 1188").starts_with("POSSIBLE-LEAK")
+  expect state.ask_today("ann", "UNDO A 2") == "ERROR ask-office"
+  expect state.ask_today("office", "LEAKS").starts_with("OK\n2 ")
+
+  // The finding goes with its entry, as it does for a VOID.
+  expect state.ask_today("office", "SETTLE P 2 {each("LEAK", "ORDINARY", "CHANGED")}") == "OK"
+  expect state.ask_today("ann", "UNDO A 2") == "OK"
+  expect state.ask_today("ann", "READ A 2026-01-31 1030")
+    == "ACCEPT usual entry=3 digits=1030 use=30 expected=30"
+}
+
+test "an estimate questions a rollover again once the reading that settled it is taken back" {
+  var state = meter_a_at("9980", then: ["ESTIMATE A 2026-01-16 9995"])
+  expect state.ask_today("ann", "READ A 2026-01-31 9999").starts_with("ACCEPT usual entry=3 ")
+  expect state.ask_today("ann", "UNDO A 3") == "OK"
+  expect state.ask_today("ann", "READ A 2026-01-31 0010")
+    == "READ-AGAIN below-estimate entered=0010"
 }

@@ -454,6 +454,68 @@ test "a reading and a list that arrive with a finding each see it whole or not a
   })
 }
 
+const slip = "READ A 2026-01-31 1032"
+const slip_accepted = "ACCEPT usual entry=2 digits=1032 use=32 expected=30"
+
+// This sets today to 2026-01-31, as in the owner's examples.
+fn save_a_slip() {
+  scenarios.move_clock(24h * -394)
+  expect ask("office", 1, "INSTALL P A 2026-01-01 1000 365") == "OK entry=1"
+  expect ask("ann", 1, slip) == slip_accepted
+}
+
+test "a reading that's taken back stays gone, and repeats of it and of its UNDO change nothing" {
+  with_server(() => {
+    save_a_slip()
+    expect ask("ann", 2, "UNDO A 2") == "OK"
+
+    power_loss()
+    start([])
+    expect ask("ann", 3, "READ A 2026-01-31 1023")
+      == "ACCEPT usual entry=3 digits=1023 use=23 expected=30"
+    corrected = """
+      OK
+      3 2026-01-31 reading meter=A digits=1023 use=23 by=ann
+      1 2026-01-01 installed meter=A digits=1000 by=office
+      """
+    expect ask("office", 2, "HISTORY P") == corrected
+
+    expect ask("ann", 1, slip) == slip_accepted
+    expect ask("ann", 2, "UNDO A 2") == "OK"
+    expect ask("office", 3, "HISTORY P") == corrected
+    expect ask("ann", 4, "UNDO A 2") == "ERROR not-latest"
+
+    // By now the UNDO is forgotten, though its reading's request isn't.
+    let_a_day_pass()
+    expect ask("ann", 1, slip) == slip_accepted
+    expect ask("ann", 2, "UNDO A 2") == "ERROR not-latest"
+    expect ask("office", 4, "HISTORY P") == corrected
+  })
+}
+
+test "yesterday goes by the server's clock" {
+  with_server(() => {
+    save_a_slip()
+    (days, reply) = each((1, "OK"), (2, "ERROR ask-office"))
+    scenarios.move_clock(24h * days)
+    expect ask("ann", 2, "UNDO A 2") == reply
+  })
+}
+
+test "the clerk's handheld can take back the clerk's reading, unless it's a possible leak" {
+  with_server(() => {
+    save_a_slip()
+    expect ask("office", 2, "RECORD A 2026-02-01 1033") == "OK entry=3 digits=1033 use=1"
+    expect ask("handheld", 3, "UNDO A 3") == "OK"
+
+    expect ask("handheld", 4, "READ A 2026-02-01 1999").starts_with("READ-AGAIN")
+    expect ask("handheld", 5, "CONFIRM A 2026-02-01 1999").starts_with("POSSIBLE-LEAK")
+    expect ask("handheld", 6, "UNDO A 4") == "ERROR ask-office"
+    expect ask("office", 7, "UNDO A 4") == "OK"
+    expect ask("office", 8, "LEAKS") == "OK"
+  })
+}
+
 test "a datagram that isn't a request gets no reply" {
   with_server(() => {
     expect send("stranger", "1 ERROR bad-request") == ""

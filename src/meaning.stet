@@ -18,6 +18,14 @@ pub spec fn is_carried_out(command: Command, author: Str, before: State, after: 
     :void(property, id) => before.is_latest(property, id)
       and after.entry(property, id) is none
       and after.differs_only_at(before, property, id)
+    :undo(meter, id) => any property: PropertyId {
+      before.is_latest(property, id)
+        and before.entry(property, id) is some(entry)
+        and entry.event is :reading(_, _)
+        and entry.account.meter == meter
+        and after.entry(property, id) is none
+        and after.differs_only_at(before, property, id)
+    }
     :settle(property, id, finding) => before.entry(property, id) is some(entry)
       and after.entry(property, id) == Entry { ..entry, finding }
       and after.differs_only_at(before, property, id)

@@ -22,6 +22,7 @@ pub type Request =
 pub type Command =
   | check(Report)
   | confirm(Report, Movement?)
+  | undo(MeterNumber, EntryId)
   | install(Installation)
   | record(Report, Movement)
   | estimate(Report, Movement)
@@ -57,6 +58,7 @@ fn parse_command(words: [Str]) -> Command {
     ["READ", meter, date, digits] => :check(parse_report(meter, date, digits))
     ["CONFIRM", meter, date, digits, ..] =>
       :confirm(parse_report(meter, date, digits), parse_movement(words[4..]))
+    ["UNDO", meter, id] => :undo(parse_meter(meter), EntryId(parse_number(id)))
     ["INSTALL", property, meter, date, digits, yearly_use] => :install(Installation {
       property: parse_property(property),
       report: parse_report(meter, date, digits),

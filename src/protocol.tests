@@ -21,6 +21,8 @@ test "a malformed request is told which part is wrong" {
   expect parse("SETTLE elm-1 2 {each("", "leak", "LEAK LEAK")}") fails :bad_request
   expect parse("SETTLE elm=1 2 LEAK") fails :bad_name
   expect parse("SETTLE elm-1 x LEAK") fails :bad_number
+  expect parse("UNDO M1 {each("", "2 2")}") fails :bad_request
+  expect parse("UNDO M=1 2") fails :bad_name
   expect parse("UNANSWERED elm=1") fails :bad_name
   expect parse("UNANSWERED elm-1 elm-2") fails :bad_request
 }

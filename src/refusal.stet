@@ -22,5 +22,6 @@ pub table Refusal    | word: Str {
   too_far_back       | "too-far-back"
   unknown_property   | "unknown-property"
   not_latest         | "not-latest"
+  ask_office         | "ask-office"
   not_a_leak         | "not-a-leak"
 }

@@ -42,7 +42,7 @@ fn carry_out(staff: Staff, envelope: Envelope) -> Text {
   // So does a reader who sends one of the office's requests, even if its reply is remembered.
   claim if any Staff.identify returned some(sender) { sender.role is :reader }
       and any protocol.parse returned request {
-        request is not :command(:check(_) | :confirm(_, _))
+        request is not :command(:check(_) | :confirm(_, _) | :undo(_, _))
       } {
     fails Refusal.office_only
   }

@@ -33,18 +33,20 @@ pub fn slips_of(actual: Str) -> List<Text> {
 
 // Handles a request as requests.stet does, but without a disk. A refused request's draft is
 // discarded.
-pub fn ask(edit state: State, name: Str, body: Str) -> Text {
+pub fn ask(edit state: State, name: Str, body: Str, today: Date = day("2040-01-01")) -> Text {
   caller = Caller { name, role: if name == "office" { :office } else { :reader } }
   var draft = copy state
-  reply = carry_out(edit draft, caller, body) catch refusal { return replies.refused(refusal) }
+  reply = carry_out(edit draft, caller, today, body) catch refusal {
+    return replies.refused(refusal)
+  }
 
   state = draft
   reply
 }
 
-fn carry_out(edit state: State, caller: Caller, body: Str) -> Text {
+fn carry_out(edit state: State, caller: Caller, today: Date, body: Str) -> Text {
   match protocol.parse(body) {
-    :command(command) => commands.run(edit state, caller, day("2040-01-01"), command)
+    :command(command) => commands.run(edit state, caller, today, command)
     :history(property, before) => history.page(state, caller, property, before)
     :leaks(after) => follow_ups.leaks(state, caller, after)
     :unanswered(after) => follow_ups.unanswered(state, caller, after)
