@@ -58,6 +58,7 @@ data Stretch {
   daily: Int,
   was_estimated: Bool = false,
   had_voided_replacement: Bool = false,
+  had_undone_reading: Bool = false,
   settles: (Size, Finding)? = none,  // Picks one of the earlier possible leaks.
   ending: Ending,
 } where 0 <= days <= 400 and 0 <= daily <= 12
@@ -148,6 +149,11 @@ fn compare_with_diary(stretches: [Stretch]) {
       expect ask(edit state, "office", "ESTIMATE M1 {date} {guess}").starts_with("OK")
     }
 
+    if stretch.had_undone_reading and stretch.days > 0 {
+      usual_slip = count + expected_next(after_findings(diary, leaks), stretch.days) + 2
+      read_and_undo(edit state, date, usual_slip)
+    }
+
     units = stretch.units()
     report = "M1 {date} {count + units}"
 
@@ -205,6 +211,13 @@ fn read_and_check(edit state: State, report: Str, units: Int, expected: Int) -> 
   expect field(reply, "expected") == expected + (field(reply, "carried") else 0)
   expect reply.starts_with("POSSIBLE-LEAK") == (units > 2 * expected + 2)
   reply
+}
+
+// Sends digits that are accepted, and takes them back. The diary takes no note of it.
+fn read_and_undo(edit state: State, date: Date, count: Int) {
+  reply = ask(edit state, "ann", "READ M1 {date} {count}")
+  id = field(reply, "entry") else panic("the reading got {reply}")
+  expect ask(edit state, "ann", "UNDO M1 {id}", today: date) == "OK"
 }
 
 // Puts in a meter that shows the same count, and returns the reply.

@@ -516,6 +516,33 @@ test "the clerk's handheld can take back the clerk's reading, unless it's a poss
   })
 }
 
+test "whatever fails, a reading is taken back once, and the next is charged without it" {
+  with_server(() => {
+    save_a_slip()
+    expect ask_through_faults("ann", 2, "UNDO A 2") == "OK"
+    expect ask("bob", 1, "READ A 2026-01-31 1023")
+      == "ACCEPT usual entry=3 digits=1023 use=23 expected=30"
+  })
+}
+
+test "an UNDO that arrives with a VOID and another's reading never removes that reading" {
+  with_server(() => {
+    save_a_slip()
+    racers = [("ann", "UNDO A 2"), ("office", "VOID P 2"), ("bob", "READ A 2026-02-01 1033")]
+    answers = simulate(only: [], () => tasks.map(racers, ((name, body)) => ask(name, 2, body)))
+
+    without_slip = "ACCEPT usual entry=3 digits=1033 use=33 expected=31"
+    after_slip = "ACCEPT usual entry=3 digits=1033 use=1 expected=1"
+    expect answers == ["OK", "ERROR not-latest", without_slip]
+      or answers == ["ERROR not-latest", "OK", without_slip]
+      or answers == ["ERROR not-latest", "ERROR not-latest", after_slip]
+
+    history = ask("office", 3, "HISTORY P")
+    expect history.starts_with("OK\n3 ")
+    expect history.contains("digits=1032") == (answers[2] == after_slip)
+  })
+}
+
 test "a datagram that isn't a request gets no reply" {
   with_server(() => {
     expect send("stranger", "1 ERROR bad-request") == ""

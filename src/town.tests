@@ -14,6 +14,10 @@ type Typo = swap_last_two | swap_first_two | misread_hundreds | start_late
 data Meter { number: Int, dials: Int, until_zero: Int }
   where 1 <= number <= 3 and 3 <= dials <= 12 and 1 <= until_zero <= 1000
 
+// How many days after the meter was last seen an UNDO is sent.
+type Age = Int where -1 <= it <= 2
+type Sender = ann | bob | office
+
 type Step =
   | read(Units)
   | mistype(Units, Typo)
@@ -21,6 +25,7 @@ type Step =
   | estimate(Units)
   | replace(Units, Meter)
   | void
+  | undo(Sender, Age)
   | settle(pick: Size, finding: Finding)
 
 // A step a week. Any more would reach the future, which the server refuses.
@@ -36,6 +41,7 @@ data Standing {
   estimated: Int? = none,    // The units since the last reading, by the latest estimate.
   guesses: List<Text> = [],  // The digits estimated since the meter was last seen.
   billed: Int? = none,       // This entry's use, if it's a reading.
+  reader: Sender? = none,    // Who sent it, if it's a reading.
 }
 
 fn Meter.first_count(self) -> Int { 10.pow(@dials) - @until_zero }
@@ -88,14 +94,20 @@ fn Town.note_any_leak(edit self, address: Address, reply: Str, count: Int) {
   @leaks.push(Leak { entry, line })
 }
 
-fn Town.expect_billed(edit self, address: Address, reply: Str, count: Int) {
+fn Town.expect_billed(edit self, address: Address, reader: Sender, reply: Str, count: Int) {
   was = @standing(address)
   billed = was.unbilled + count - was.count
   expect reply.contains(" digits={was.meter.shows(count)} ") and field(reply, "use") == billed
   expect (field(reply, "carried") else 0) == was.unbilled
   expect field(reply, "estimated") == was.estimated
   @note_any_leak(address, reply, count)
-  @expect_saved(address, reply, Standing { meter: was.meter, seen_on: @date, count, billed })
+  @expect_saved(address, reply, Standing {
+    meter: was.meter,
+    seen_on: @date,
+    count,
+    billed,
+    reader,
+  })
 }
 
 // ## The steps
@@ -120,7 +132,7 @@ fn Town.read(edit self, address: Address, units: Units) {
   }
 
   if reply.starts_with("READ-AGAIN") { reply = @ask("ann", "CONFIRM {report} {word}") }
-  @expect_billed(address, reply, count)
+  @expect_billed(address, :ann, reply, count)
 }
 
 fn Typo.make(self, digits: Str) -> Text {
@@ -151,7 +163,7 @@ fn Town.mistype(edit self, address: Address, units: Units, typo: Typo) {
     expect @ask("bob", "CONFIRM {visit} {digits}") == "ERROR nothing-to-confirm"
     reply = @ask("ann", "CONFIRM {visit} {digits}")
     expect reply.starts_with("ACCEPT corrected ")
-    return @expect_billed(address, reply, count)
+    return @expect_billed(address, :ann, reply, count)
   }
 
   if not first_try.starts_with("READ-AGAIN") {
@@ -168,7 +180,7 @@ fn Town.record(edit self, address: Address, units: Units) {
   count = was.count_after(units)
   body = "RECORD M{was.meter.number} {@date} {was.meter.shows(count)} {was.word_for(count)}"
   reply = @ask("office", body)
-  @expect_billed(address, reply, count)
+  @expect_billed(address, :office, reply, count)
 }
 
 fn Town.estimate(edit self, address: Address, units: Units) {
@@ -182,6 +194,7 @@ fn Town.estimate(edit self, address: Address, units: Units) {
     estimated,
     guesses: was.guesses + [digits],
     billed: none,
+    reader: none,
   })
 }
 
@@ -218,8 +231,27 @@ fn Town.void(edit self, address: Address) {
   }
 
   expect reply == "OK"
+  @forget_latest(address)
+}
+
+fn Town.undo(edit self, address: Address, sender: Sender, age: Age) {
+  latest = @standing(address)
+  today = latest.seen_on.plus_days(age) else panic("that's too many steps")
+  reply =
+    samples.ask(edit @server, sender.name, "UNDO M{latest.meter.number} {latest.entry}", today)
+  is_listed = @leaks.any(leak => leak.entry == latest.entry and not leak.is_settled)
+  if latest.reader != sender or age == 2 or (is_listed and sender is not :office) {
+    expect reply == "ERROR ask-office"
+    return
+  }
+
+  expect reply == "OK"
+  @forget_latest(address)
+}
+
+fn Town.forget_latest(edit self, address: Address) {
+  latest = @houses.get_or_insert(address, []).pop() else panic("an installation is never voided")
   @leaks.retain(leak => leak.entry != latest.entry)
-  @houses[address] = copy standings[..standings.size - 1]
 }
 
 fn Town.settle(edit self, address: Address, pick: Size, finding: Finding) {
@@ -269,6 +301,7 @@ test "each reading comes to the water that was really used" (elm: Meter, oak: Me
       :estimate(units) => town.estimate(address, units)
       :replace(units, meter) => town.replace(address, units, meter)
       :void => town.void(address)
+      :undo(sender, age) => town.undo(address, sender, age)
       :settle(pick, finding) => town.settle(address, pick, finding)
     }
 
