@@ -6,6 +6,7 @@ import exec
 import net
 import settings
 import tasks
+import time
 
 const handhelds = 50
 const meters_each = 40
@@ -77,6 +78,21 @@ fn raise_leaks(port: net.Port, route: Int) {
   }
 }
 
+fn take_back_readings(port: net.Port, route: Int) {
+  var reader = Client(port, reader_token)
+  for stop in 0..meters_each {
+    meter = "M{route}-{stop}"
+    report = "{meter} {time.date(Clock.now())} {1000 + 100 * (leaks_each - 1)}"
+    reader.check("READ {report}", "READ-AGAIN low-use")
+    reader.check("UNDO {meter} {entry_in(reader.ask("CONFIRM {report}"))}", "OK")
+  }
+}
+
+fn entry_in(reply: Str) -> Str {
+  rest = reply.cut_text("entry=").1 else panic("there's no entry in {reply}")
+  rest.cut(' ').0
+}
+
 fn Client.check_length(edit self, list: Str, wanted: Int) {
   var length = 0, after = ""
   loop {
@@ -121,9 +137,12 @@ fn try_the_longest_lines(port: net.Port) {
     for last_digit in 1..=6 {
       digits = "{"8".repeat(11)}{last_digit}"
       reply = office.ask("REPLACE {name} 2020-01-09 {digits} {name} {most} ROLLOVER")
-      entry = reply.cut_text("entry=").1 else panic("a replacement got {reply}")
-      office.check("SETTLE {name} {entry.cut(' ').0} ORDINARY", "OK")
+      office.check("SETTLE {name} {entry_in(reply)} ORDINARY", "OK")
     }
+
+    mistake = office.ask("RECORD {name} {time.date(Clock.now())} {most}")
+    office.check("UNDO {name} {Int.max_value()}", "ERROR not-latest")
+    office.check("UNDO {name} {entry_in(mistake)}", "OK")
 
     office.check("READ {name} 2020-01-10 {"7".repeat(12)}", "READ-AGAIN below-last-reading")
     office.check_length("HISTORY {name}", 7)
@@ -161,6 +180,7 @@ fn main() {
   second = start_server(port)
   _ = tasks.map_index(handhelds, route => walk_route(port, route))
   _ = tasks.map_index(handhelds, route => raise_leaks(port, route))
+  _ = tasks.map_index(handhelds, route => take_back_readings(port, route))
   var office = Client(port, office_token)
   office.check_length("LEAKS", handhelds * meters_each * leaks_each)
 
