@@ -226,7 +226,7 @@ fn may_take_back(caller: Caller, today: Date, entry: Entry) -> Bool {
   entry.event is :reading(_, _)
     and entry.author == caller.name
     and time.days_between(entry.date, today) <= 1
-    and (caller.role is :office or not entry.is_open_leak())
+    and (caller.role is :office or not entry.is_possible_leak() or entry.finding is not none)
 }
 
 // ## The office's commands

@@ -46,8 +46,6 @@ pub fn Entry.is_possible_leak(self) -> Bool {
   }
 }
 
-pub fn Entry.is_open_leak(self) -> Bool { @is_possible_leak() and @finding is none }
-
 // ## What may come next in a history
 
 // Whether this entry carries on from the one before it, with no unit lost or counted twice. It

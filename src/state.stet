@@ -30,7 +30,7 @@ HistoryIndexes is store.Indexes<(PropertyId, EntryId), Entry> {
           or (id == key.1 and entry.is_possible_leak() and entry.finding is none))
     }
 
-    if entry.is_open_leak() { @open_leaks.add(key.1) }
+    if entry.is_possible_leak() and entry.finding is none { @open_leaks.add(key.1) }
   }
 }
 
