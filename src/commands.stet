@@ -58,6 +58,25 @@ pub fn run(edit state: State, caller: Caller, today: Date, command: Command) -> 
       and identical(state.doubts, (old state).doubts)
   }
 
+  // **Taking back.** An UNDO never removes someone else's entry, or one from before yesterday.
+  claim if succeeds and command is :undo(_, _) {
+    meaning.keeps_others_and_older_entries(caller.name, today, old state, state)
+  }
+
+  // No reader takes a possible leak off the office's list.
+  claim if succeeds and caller.role is :reader { meaning.keeps_open_leaks(old state, state) }
+
+  // Any other reading can be taken back while it's the latest.
+  claim if command is :undo(meter, id)
+      and (old state).is_valid()
+      and (old state).latest_at(meter, id) is some(entry)
+      and entry.event is :reading(reading, _)
+      and entry.author == caller.name
+      and entry.date.day_number() >= today.day_number() - 1
+      and (caller.role is :office or not reading.is_possible_leak or entry.finding is not none) {
+    succeeds
+  }
+
   // A server that refused everything would meet those, so a valid READ has to get its verdict.
   claim if command is :check(report)
       and (old state).is_due_a_reading(report.meter, report.date)
@@ -310,4 +329,25 @@ fn replace_meter(edit state: State, visit: Visit, replacement: Replacement) -> T
   id = save(edit state, visit, :replaced(replacement.last_face), account, high_last_use)
   if high_last_use is none { return replies.added(id) }
   replies.high_last_use(id, visit.face, last_use, expected)
+}
+
+// ## The whole of taking a reading back
+
+// Never called. It states that a reading and its UNDO leave every history just as it was, with the
+// digits, totals, carried units and estimates that the next charge is worked out from.
+pub fn undo_leaves_no_trace(
+  edit state: State,
+  caller: Caller,
+  today: Date,
+  reading: Command,
+  meter: MeterNumber,
+) {
+  proved require reading is :check(_) | :confirm(_, _) | :record(_, _)
+  proved require state.is_valid()
+
+  claim if succeeds { state.has_same_entries(old state) }
+
+  id = EntryId(state.entries_made + 1)
+  _ = run(edit state, caller, today, reading)
+  _ = run(edit state, caller, today, :undo(meter, id))
 }

@@ -57,6 +57,13 @@ pub spec fn State.is_due_a_reading(self, meter: MeterNumber, date: Date) -> Bool
   }
 }
 
+// The entry with this id, if it's the latest where the meter is in service.
+pub spec fn State.latest_at(self, meter: MeterNumber, id: EntryId) -> Entry? {
+  property = try @meters.row(meter)?.property
+  entry = try @entry(property, id)
+  if @is_latest(property, id) and entry.account.meter == meter { entry } else { none }
+}
+
 // ## Positions in a history
 
 pub spec fn State.entry(self, property: PropertyId, id: EntryId) -> Entry? {

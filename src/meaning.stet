@@ -1,5 +1,6 @@
 // What each command should do to the saved histories, for the claims of `commands.run`. None of
 // this runs.
+import time { Date }
 import ./accounts { Account }
 import ./checks { Reading }
 import ./dials { Movement }
@@ -140,5 +141,33 @@ pub spec fn keeps_digits_and_units(before: State, after: State) -> Bool {
     was = before.entry(property, id)
     now = after.entry(property, id)
     now?.event == was?.event and now?.account == was?.account
+  }
+}
+
+// ## The harm that taking a reading back could do
+
+// Whether every entry is as it was, apart from the sender's own of yesterday or later.
+pub spec fn keeps_others_and_older_entries(
+  sender: Str,
+  today: Date,
+  before: State,
+  after: State,
+) -> Bool {
+  every property: PropertyId, id: EntryId {
+    if before.entry(property, id) is some(entry)
+        and (entry.author != sender or entry.date.day_number() < today.day_number() - 1) {
+      after.entry(property, id) == entry
+    }
+  }
+}
+
+// Whether every unsettled possible leak is as it was.
+pub spec fn keeps_open_leaks(before: State, after: State) -> Bool {
+  every property: PropertyId, id: EntryId {
+    if before.entry(property, id) is some(entry)
+        and entry.is_possible_leak()
+        and entry.finding is none {
+      after.entry(property, id) == entry
+    }
   }
 }

@@ -194,6 +194,13 @@ pub fn State.remove_latest(edit self, property: PropertyId, id: EntryId) {
       and @differs_only_at(old self, property, id)
   }
 
+  // A reading leaves the same meter in service, so nothing can stand in the way of removing one.
+  claim if (old self).is_valid()
+      and (old self).is_latest(property, id)
+      and (old self).entry(property, id)?.event is some(:reading(_, _)) {
+    succeeds
+  }
+
   (latest_id, latest) = @find_latest(property) else fail Refusal.unknown_property
   if latest_id != id { fail Refusal.not_latest }
 
@@ -201,7 +208,11 @@ pub fn State.remove_latest(edit self, property: PropertyId, id: EntryId) {
   @doubts.remove(property)
   @meters.remove(latest.account.meter)
   match @find_latest(property) {
-    some((_, previous)) => @place_meter(previous.account.meter, property)
+    some((previous_id, previous)) => {
+      prove (old self).are_adjacent(property, previous_id, id)
+      prove if (old self).is_valid() { latest.follows(previous) }
+      @place_meter(previous.account.meter, property)
+    }
     none => @properties.remove(property)
   }
 }
