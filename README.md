@@ -135,7 +135,9 @@ NOTES.md has the other rules that leave periods out, which still apply. `SETTLE`
 
 - It begins with an installation, and each entry follows from the one before. A reading's use is what the dials moved, plus what replaced meters measured since the last reading, and the property's total moves with the dials. An estimate changes nothing that use is measured from.
 - The estimated units are counted from the last reading. They outlast a replacement, and the next reading settles them.
-- An entry is never edited, except that a `SETTLE` that names it records the finding that was sent. It's removed only by a `VOID` that names it, while it's the latest.
+- An entry is never edited, except that a `SETTLE` that names it records the finding that was sent. It's removed only by a `VOID` or an `UNDO` that names it, while it's the latest.
+- An `UNDO` removes only a reading of the meter that it names, and never someone else's or one dated before yesterday. No reader's command removes an unsettled possible leak. Any other latest reading of a meter in service can be taken back.
+- A reading and its `UNDO` leave every history as it was, with the digits, totals, carried units and estimates that the next charge is worked out from.
 - A possible leak is saved unsettled. Any saved one can be settled, and no other entry can. Settling changes no entry's digits or units, takes no number, and ends no `READ-AGAIN`.
 - A command adds at most one entry, with the meter, date, digits and movement that were sent, under its sender's name.
 - Digits below both the last sighting and an estimate made since then are charged as a rollover only if the command says `ROLLOVER`.
@@ -172,16 +174,16 @@ The rest is only tested:
 
 | What | How |
 |-|-|
-| Working out the expected use, and that the commands judge by it and act on the verdict | Generated years of readings and findings are compared with a diary of every day (`diary.tests`). |
-| That valid commands other than `READ` succeed, that replies and `HISTORY` show what was saved, and keeping track of which meters are in service | Generated histories of two houses are compared with the water that really flowed (`town.tests`). |
+| Working out the expected use, and that the commands judge by it and act on the verdict | Generated years of readings, findings and `UNDO`s are compared with a diary of every day (`diary.tests`). |
+| That valid commands other than `READ`, `UNDO` and `SETTLE` succeed, that replies and `HISTORY` show what was saved, and keeping track of which meters are in service | Generated histories of two houses are compared with the water that really flowed (`town.tests`). |
 | That `LEAKS` lists each unsettled possible leak once. It reads an index, and all that's proved is that just those entries are given a key in it | The same histories compare every page after every step. |
 | `UNANSWERED`, and that a reply fits in a packet | Examples, and the longest lines in `test/run.stet`. Each page's size is checked as it's made. |
 | Finding and ranking slips | They're compared with a plain description, on meters of every size. The ranking has examples. |
 | That a saved write is kept, and a repeat gets its first reply | Prompt and late repeats, races, crashes and disk faults are simulated (`main.tests`). |
-| Parsing, recognizing tokens, refusing future dates, and when a `READ-AGAIN` lapses | Examples, and random datagrams for the parser. |
+| Parsing, recognizing tokens, refusing future dates, taking today's date from the clock, which error an `UNDO` gets, and when a `READ-AGAIN` lapses | Examples, and random datagrams for the parser. |
 | Many handhelds, 50,000 possible leaks, and the largest requests | `test/run.stet` runs the built server. |
 
-**What it can't catch:** a slip that still gives usual use, as a swap of the last two digits often does, and a whole extra turn of the dials between two sightings.
+**What it can't catch:** a slip that still gives usual use, as a swap of the last two digits often does, and a whole extra turn of the dials between two sightings. A reader who notices their slip can `UNDO` it.
 
 **A stuck meter** has its months of no use left out once it's replaced, but any change of its digits counts as moving. If it shows 1000 for months and is taken out at 1001, those months still count, and the new meter's ordinary use can be questioned. Once the new meter raises a possible leak, settling that as `CHANGED` mends it.
 
