@@ -133,42 +133,45 @@ NOTES.md has the other rules that leave periods out, which still apply. `SETTLE`
 
 **Of every saved history,** whichever commands made it:
 
-- It begins with an installation, and each entry follows from the one before. A reading's use is what the dials moved, plus what replaced meters measured since the last reading, and the property's total moves with the dials. An estimate changes nothing that use is measured from.
+- It begins with an installation, and each entry follows from the one before. A reading's use is the change in the digits, allowing for a rollover, plus what replaced meters measured since the last reading. An estimate never changes that use.
 - The estimated units are counted from the last reading. They outlast a replacement, and the next reading settles them.
 - An entry is never edited, except that a `SETTLE` that names it records the finding that was sent. It's removed only by a `VOID` or an `UNDO` that names it, while it's the latest.
-- An `UNDO` removes only a reading of the meter that it names, and never someone else's or one dated before yesterday. No reader's command removes an unsettled possible leak. Any other latest reading of a meter in service can be taken back.
+- An `UNDO` removes only a reading of the meter that it names, and never someone else's or one dated before yesterday. Nothing sent with a reader's token removes an unsettled possible leak. Any other latest reading of a meter in service can be taken back.
 - A reading and its `UNDO` leave every history as it was, with the digits, totals, carried units and estimates that the next charge is worked out from.
 - A possible leak is saved unsettled. Any saved one can be settled, and no other entry can. Settling changes no entry's digits or units, takes no number, and ends no `READ-AGAIN`.
 - A command adds at most one entry, with the meter, date, digits and movement that were sent, under its sender's name.
-- Digits below both the last sighting and an estimate made since then are charged as a rollover only if the command says `ROLLOVER`.
+- Digits below both those last seen and an estimate made since then are charged as a rollover only if the command says `ROLLOVER`.
 - No `CONFIRM` takes the dials back by half a turn or more.
 - Entered digits are replaced only by a `CONFIRM` from the reader who was asked about them, for that date.
-- Each entry or finding is saved together with a record of a request that hadn't saved one before, and that record is never changed or removed. That a repeat is recognized as the same request is only tested.
+- A request that saves an entry or a finding is remembered for good, and never saves another. Recognizing a repeat as the same request is only tested.
 
-The last two, and that only an entry's finding is edited, are also checked before each change is saved.
+Before it saves a change, the server also checks the last two rules, and that nothing in an entry is edited but its finding.
 
-**Of counting and judging,** for any account and any expected use:
+**Of counting and judging,** whatever use is expected. Use is usual from half to twice that, with two units to spare either way. What's proved of `READ` and `CONFIRM` here is the verdict. That the server then saves that verdict, and replies with it, is only tested.
 
-- Use of less than a full turn of the dials is counted exactly, across a rollover and across a replacement, provided that any `ROLLOVER` or `BACKWARDS` is stated truly.
+- If the dials go forward by less than a full turn, the use is counted exactly, across a rollover and across a replacement. Any `ROLLOVER` or `BACKWARDS` is taken on trust.
 - A `READ` is accepted exactly when the use is usual, and any rollover is of under half a turn and doesn't end below an estimate. It's a possible leak exactly when the use is high, is at most ten times what's expected plus 20, and none of the slips that were found explains it. Otherwise it's read again, for a reason that's true.
-- Each suggestion would have been accepted if it had been entered. Confirming it against the same account and expected use succeeds, and raises no leak.
-- A `CONFIRM` takes only the entered digits or a suggestion. The reader can stand by what they entered, by saying how the dials moved, unless that's back by half a turn or more. The result is a possible leak exactly when the use is higher than usual.
+- Each suggestion would have been accepted if it had been entered. Confirming it succeeds and raises no leak, if the history and the expected use haven't changed since.
+- A `CONFIRM` takes only the entered digits or a suggestion. The reader can stand by what they entered, by saying how the dials moved, unless that's back past zero, or back by half a turn or more. The result is a possible leak exactly when the use is higher than usual.
 - A saved `REPLACE` is answered with `POSSIBLE-LEAK`, and its entry is marked with the old meter's last use, exactly when that use is higher than usual. Otherwise it gets `OK`. The rest of that reply is only tested.
 
 **Of what's expected:**
 
-- A replaced meter's period is chosen to shape it only if that meter moved again afterward.
-- A possible leak's period is chosen only if it's settled as `ORDINARY` or `CHANGED`, and no period before a `CHANGED` one is.
-- That the periods that should count are chosen, and working out a figure from them, are only tested.
+- A replaced meter's period counts only if that meter moved again afterward.
+- A possible leak's period counts only if it's settled as `ORDINARY` or `CHANGED`. No period before a `CHANGED` one counts.
+
+Fetching the history that those two rules are applied to, counting every period that should count, and working out the figure are only tested.
 
 **Of callers:**
 
 - A token that isn't recognized gets only `denied`, and a reader's well-formed office command gets only `office-only`, whatever the records hold and whatever replies are remembered.
-- A `READ` of a meter in service is never refused if its date is after the latest entry and no later than tomorrow. The store may still fail.
+- A new `READ` of a meter in service is never refused if its date is after the latest entry and no later than tomorrow. The store may still fail.
 
 ### Where the proofs stop
 
-They run from a parsed command to the rows that it saves, and take the store's word for its tables. They say nothing of timing, or of a request that panics, which saves nothing. That entries follow each other is proved of an empty store and of every change, and rows that an earlier build saved aren't checked again. Their requests may not be remembered.
+They run from a parsed command to the rows that it saves, and take the store's word for its tables. They say nothing of timing, or of a request that panics, which saves nothing. Entries that an earlier version of the server saved are assumed to be right, and the requests that saved them may not be remembered.
+
+**They don't cover going back past zero.** Higher digits always count as going forward, so 0002 and then 9995 is saved as 9,993 units, even if the first was misread. That's bug 1 in REVIEWS.md.
 
 The rest is only tested:
 
