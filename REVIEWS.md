@@ -52,3 +52,52 @@ The limits that you've already accepted, on a whole extra turn and on a stuck me
 - Five kills under load, which lost none of 92,466 acknowledged writes. With those and a 20-year daily history, a `READ` and both lists took 6 ms in all.
 - A second server on the same data, directly and through a link, which is refused. Data from two earlier builds, which opens and is listed rightly. I didn't try a day-late repeat of an earlier build's request.
 - Each data file cut short or removed. The server either kept every entry or refused to start, except when its journal was cut after a kill. Then it logs a torn write, and starts without what was cut off.
+
+## 2027-01-08, a second review, of 67bc3c3
+
+Two more bugs, both small, and another way into bug 2. The code hasn't changed, so bugs 1 to 3 stand. Each example starts on an empty store, and a date without a year is in 2026.
+
+### Bugs
+
+**4. After a leap day, a reading isn't compared with the same days of earlier years.** This property uses 10 units in May, and 900 when it waters in June.
+
+    INSTALL P A 2023-05-01 00000 365
+    RECORD A 2023-06-01 00010
+    RECORD A 2023-07-01 00910
+    RECORD A 2024-05-01 01400
+    READ A 2024-06-01 01470    ACCEPT usual entry=5 digits=01470 use=70 expected=40
+
+- The right answer is `READ-AGAIN high-use`. NOTES.md expects the use of "the same days" in past years, and 1 May to 1 June had 10 units. The same steps with every date a year earlier do get that reply.
+- The program accepts seven times the season's use as usual, against rule 5. If 01410 is read instead, which is just last May's use, it gets `READ-AGAIN low-use` and three wrong suggestions.
+- It takes a sharp change between seasons, or use near a threshold, to alter a verdict.
+
+**5. The server can suggest digits that it then refuses.** The new meter keeps the old one's number.
+
+    INSTALL P A 01-01 9972 365
+    REPLACE A 01-31 0002 A 0000 ROLLOVER  OK entry=2
+    READ A 01-31 0020                     READ-AGAIN high-use entered=0020 suggest=0002:swapped suggest=0000:wrong-digit
+    CONFIRM A 01-31 0002                  ERROR meter-replaced
+
+- Either 0002 shouldn't be suggested, or its `CONFIRM` should be accepted. README.md lets a reader confirm any suggestion, and lists as proved that "each suggestion would have been accepted if it had been entered" and that "confirming it succeeds".
+- A `READ` of 0002 is refused too. Nothing wrong is saved, and it's rare, since the two meters' digits have to be within two units on that date.
+
+**Bug 2 also happens with digits that an `INSTALL` reported.** Send `INSTALL P A 01-31 1000 365` and `REPLACE A 01-31 1001 A 0000`. By NOTES.md, `RECORD A 01-31 1000` should then get `meter-replaced`. It gets `OK entry=3 digits=1000 use=1001 carried=1` for one unit of water, and `LEAKS` is empty.
+
+### For the owner to decide
+
+Each of these follows from README.md, NOTES.md or a test, but could hurt someone. I saw each one happen.
+
+- **One mistaken `BACKWARDS` can wipe out a property's seasons, and so hide a leak.** Install at 1000 on 2025-01-01 with 730 a year, and record 1040 on 2025-04-01 and 1690 on 2025-10-01. On 2025-11-01 a reader confirms `0702 BACKWARDS`, a slip for 1702. The true 1730 on 01-01 is a possible leak, which is settled as `LEAK`. A real leak, 2088 on 04-01, then gets `ACCEPT usual … use=358 expected=180`. Without the slip, and with 1730 recorded, it gets `POSSIBLE-LEAK … expected=40`.
+- **A wrong replacement can't be voided once the old meter serves another property.** From 1000, `REPLACE A 01-31 1300 B 0000` is a slip for 1030, and A is then installed at Q. README.md says to void it and send it again, but the `VOID` gets `meter-in-use`. P's next reading charges 330 units for 60.
+- **`CHANGED` can leave the old household's figure in force.** With 365 a year, 56 units in 14 days are settled as `CHANGED`. The next 56 in 14 days get `POSSIBLE-LEAK … expected=14`, since under 28 days are known. `CHANGED` on a replacement also falls back on the yearly figure, which no command can edit.
+- **A late repeat of an earlier build's request is carried out again.** On data from 9569349, a day-old `READ` that had been voided was saved again. So was an `ESTIMATE` that had been corrected, and the next reading said `estimated=300` for 30. This matters only if such a build was ever used. To age the data, I wrote it with a copy of that build that dated its remembered replies 25 hours back.
+
+### What I tried, without finding more
+
+- 14,400 readings and replacements on meters of 6 to 11 dials, with rollovers and estimates. Every reading's use matched the water that flowed.
+- An expected use that falls on a half. It can round either way (30.5 gave 30, and 15.5 gave 16), but no rule says which is right.
+- Estimates on both sides of zero. After 9980 and `0010 ROLLOVER`, 0040 gets `below-estimate`, in line with your earlier decision.
+- 1,139 property names that are prefixes of each other, punctuation or the protocol's own words, through `UNANSWERED` and `HISTORY` after a restart. Token lists with missing, overlong or multi-line names are refused at the start.
+- 90,000 junk datagrams during a reader's round, 200,000 remembered replies falling due together, settling 60,000 leaks, and 5,000 estimates in a row. None was slow.
+- Writes that fail and then work again, which get `try-later` and are then saved once. With a bit flipped in the journal, the server either refused to start or gave the same histories. An earlier build refuses today's data.
+- Data removed or replaced under a running server, which then refuses writes within seconds and logs why. When the folder was swapped, one more reading was accepted first. When the journal was overwritten in place, readings were still accepted, and the next start was refused as damaged.
