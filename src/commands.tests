@@ -175,6 +175,27 @@ test "carried units count neither toward that half turn nor against it" {
   expect state.ask("ann", "CONFIRM B 2026-01-31 {digits} BACKWARDS").starts_with(outcome)
 }
 
+test "dials that went back past zero are credited those units" {
+  var state = meter_a_at("9970")
+  expect state.ask("ann", "READ A 2026-01-31 0002")
+    == "ACCEPT rollover entry=2 digits=0002 use=32 expected=30"
+  expect state.ask("ann", "READ A 2026-02-03 9995") == "READ-AGAIN high-use entered=9995"
+  expect state.ask("ann", "CONFIRM A 2026-02-03 9995 BACKWARDS")
+    == "ACCEPT backwards entry=3 digits=9995 use=-7 expected=3"
+  expect state.ask("ann", "READ A 2026-03-05 0025")
+    == "ACCEPT rollover entry=4 digits=0025 use=30 expected=30"
+}
+
+test "without BACKWARDS, higher digits count as going forward" {
+  var state = meter_a_at("0002")
+  expect state.ask("ann", "READ A 2026-01-04 9995") == "READ-AGAIN high-use entered=9995"
+  (name, command, reply) = each(
+    ("ann", "CONFIRM", "POSSIBLE-LEAK high-use entry=2 digits=9995 use=9993 expected=3"),
+    ("office", "RECORD", "OK entry=2 digits=9995 use=9993"),
+  )
+  expect state.ask(name, "{command} A 2026-01-04 9995") == reply
+}
+
 // ## The office
 
 test "the office's own commands may go back by half a turn" {
@@ -185,6 +206,21 @@ test "the office's own commands may go back by half a turn" {
     ("REPLACE A 2026-01-31 1000 B 0000 BACKWARDS", "OK entry=2"),
   )
   expect state.ask("office", body) == reply
+}
+
+test "they may go back past zero too, but only by less than half a turn" {
+  var state = meter_a_at("0000")
+  for words in ["0000 BACKWARDS", "5000 BACKWARDS", "9998 ROLLOVER"] {
+    expect state.ask("office", "RECORD A 2026-01-31 {words}") == "ERROR not-lower"
+  }
+
+  expect state.ask("office", "RECORD A 2026-01-31 5001 BACKWARDS")
+    == "OK entry=2 digits=5001 use=-4999"
+  expect state.ask("office", "VOID P 2") == "OK"
+  expect state.ask("office", "ESTIMATE A 2026-01-11 9999 BACKWARDS") == "OK entry=3"
+  expect state.ask("office", "REPLACE A 2026-01-31 9998 B 0000 BACKWARDS") == "OK entry=4"
+  expect state.ask("ann", "READ B 2026-03-02 0030")
+    == "ACCEPT usual entry=5 digits=0030 use=28 carried=-2 estimated=-1 expected=28"
 }
 
 test "a property is installed once, and a meter serves one property" {
