@@ -44,6 +44,21 @@ pub fn run(edit state: State, caller: Caller, today: Date, command: Command) -> 
     not meaning.credits_half_a_turn(old state, state)
   }
 
+  // Dials that are stated to have gone back by less are credited just that, wherever zero lies.
+  claim if succeeds and meaning.report_of_going_back(command) is some(report) {
+    not meaning.miscounts_going_back(report.face, old state, state)
+  } by {
+    meaning.going_back_is_counted(command, caller.name, old state, state)
+  }
+
+  claim every id: EntryId {
+    if meaning.report_of_going_back(command) is some(report)
+        and (old state).latest_at(report.meter, id) is some(latest)
+        and latest.account.face.units_back_to(report.face) is not none {
+      not fails Refusal.not_lower and not fails Refusal.too_far_back
+    }
+  }
+
   // **Findings.** Settling never changes anyone's digits, or the units that they're charged.
   claim if succeeds and command is :settle(_, _, _) {
     meaning.keeps_digits_and_units(old state, state)

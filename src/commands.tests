@@ -140,6 +140,21 @@ test "nor do two in a row that were too high" {
     == "POSSIBLE-LEAK high-use entry=5 digits=1478 use=188 expected=30"
 }
 
+test "the same periods are left out wherever zero lies" {
+  first = each(9_800..10_000)
+  var state = installed_at("{first}"), last = first
+  for (date, units) in [("01-31", 60), ("03-01", 70), ("03-31", 30), ("04-30", -40)] {
+    next = (last + units).floor_mod(10_000)
+    word = if units < 0 { "BACKWARDS" } else if next < last { "ROLLOVER" } else { "" }
+    expect state.ask("office", "RECORD M1 2020-{date} {next.zero_pad(4)} {word}")
+      .ends_with(" use={units}")
+    last = next
+  }
+
+  expect state.ask("ann", "READ M1 2020-05-30 {((last + 50) % 10_000).zero_pad(4)}")
+    .ends_with(" use=50 expected=60")
+}
+
 test "one wrong word doesn't credit most of a turn, and the question stays open" {
   var state = meter_a_at("9980")
   expect state.ask("ann", "READ A 2026-01-31 0100").starts_with("READ-AGAIN")

@@ -78,3 +78,17 @@ pub proof fn use_is_exact(earlier: Face, later: Face, units: Int) {
 
   claim earlier.units_to(later, earlier.movement_for(units)) == units
 }
+
+// How far a real meter's dials went back to show the later face, if that's under half a turn.
+pub spec fn Face.units_back_to(self, later: Face) -> Int? {
+  turn = full_turn(@dials)
+  units = if later.value <= @value { @value - later.value } else { @value + turn - later.value }
+  if later.dials == @dials and 0 < 2 * units < turn { units } else { none }
+}
+
+// Any such step back is recovered exactly, wherever zero lies.
+pub proof fn credit_is_exact(earlier: Face, later: Face) {
+  claim if earlier.units_back_to(later) is some(units) {
+    later.turns_into(earlier, units) and earlier.units_to(later, :backwards) == -units
+  }
+}

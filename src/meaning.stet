@@ -3,7 +3,7 @@
 import time { Date }
 import ./accounts { Account }
 import ./checks { Reading }
-import ./dials { Movement }
+import ./dials { Face, Movement }
 import ./entries { Entry, EntryId }
 import ./names { PropertyId }
 import ./protocol { Command, Report }
@@ -117,6 +117,45 @@ spec fn is_below_both(was: Account, entry: Entry) -> Bool {
 
 pub spec fn states_rollover(command: Command) -> Bool {
   command is :confirm(_, some(:rollover)) | :record(_, :rollover) | :replace(_, :rollover, _, _)
+}
+
+// ## What a true BACKWARDS is owed
+
+// The command's report, if it says that the dials went back.
+pub spec fn report_of_going_back(command: Command) -> Report? {
+  match command {
+    :confirm(report, some(:backwards)) => report
+    :record(report, :backwards) | :estimate(report, :backwards) => report
+    :replace(report, :backwards, _, _) => report
+    else => none
+  }
+}
+
+// Whether a new entry has the wrong units for dials that went back to this face.
+pub spec fn miscounts_going_back(face: Face, before: State, after: State) -> Bool {
+  any property: PropertyId, last: EntryId, id: EntryId {
+    before.is_latest(property, last)
+      and before.entry(property, last) is some(latest)
+      and before.entry(property, id) is none
+      and after.entry(property, id) is some(entry)
+      and latest.account.face.units_back_to(face) is some(units)
+      and not credits(units, latest.account, entry)
+  }
+}
+
+spec fn credits(units: Int, was: Account, entry: Entry) -> Bool {
+  if entry.event is :estimate(_) {
+    entry.account.estimated is some(estimated) and estimated == was.carried - units
+  } else {
+    entry.account.total == was.total - units
+  }
+}
+
+pub proof fn going_back_is_counted(command: Command, author: Str, before: State, after: State) {
+  claim if is_carried_out(command, author, before, after)
+      and report_of_going_back(command) is some(report) {
+    not miscounts_going_back(report.face, before, after)
+  }
 }
 
 // ## The harm that a mistaken BACKWARDS would do

@@ -10,9 +10,10 @@ type Units = Int where -20 <= it <= 120
 type Address = elm | oak
 type Typo = swap_last_two | swap_first_two | misread_hundreds | start_late
 
-// Few numbers are used, so that they're often kept or taken. A meter starts close to rolling over.
+// Few numbers are used, so that they're often kept or taken. A meter starts close to zero, on
+// either side.
 data Meter { number: Int, dials: Int, until_zero: Int }
-  where 1 <= number <= 3 and 3 <= dials <= 12 and 1 <= until_zero <= 1000
+  where 1 <= number <= 3 and 3 <= dials <= 12 and -20 <= until_zero <= 1000
 
 // How many days after the meter was last seen an UNDO is sent.
 type Age = Int where -1 <= it <= 2
@@ -45,16 +46,15 @@ data Standing {
 }
 
 fn Meter.first_count(self) -> Int { 10.pow(@dials) - @until_zero }
-fn Meter.shows(self, count: Int) -> Text { (count % 10.pow(@dials)).zero_pad(@dials) }
+fn Meter.shows(self, count: Int) -> Text { count.floor_mod(10.pow(@dials)).zero_pad(@dials) }
 
-// Dials don't go back past zero.
-fn Standing.count_after(self, units: Units) -> Int {
-  @count + max(units, -(@count % 10.pow(@meter.dials)))
+fn Standing.passes_zero(self, count: Int) -> Bool {
+  turn = 10.pow(@meter.dials)
+  count.floor_div(turn) != @count.floor_div(turn)
 }
 
 fn Standing.word_for(self, count: Int) -> Str {
-  turn = 10.pow(@meter.dials)
-  if count < @count { "BACKWARDS" } else if count / turn > @count / turn { "ROLLOVER" } else { "" }
+  if count < @count { "BACKWARDS" } else if @passes_zero(count) { "ROLLOVER" } else { "" }
 }
 
 // A possible leak that hasn't been voided, and how LEAKS should list it.
@@ -120,13 +120,21 @@ fn Town.install(edit self, address: Address, meter: Meter) {
 
 fn Town.read(edit self, address: Address, units: Units) {
   was = @standing(address)
-  count = was.count_after(units)
+  count = was.count + units
   digits = was.meter.shows(count)
   report = "M{was.meter.number} {@date} {digits}"
   word = was.word_for(count)
 
   var reply = @ask("ann", "READ {report}")
-  if word == "BACKWARDS" or (word == "ROLLOVER" and was.guesses.any(guess => digits < guess)) {
+  if word == "BACKWARDS" and was.passes_zero(count) {
+    // A READ can't say the word, and on a small meter most of a turn can be believable.
+    if not reply.starts_with("READ-AGAIN") {
+      @expect_billed(address, :ann, reply, count + 10.pow(was.meter.dials))
+      @void(address)
+      return @record(address, units)
+    }
+  } else if word == "BACKWARDS"
+      or (word == "ROLLOVER" and was.guesses.any(guess => digits < guess)) {
     expect reply.starts_with("READ-AGAIN below-")
     expect @ask("ann", "CONFIRM {report}") == "ERROR movement-needed"
   }
@@ -154,7 +162,7 @@ fn Typo.make(self, digits: Str) -> Text {
 
 fn Town.mistype(edit self, address: Address, units: Units, typo: Typo) {
   was = @standing(address)
-  count = was.count_after(units)
+  count = was.count + units
   digits = was.meter.shows(count)
   visit = "M{was.meter.number} {@date}"
 
@@ -177,7 +185,7 @@ fn Town.mistype(edit self, address: Address, units: Units, typo: Typo) {
 
 fn Town.record(edit self, address: Address, units: Units) {
   was = @standing(address)
-  count = was.count_after(units)
+  count = was.count + units
   body = "RECORD M{was.meter.number} {@date} {was.meter.shows(count)} {was.word_for(count)}"
   reply = @ask("office", body)
   @expect_billed(address, :office, reply, count)
@@ -185,7 +193,7 @@ fn Town.record(edit self, address: Address, units: Units) {
 
 fn Town.estimate(edit self, address: Address, units: Units) {
   was = @standing(address)
-  count = was.count_after(units)
+  count = was.count + units
   digits = was.meter.shows(count)
   reply = @ask("office", "ESTIMATE M{was.meter.number} {@date} {digits} {was.word_for(count)}")
   estimated = was.unbilled + count - was.count
@@ -200,7 +208,7 @@ fn Town.estimate(edit self, address: Address, units: Units) {
 
 fn Town.replace(edit self, address: Address, units: Units, meter: Meter) {
   was = @standing(address)
-  last_count = was.count_after(units)
+  last_count = was.count + units
   count = meter.first_count()
   taken_out = "M{was.meter.number} {@date} {was.meter.shows(last_count)}"
   put_in = "M{meter.number} {meter.shows(count)}"
