@@ -21,6 +21,7 @@
 13. Every reply fits in one packet, which is taken to be 1,200 bytes, as for a request.
 14. An `UNDO` never removes someone else's entry, or one dated before yesterday.
 15. After an `UNDO`, the customer is charged just as if that reading had never been saved.
+16. Dials that are stated to have gone back by under half a turn are credited exactly those units, wherever zero lies.
 
 ## Other rules
 

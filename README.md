@@ -53,6 +53,8 @@ Ids, meters and properties have up to 40 letters, digits or `-_./`, and case mat
 
 To confirm digits that are below the last reading, and weren't suggested, add `ROLLOVER` if the dials passed zero. Add `BACKWARDS` if they didn't, as when the last reading was wrong, and the use is then negative. Nobody can confirm going back by half a turn of the dials or more. If such a credit is real, the office saves it by `RECORD`.
 
+`BACKWARDS` also applies to digits that are more than half a turn above those last seen, and then says that the dials went back past zero: from 0002 to 9995 is -7 units. **Without the word, higher digits always count as going forward,** since the digits alone can't tell which way the dials went, and that would be 9,993 units. A `READ` can't carry the word. If one is saved that way, as it can be when the meter is small for its use, the office voids it and sends a `RECORD`.
+
 `UNDO` takes back a reading that was saved under the sender's name, and replies `OK`. `entry` is the number from the reading's reply. It has to be the property's latest entry, and be dated yesterday or later in UTC. As with a `VOID`, the entry is gone and any open `READ-AGAIN` there ends, and the reader can send a new `READ` for that date. A reader can't take back a possible leak that the office hasn't settled, since only the office takes one off its list.
 
 | Reply | Reason | Meaning |
@@ -86,7 +88,7 @@ To confirm digits that are below the last reading, and weren't suggested, add `R
 - `INSTALL` adds a property and its first meter. `yearly-use` is a guess in the meter's units, which stands in until there's a history.
 - `RECORD` saves a reading without judging it. Use it to load past years, oldest first.
 - `REPLACE` compares the old meter's use since it was last seen with what a reading on that date would expect. If that's higher than usual, the replacement is still saved, but the reply is `POSSIBLE-LEAK high-use entry=N digits=LAST-DIGITS use=U expected=E`, and its line in `HISTORY` has `possible-leak=U`. U and E leave out any carried units. Look into it and `SETTLE` it, or if the digits were wrong, void it and send it again, because the next reading is judged only by the new meter's use.
-- `ROLLOVER` or `BACKWARDS` is needed exactly when the digits are below those last seen on that meter. An estimate doesn't count as seen.
+- `ROLLOVER` or `BACKWARDS` is needed exactly when the digits are below those last seen on that meter. `BACKWARDS` is also allowed if they're more than half a turn above them. An estimate doesn't count as seen.
 - `HISTORY` lists up to six entries, newest first. If it says `more-before=N`, ask again with N. A confirmed reading also shows what was first `entered`.
 - `VOID` removes a property's latest entry. If a possible leak turns out to be ordinary use, as when a family moves in, don't void it, but `SETTLE` it as `ORDINARY` or `CHANGED`.
 
@@ -133,7 +135,7 @@ NOTES.md has the other rules that leave periods out, which still apply. `SETTLE`
 
 **Of every saved history,** whichever commands made it:
 
-- It begins with an installation, and each entry follows from the one before. A reading's use is the change in the digits, allowing for a rollover, plus what replaced meters measured since the last reading. An estimate never changes that use.
+- It begins with an installation, and each entry follows from the one before. A reading's use is the change in the digits, allowing for passing zero either way, plus what replaced meters measured since the last reading. An estimate never changes that use.
 - The estimated units are counted from the last reading. They outlast a replacement, and the next reading settles them.
 - An entry is never edited, except that a `SETTLE` that names it records the finding that was sent. It's removed only by a `VOID` or an `UNDO` that names it, while it's the latest.
 - An `UNDO` removes only a reading of the meter that it names, and never someone else's or one dated before yesterday. Nothing sent with a reader's token removes an unsettled possible leak. Any other latest reading of a meter in service can be taken back.
@@ -142,6 +144,7 @@ NOTES.md has the other rules that leave periods out, which still apply. `SETTLE`
 - A command adds at most one entry, with the meter, date, digits and movement that were sent, under its sender's name.
 - Digits below both those last seen and an estimate made since then are charged as a rollover only if the command says `ROLLOVER`.
 - No `CONFIRM` takes the dials back by half a turn or more.
+- Dials that are stated to have gone back by under half a turn never get `not-lower` or `too-far-back`, and the entry that's saved credits exactly those units, wherever zero lies.
 - Entered digits are replaced only by a `CONFIRM` from the reader who was asked about them, for that date.
 - A request that saves an entry or a finding is remembered for good, and never saves another. Recognizing a repeat as the same request is only tested.
 
@@ -152,7 +155,7 @@ Before it saves a change, the server also checks the last two rules, and that no
 - If the dials go forward by less than a full turn, the use is counted exactly, across a rollover and across a replacement. Any `ROLLOVER` or `BACKWARDS` is taken on trust.
 - A `READ` is accepted exactly when the use is usual, and any rollover is of under half a turn and doesn't end below an estimate. It's a possible leak exactly when the use is high, is at most ten times what's expected plus 20, and none of the slips that were found explains it. Otherwise it's read again, for a reason that's true.
 - Each suggestion would have been accepted if it had been entered. Confirming it succeeds and raises no leak, if the history and the expected use haven't changed since.
-- A `CONFIRM` takes only the entered digits or a suggestion. The reader can stand by what they entered, by saying how the dials moved, unless that's back past zero, or back by half a turn or more. The result is a possible leak exactly when the use is higher than usual.
+- A `CONFIRM` takes only the entered digits or a suggestion. The reader can stand by what they entered, by saying how the dials moved, unless that's back by half a turn or more. The result is a possible leak exactly when the use is higher than usual.
 - A saved `REPLACE` is answered with `POSSIBLE-LEAK`, and its entry is marked with the old meter's last use, exactly when that use is higher than usual. Otherwise it gets `OK`. The rest of that reply is only tested.
 
 **Of what's expected:**
@@ -170,8 +173,6 @@ Fetching the history that those two rules are applied to, counting every period 
 ### Where the proofs stop
 
 They run from a parsed command to the rows that it saves, and take the store's word for its tables. They say nothing of timing, or of a request that panics, which saves nothing. Entries that an earlier version of the server saved are assumed to be right, and the requests that saved them may not be remembered.
-
-**They don't cover going back past zero.** Higher digits always count as going forward, so 0002 and then 9995 is saved as 9,993 units, even if the first was misread. That's bug 1 in REVIEWS.md.
 
 The rest is only tested:
 

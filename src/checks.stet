@@ -209,7 +209,12 @@ pub fn confirm(
 
   // **Unusual use.** Confirming high use doesn't make it ordinary.
   claim if succeeds {
-    units = if result.movement is :rollover { rise + turn } else { rise }
+    units = match result.movement {
+      :rollover => rise + turn
+      :backwards if rise > 0 => rise - turn
+      else => rise
+    }
+
     result.is_possible_leak == (units > 2 * expected + 2)
   }
 

@@ -35,20 +35,25 @@ pub Face is Shown {
 }
 
 // How the dials got from one face to the next. A lower face has two explanations that are a full
-// turn apart: they passed zero, or they stand lower than was recorded.
+// turn apart: they passed zero, or they stand lower than was recorded. So has one that's over half
+// a turn higher: they went forward, or back past zero.
 pub type Movement = forward | rollover | backwards
 
 // Returns none if that movement can't lead from this face to the later one.
 pub fn Face.units_to(self, later: Face, movement: Movement) -> Int? {
   claim (result is not none)
-    == (later.dials == @dials and (movement is :forward) == (later.value >= @value))
+    == (later.dials == @dials and match movement {
+      :forward => later.value >= @value
+      :rollover => later.value < @value
+      :backwards => later.value < @value or 2 * (later.value - @value) > full_turn(@dials)
+    })
 
   // Turning the dials by that many units shows the later face.
   claim if result is some(units) {
     (@value + units).floor_mod(full_turn(@dials)) == later.value and units.abs() < full_turn(@dials)
   }
 
-  // That leaves two answers for a lower face, and the movement decides between them.
+  // That leaves two answers, and the movement decides between them.
   claim if result is some(units) { (units < 0) == (movement is :backwards) }
 
   if later.dials != @dials { return none }
@@ -57,6 +62,7 @@ pub fn Face.units_to(self, later: Face, movement: Movement) -> Int? {
     :forward if difference >= 0 => difference
     :rollover if difference < 0 => difference + full_turn(@dials)
     :backwards if difference < 0 => difference
+    :backwards if difference > full_turn(@dials) / 2 => difference - full_turn(@dials)
     else => none
   }
 }

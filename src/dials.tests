@@ -17,6 +17,7 @@ expect shown("1200").units_to(shown("1200"), :forward) == 0
 expect shown("9999").units_to(shown("0000"), :rollover) == 1
 expect shown("9950").units_to(shown("0030"), :rollover) == 80
 expect shown("1234").units_to(shown("1230"), :backwards) == -4
+expect shown("0002").units_to(shown("9995"), :backwards) == -7
 
 test "a movement that can't give those faces has no use" {
   expect shown("9950").units_to(shown("0030"), :forward) is none

@@ -59,7 +59,7 @@ pub fn Entry.follows(self, previous: Entry?) -> Bool {
   earlier.date <= @date and match @event {
     :installed => false
     :reading(reading, units_used) => turns_by(was.face, units, reading.face)
-      and (reading.face.value >= was.face.value) == (reading.movement is :forward)
+      and (units >= 0 and reading.face.value >= was.face.value) == (reading.movement is :forward)
       and (units < 0) == (reading.movement is :backwards)
       and units_used == was.carried + units
       and now.meter == was.meter
@@ -90,11 +90,12 @@ fn Entry.is_sighting(self) -> Bool {
 fn Entry.leaves_nothing_open(self) -> Bool { @account.carried == 0 and @account.estimated is none }
 
 // Whether that many units, which are less than a full turn, take the dials from one face to the
-// other.
+// other. They go back past zero only by under half a turn.
 fn turns_by(from: Face, units: i128, to: Face) -> Bool {
   rise = to.value - from.value
-  from.dials == to.dials
-    and (units == rise or (rise < 0 and units == rise + dials.full_turn(from.dials)))
+  turn = dials.full_turn(from.dials)
+  passes_zero = (rise < 0 and units == rise + turn) or (2 * rise > turn and units == rise - turn)
+  from.dials == to.dials and (units == rise or passes_zero)
 }
 
 // ## Late copies

@@ -60,6 +60,15 @@ test "an entry can't have digits or units that its account doesn't bear out" {
   expect not Entry { ..history[at], event }.follows(history[at - 1])
 }
 
+test "higher digits are a credit if the reading says that they went back, and otherwise a charge" {
+  installed = entry_on("2020-01-01", :installed, account_at("0002"))
+  (moved, said) = (each(Movement.forward, Movement.backwards), each(Movement.all))
+  var account = account_at("0002")
+  units_used = account.add_reading(day("2020-01-04"), shown("9995"), moved)
+  expect entry_on("2020-01-04", read_as("9995", units_used, said), account).follows(installed)
+    == (said == moved)
+}
+
 test "a reading can't be billed twice" {
   reading = sample_history()[3]
   expect not reading.follows(reading)
