@@ -431,6 +431,21 @@ test "the old meter's digits aren't taken for those of a new one with its number
   expect state.ask("office", "REPLACE M1 2023-01-31 1235 M1 0000").starts_with("OK")
 }
 
+test "nor are the digits that it was installed with that day, until the replacement is voided" {
+  var state = set_up("INSTALL P A 2026-01-31 1000 365", ["REPLACE A 2026-01-31 1001 A 0000"])
+  expect state.ask("office", "RECORD A 2026-01-31 1000") == "ERROR meter-replaced"
+  expect state.ask("office", "VOID P 2") == "OK"
+  expect state.ask("office", "RECORD A 2026-01-31 1000") == "OK entry=3 digits=1000 use=0"
+}
+
+test "nor those that an earlier REPLACE of that day put it in with" {
+  var state = meter_a_at("5000", then: [
+    "REPLACE A 2026-01-31 5030 B 1000",
+    "REPLACE B 2026-01-31 1001 B 0000",
+  ])
+  expect state.ask("office", "RECORD B 2026-01-31 1000") == "ERROR meter-replaced"
+}
+
 test "a new meter may show the old one's digits, if it was set to them or has its own number" {
   (meter, first) = each(("M1", "0001"), ("M2", "0000"))
   var state = installed_at("0000", then: ["REPLACE M1 2020-01-02 0001 {meter} {first}"])

@@ -360,6 +360,23 @@ test "a replacement's possible leak survives a power failure, and isn't put to t
   })
 }
 
+test "digits that were in question when their meter came out aren't charged to the new one" {
+  with_server(() => {
+    expect ask("office", 1, "INSTALL P A 2026-01-01 1000 365") == "OK entry=1"
+    expect ask("ann", 1, "READ A 2026-01-31 1300").starts_with("READ-AGAIN high-use ")
+    expect ask("office", 2, "REPLACE A 2026-01-31 1301 A 0000").contains(" entry=2 ")
+
+    power_loss()
+    start([])
+    for (name, command) in [("ann", "READ"), ("ann", "CONFIRM"), ("office", "RECORD")] {
+      expect ask(name, 3, "{command} A 2026-01-31 1300") == "ERROR meter-replaced"
+    }
+
+    expect ask("ann", 4, "READ A 2026-01-31 0001")
+      == "ACCEPT usual entry=3 digits=0001 use=302 carried=301 expected=301"
+  })
+}
+
 fn raise_a_leak() {
   expect ask("office", 1, "INSTALL P A 2026-01-01 1000 365") == "OK entry=1"
   expect ask("ann", 1, "READ A 2026-01-31 1188").starts_with("POSSIBLE-LEAK high-use entry=2 ")
