@@ -37,7 +37,7 @@
 - A `CONFIRM` gets `too-far-back` only if no other error applies.
 - A property has one open `READ-AGAIN`. A later one replaces it, unless that's for `wrong-length`, and adding, voiding or taking back one of the property's entries ends it. A `SETTLE` doesn't.
 - A replaced meter may keep its number, or go back into service at another property. Its dates at the two aren't compared.
-- On the date that a new meter takes over an old one's number, digits that were already reported that day for the old one get `meter-replaced`, unless they're also the new one's last digits.
+- The old meter's digits that get `meter-replaced` include both the entered and the confirmed digits of a corrected reading. A replacement that was saved with no record of the `READ-AGAIN` that it ended is taken to have ended none.
 - Tokens that are listed under the same name belong to one person, but each has only its own role. Readers have no quota.
 - A repeat is a request with the same name, id and words. If the first copy saved no entry or finding, one that comes more than a day later may be treated as new.
 - A voided entry is gone, and its number isn't used again. Voiding an installation removes the property.

@@ -88,6 +88,7 @@ To confirm digits that are below the last reading, and weren't suggested, add `R
 - `INSTALL` adds a property and its first meter. `yearly-use` is a guess in the meter's units, which stands in until there's a history.
 - `RECORD` saves a reading without judging it. Use it to load past years, oldest first.
 - `REPLACE` compares the old meter's use since it was last seen with what a reading on that date would expect. If that's higher than usual, the replacement is still saved, but the reply is `POSSIBLE-LEAK high-use entry=N digits=LAST-DIGITS use=U expected=E`, and its line in `HISTORY` has `possible-leak=U`. U and E leave out any carried units. Look into it and `SETTLE` it, or if the digits were wrong, void it and send it again, because the next reading is judged only by the new meter's use.
+- If the new meter keeps the old one's number, then on that date, digits that were already reported that day for the old one get `meter-replaced`, unless they're also the new one's last digits. They include those that it was put in with that day, by `INSTALL` or `REPLACE`, and the entered digits of a `READ-AGAIN` of that date that the `REPLACE` ended. That lasts until the replacement is voided. **A `READ-AGAIN` that was no longer open doesn't count,** as when a later one had taken its place.
 - `ROLLOVER` or `BACKWARDS` is needed exactly when the digits are below those last seen on that meter. `BACKWARDS` is also allowed if they're more than half a turn above them. An estimate doesn't count as seen.
 - `HISTORY` lists up to six entries, newest first. If it says `more-before=N`, ask again with N. A confirmed reading also shows what was first `entered`.
 - `VOID` removes a property's latest entry. If a possible leak turns out to be ordinary use, as when a family moves in, don't void it, but `SETTLE` it as `ORDINARY` or `CHANGED`.
@@ -181,6 +182,7 @@ The rest is only tested:
 | Working out the expected use, and that the commands judge by it and act on the verdict | Generated years of readings, findings and `UNDO`s are compared with a diary of every day (`diary.tests`). |
 | That valid commands other than `READ`, `UNDO` and `SETTLE` succeed, that replies and `HISTORY` show what was saved, and keeping track of which meters are in service | Generated histories of two houses are compared with the water that really flowed (`town.tests`). |
 | That `LEAKS` lists each unsettled possible leak once. It reads an index, and all that's proved is that just those entries are given a key in it | The same histories compare every page after every step. |
+| That an old meter's digits aren't taken for those of a new one with its number | Generated requests over two dates are compared with a list of all that was reported (`same_day.tests`). |
 | `UNANSWERED`, and that a reply fits in a packet | Examples, and the longest lines in `test/run.stet`. Each page's size is checked as it's made. |
 | Finding and ranking slips | They're compared with a plain description, on meters of every size. The ranking has examples. |
 | That a saved write is kept, and a repeat gets its first reply | Prompt and late repeats, races, crashes and disk faults are simulated (`main.tests`). |

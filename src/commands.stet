@@ -168,7 +168,7 @@ fn begin_visit(state: State, caller: Caller, today: Date, report: Report) -> Vis
 fn is_late_copy(state: State, property: PropertyId, latest: Entry, report: Report) -> Bool {
   if report.date != latest.date or report.face == latest.account.face { return false }
   recent = state.entries_back_to(property, report.date)
-  entries.were_on_a_removed_meter(recent, report.meter, report.face)
+  entries.were_on_a_removed_meter(recent, report.meter, report.date, report.face)
 }
 
 // The town's date can be a day ahead of UTC.
@@ -186,14 +186,29 @@ fn Visit.expected_use(self, state: State) -> seasons.Expected {
   state.expected_use(@property, @latest.account.seen_on, @date)
 }
 
+// The entered digits of the property's open READ-AGAIN, if that has this date.
+fn Visit.unanswered(self, state: State) -> Face? {
+  asked = try state.doubts.get(@property)?.sighting
+  if asked.date == @date { asked.face } else { none }
+}
+
 fn save(
   edit state: State,
   visit: Visit,
   event: Event,
   account: Account,
   high_last_use: Int? = none,
+  unanswered: Face? = none,
 ) -> EntryId {
-  entry = Entry { date: visit.date, author: visit.author, event, account, high_last_use }
+  entry = Entry {
+    date: visit.date,
+    author: visit.author,
+    event,
+    account,
+    high_last_use,
+    unanswered,
+  }
+
   state.append(visit.property, entry)
 }
 
@@ -341,7 +356,8 @@ fn replace_meter(edit state: State, visit: Visit, replacement: Replacement) -> T
   // This comes before saving, which would leave out some of the old meter's periods.
   expected = visit.expected_use(state)
   high_last_use = if seasons.is_above_usual(last_use, expected) { some(last_use) } else { none }
-  id = save(edit state, visit, :replaced(replacement.last_face), account, high_last_use)
+  unanswered = visit.unanswered(state)
+  id = save(edit state, visit, :replaced(replacement.last_face), account, high_last_use, unanswered)
   if high_last_use is none { return replies.added(id) }
   replies.high_last_use(id, visit.face, last_use, expected)
 }

@@ -32,6 +32,9 @@ pub data Entry {
 
   // This is all that can change once the entry is saved, and only if it's a possible leak.
   finding: Finding? = none,
+
+  // The entered digits of a READ-AGAIN of this date, if this is a replacement that ended one.
+  unanswered: Face? = none,
 }
 
 pub fn Entry.is_possible_leak(self) -> Bool {
@@ -100,22 +103,31 @@ fn turns_by(from: Face, units: i128, to: Face) -> Bool {
 
 // ## Late copies
 
-// Whether these digits were reported for a meter of this number that has since been taken out.
-// `recent` comes oldest first, and its first entry only says which meter was in service.
-pub fn were_on_a_removed_meter(recent: [Entry], meter: MeterNumber, face: Face) -> Bool {
+// Whether these digits were reported on this date for a meter of this number that has since been
+// taken out. `recent` has that date's entries, oldest first, after the one before them, if any.
+pub fn were_on_a_removed_meter(
+  recent: [Entry],
+  meter: MeterNumber,
+  date: Date,
+  face: Face,
+) -> Bool {
   last_removal = recent.find_last_where(entry => entry.event is :replaced(_)) else return false
   for at in 0..last_removal {
-    if recent[at].account.meter == meter and recent[at + 1].event.reports(face) { return true }
+    account = recent[at].account
+    was_seen = account.seen_on == date and account.face == face
+    if account.meter == meter and (was_seen or recent[at + 1].reports(face)) { return true }
   }
 
   false
 }
 
-fn Event.reports(self, face: Face) -> Bool {
-  match self {
+// Whether this entry has these digits for the meter that was in service before it.
+fn Entry.reports(self, face: Face) -> Bool {
+  match @event {
     :installed => false
     :reading(reading, _) => face == reading.face or face == reading.entered
-    :estimate(reported) | :replaced(reported) => face == reported
+    :estimate(estimated) => face == estimated
+    :replaced(last_face) => face == last_face or face == @unanswered
   }
 }
 
