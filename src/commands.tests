@@ -618,15 +618,31 @@ test "the office can take back its own recent reading, but no other kind of entr
   expect state.ask_today("office", "UNDO B 3") == "ERROR ask-office"
 }
 
-test "a reader can't take a possible leak off the office's list, but can take back a settled one" {
+test "only the office can remove a possible leak, whether or not it's settled" {
   var state = meter_a_at("1000")
   expect state.ask_today("ann", "READ A 2026-01-31 1188").starts_with("POSSIBLE-LEAK")
   expect state.ask_today("ann", "UNDO A 2") == "ERROR ask-office"
   expect state.ask_today("office", "LEAKS").starts_with("OK\n2 ")
 
-  // The finding goes with its entry, as it does for a VOID.
+  for finding in ["LEAK", "ORDINARY", "CHANGED"] {
+    expect state.ask_today("office", "SETTLE P 2 {finding}") == "OK"
+    expect state.ask_today("ann", "UNDO A 2") == "ERROR ask-office"
+  }
+
+  expect state.ask_today("office", "HISTORY P").lines()[1]
+    == "2 2026-01-31 possible-leak meter=A digits=1188 use=188 settled=changed by=ann"
+
+  // The finding goes with its entry.
+  expect state.ask_today("office", "VOID P 2") == "OK"
+  expect state.ask_today("ann", "READ A 2026-01-31 1030")
+    == "ACCEPT usual entry=3 digits=1030 use=30 expected=30"
+}
+
+test "the office can take back its own possible leak after settling it" {
+  var state = meter_a_at("1000")
+  expect state.ask_today("office", "READ A 2026-01-31 1188").starts_with("POSSIBLE-LEAK")
   expect state.ask_today("office", "SETTLE P 2 {each("LEAK", "ORDINARY", "CHANGED")}") == "OK"
-  expect state.ask_today("ann", "UNDO A 2") == "OK"
+  expect state.ask_today("office", "UNDO A 2") == "OK"
   expect state.ask_today("ann", "READ A 2026-01-31 1030")
     == "ACCEPT usual entry=3 digits=1030 use=30 expected=30"
 }
