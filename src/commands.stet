@@ -78,8 +78,10 @@ pub fn run(edit state: State, caller: Caller, today: Date, command: Command) -> 
     meaning.keeps_others_and_older_entries(caller.name, today, old state, state)
   }
 
-  // No reader takes a possible leak off the office's list.
-  claim if succeeds and caller.role is :reader { meaning.keeps_open_leaks(old state, state) }
+  // Nothing that a reader sends removes a possible leak, or the office's finding about one.
+  claim if succeeds and caller.role is :reader {
+    meaning.keeps_leaks_and_findings(old state, state)
+  }
 
   // Any other reading can be taken back while it's the latest.
   claim if command is :undo(meter, id)

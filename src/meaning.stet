@@ -200,12 +200,10 @@ pub spec fn keeps_others_and_older_entries(
   }
 }
 
-// Whether every unsettled possible leak is as it was.
-pub spec fn keeps_open_leaks(before: State, after: State) -> Bool {
+// Whether every possible leak is as it was, with any finding.
+pub spec fn keeps_leaks_and_findings(before: State, after: State) -> Bool {
   every property: PropertyId, id: EntryId {
-    if before.entry(property, id) is some(entry)
-        and entry.is_possible_leak()
-        and entry.finding is none {
+    if before.entry(property, id) is some(entry) and entry.is_possible_leak() {
       after.entry(property, id) == entry
     }
   }

@@ -247,8 +247,8 @@ fn Town.undo(edit self, address: Address, sender: Sender, age: Age) {
   today = latest.seen_on.plus_days(age) else panic("that's too many steps")
   reply =
     samples.ask(edit @server, sender.name, "UNDO M{latest.meter.number} {latest.entry}", today)
-  is_listed = @leaks.any(leak => leak.entry == latest.entry and not leak.is_settled)
-  if latest.reader != sender or age == 2 or (is_listed and sender is not :office) {
+  is_leak = @leaks.any(leak => leak.entry == latest.entry)
+  if latest.reader != sender or age == 2 or (is_leak and sender is not :office) {
     expect reply == "ERROR ask-office"
     return
   }
