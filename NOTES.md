@@ -2,7 +2,7 @@
 
 ## Open questions
 
-- **May a reader take back a possible leak that the office hasn't settled?** The ticket for `UNDO` doesn't mention leaks, and rule 10 keeps each one in `LEAKS` until the office settles or voids it. So a reader's `UNDO` of one gets `ask-office`, even if it came from a slip. The office may take back its own, which is voiding it, and a reader may take back one that's settled. The alternative is to loosen rule 10, and then a leak could leave the list before the office has seen it.
+None.
 
 ## Rules that must always hold
 
@@ -22,6 +22,7 @@
 14. An `UNDO` never removes someone else's entry, or one dated before yesterday.
 15. After an `UNDO`, the customer is charged just as if that reading had never been saved.
 16. Dials that are stated to have gone back by under half a turn are credited exactly those units, wherever zero lies.
+17. Nothing that a reader sends removes a possible leak or the office's finding.
 
 ## Other rules
 

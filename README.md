@@ -55,7 +55,7 @@ To confirm digits that are below the last reading, and weren't suggested, add `R
 
 `BACKWARDS` also applies to digits that are more than half a turn above those last seen, and then says that the dials went back past zero: from 0002 to 9995 is -7 units. **Without the word, higher digits always count as going forward,** since the digits alone can't tell which way the dials went, and that would be 9,993 units. A `READ` can't carry the word. If one is saved that way, as it can be when the meter is small for its use, the office voids it and sends a `RECORD`.
 
-`UNDO` takes back a reading that was saved under the sender's name, and replies `OK`. `entry` is the number from the reading's reply. It has to be the property's latest entry, and be dated yesterday or later in UTC. As with a `VOID`, the entry is gone and any open `READ-AGAIN` there ends, and the reader can send a new `READ` for that date. A reader can't take back a possible leak that the office hasn't settled, since only the office takes one off its list.
+`UNDO` takes back a reading that was saved under the sender's name, and replies `OK`. `entry` is the number from the reading's reply. It has to be the property's latest entry, and be dated yesterday or later in UTC. As with a `VOID`, the entry is gone and any open `READ-AGAIN` there ends, and the reader can send a new `READ` for that date. A reader can't take back a possible leak, whether or not it's settled.
 
 | Reply | Reason | Meaning |
 |-|-|-|
@@ -128,7 +128,7 @@ NOTES.md has the other rules that leave periods out, which still apply. `SETTLE`
 | `nothing-to-confirm`, `not-suggested` | This reader has no open `READ-AGAIN` for that meter and date, or the digits weren't in it. |
 | `too-far-back` | The `CONFIRM` would take the dials back by half a turn or more, not counting carried units. The `READ-AGAIN` stays open. |
 | `not-latest` | That isn't the property's latest entry. |
-| `ask-office` | `UNDO` can't take that entry back. It's someone else's, is dated before yesterday, isn't a reading, or is a reader's unsettled possible leak. |
+| `ask-office` | `UNDO` can't take that entry back. It's someone else's, is dated before yesterday, isn't a reading, or is a possible leak and the token is a reader's. |
 | `not-a-leak` | The property has no such entry, or it isn't a possible leak. |
 | `try-later` | The store failed, and a write may or may not have been saved. |
 
@@ -139,7 +139,7 @@ NOTES.md has the other rules that leave periods out, which still apply. `SETTLE`
 - It begins with an installation, and each entry follows from the one before. A reading's use is the change in the digits, allowing for passing zero either way, plus what replaced meters measured since the last reading. An estimate never changes that use.
 - The estimated units are counted from the last reading. They outlast a replacement, and the next reading settles them.
 - An entry is never edited, except that a `SETTLE` that names it records the finding that was sent. It's removed only by a `VOID` or an `UNDO` that names it, while it's the latest.
-- An `UNDO` removes only a reading of the meter that it names, and never someone else's or one dated before yesterday. Nothing sent with a reader's token removes an unsettled possible leak. Any other latest reading of a meter in service can be taken back.
+- An `UNDO` removes only a reading of the meter that it names, and never someone else's or one dated before yesterday. Nothing sent with a reader's token removes or changes a possible leak, or the office's finding about one. Any other latest reading of a meter in service can be taken back.
 - A reading and its `UNDO` leave every history as it was, with the digits, totals, carried units and estimates that the next charge is worked out from.
 - A possible leak is saved unsettled. Any saved one can be settled, and no other entry can. Settling changes no entry's digits or units, takes no number, and ends no `READ-AGAIN`.
 - A command adds at most one entry, with the meter, date, digits and movement that were sent, under its sender's name.

@@ -44,21 +44,6 @@ pub fn run(edit state: State, caller: Caller, today: Date, command: Command) -> 
     not meaning.credits_half_a_turn(old state, state)
   }
 
-  // Dials that are stated to have gone back by less are credited just that, wherever zero lies.
-  claim if succeeds and meaning.report_of_going_back(command) is some(report) {
-    not meaning.miscounts_going_back(report.face, old state, state)
-  } by {
-    meaning.going_back_is_counted(command, caller.name, old state, state)
-  }
-
-  claim every id: EntryId {
-    if meaning.report_of_going_back(command) is some(report)
-        and (old state).latest_at(report.meter, id) is some(latest)
-        and latest.account.face.units_back_to(report.face) is not none {
-      not fails Refusal.not_lower and not fails Refusal.too_far_back
-    }
-  }
-
   // **Findings.** Settling never changes anyone's digits, or the units that they're charged.
   claim if succeeds and command is :settle(_, _, _) {
     meaning.keeps_digits_and_units(old state, state)
@@ -90,7 +75,7 @@ pub fn run(edit state: State, caller: Caller, today: Date, command: Command) -> 
       and entry.event is :reading(reading, _)
       and entry.author == caller.name
       and entry.date.day_number() >= today.day_number() - 1
-      and (caller.role is :office or not reading.is_possible_leak or entry.finding is not none) {
+      and (caller.role is :office or not reading.is_possible_leak) {
     succeeds
   }
 
@@ -271,13 +256,13 @@ fn undo(edit state: State, caller: Caller, today: Date, meter: MeterNumber, id: 
   "OK"
 }
 
-// A reading from before yesterday may have been billed, and only the office may take a possible
-// leak off its list.
+// A reading from before yesterday may have been billed, and only the office may remove a possible
+// leak.
 fn may_take_back(caller: Caller, today: Date, entry: Entry) -> Bool {
   entry.event is :reading(_, _)
     and entry.author == caller.name
     and time.days_between(entry.date, today) <= 1
-    and (caller.role is :office or not entry.is_possible_leak() or entry.finding is not none)
+    and (caller.role is :office or not entry.is_possible_leak())
 }
 
 // ## The office's commands
@@ -362,6 +347,31 @@ fn replace_meter(edit state: State, visit: Visit, replacement: Replacement) -> T
   id = save(edit state, visit, :replaced(replacement.last_face), account, high_last_use, unanswered)
   if high_last_use is none { return replies.added(id) }
   replies.high_last_use(id, visit.face, last_use, expected)
+}
+
+// ## The whole of going back
+
+// Never called. It states that dials that are said to have gone back by under half a turn are
+// credited exactly those units, by any command and wherever zero lies.
+pub fn going_back_is_credited(
+  edit state: State,
+  caller: Caller,
+  today: Date,
+  command: Command,
+  latest_id: EntryId,
+) {
+  proved require meaning.report_of_going_back(command) is some(report)
+    and state.latest_at(report.meter, latest_id) is some(latest)
+    and latest.account.face.units_back_to(report.face) is not none
+
+  claim not fails Refusal.not_lower and not fails Refusal.too_far_back
+  claim if succeeds and meaning.report_of_going_back(command) is some(report) {
+    not meaning.miscounts_going_back(report.face, old state, state)
+  } by {
+    meaning.going_back_is_counted(command, caller.name, old state, state)
+  }
+
+  _ = run(edit state, caller, today, command)
 }
 
 // ## The whole of taking a reading back
