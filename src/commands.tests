@@ -275,6 +275,35 @@ test "use that's usual in summer is a possible leak in winter" {
     == "POSSIBLE-LEAK high-use entry=8 digits=2788 use=188 expected=30"
 }
 
+test "after a leap day, May is still compared with May" {
+  var state = set_up("INSTALL P A 2023-05-01 00000 365", [
+    "RECORD A 2023-06-01 00010",
+    "RECORD A 2023-07-01 00910",
+    "RECORD A 2024-05-01 01400",
+  ])
+  suggestions = "suggest=01407:swapped suggest=01410:wrong-digit suggest=01420:wrong-digit"
+  expect state.ask("ann", "READ A 2024-06-01 01470")
+    == "READ-AGAIN high-use entered=01470 {suggestions}"
+  expect state.ask("ann", "READ A 2024-06-01 01410")
+    == "ACCEPT usual entry=5 digits=01410 use=10 expected=10"
+}
+
+test "a February of 29 days, and its last days, go by the daily use of one that had 28" {
+  var state = set_up("INSTALL P A 2023-02-01 00000 365", [
+    "RECORD A 2023-03-01 00280",
+    "RECORD A 2023-04-01 03380",
+    "RECORD A 2024-02-01 04000",
+  ])
+  expect state.ask("ann", "READ A 2024-03-01 04290")
+    == "ACCEPT usual entry=5 digits=04290 use=290 expected=290"
+  expect state.ask("office", "VOID P 5") == "OK"
+  expect state.ask("office", "RECORD A 2024-02-28 04270").starts_with("OK")
+  expect state.ask("ann", "READ A 2024-02-29 04280")
+    == "ACCEPT usual entry=7 digits=04280 use=10 expected=10"
+  expect state.ask("ann", "READ A 2024-03-01 04290")
+    == "ACCEPT usual entry=8 digits=04290 use=10 expected=10"
+}
+
 test "no rollover is assumed for the office" {
   var state = installed_at("9990")
   body = each(
