@@ -17,10 +17,26 @@ fn average(diary: Diary, from: Int, days: Int, min_known: Int) -> F64? {
   if known.size < min_known { none } else { F64(known.sum()) / F64(known.size) }
 }
 
+fn date_at(position: Int) -> Date {
+  day("2020-01-01").plus_days(position) else panic("that's too late")
+}
+
+// Where the diary has the same calendar date, that many years earlier.
+fn years_before(position: Int, years: Int) -> Int {
+  date = date_at(position)
+  year = date.year - years
+  time.days_between(date_at(0), Date.of(year, date.month, date.day) else day("{year}-02-28"))
+}
+
 // The use that's expected in the days after the diary ends. The office's figure is two units a day.
 fn expected_next(diary: Diary, days: Int) -> Int {
   if days == 0 { return 0 }
-  years = [1, 2, 3].filter_map(ago => average(diary, diary.size - 365 * ago, days, (days + 1) / 2))
+  years = [1, 2, 3].filter_map(ago => {
+    from = years_before(diary.size, ago)
+    own_days = max(years_before(diary.size + days, ago) - from, 1)
+    average(diary, from, own_days, (own_days + 1) / 2)
+  })
+
   in_order = years.sorted_by(daily => daily)
   daily = match in_order[..] {
     [middle] | [_, middle, _] => middle
@@ -84,6 +100,29 @@ test "so do six years of monthly or quarterly readings" {
   }))
 }
 
+test "so does every choice of dates around the end of February, in each year of the leap cycle" {
+  var visits: List<Text> = ["01-15"]
+  for visit in ["02-26", "02-27", "02-28", "02-29", "03-01", "03-02"] {
+    if each(true, false) { visits.push(visit) }
+  }
+
+  last_year = each(2021..=2027)
+  var stretches = List<Stretch>(), last = date_at(0)
+  for year in 2020..=last_year {
+    for date in visits.filter_map(visit => Date.parse("{year}-{visit}")) {
+      stretches.push(Stretch {
+        days: time.days_between(last, date),
+        daily: 5 * stretches.size % 13,
+        ending: if year == last_year { :read } else { :recorded },
+      })
+
+      last = date
+    }
+  }
+
+  compare_with_diary(stretches)
+}
+
 test "so does every way for meters to stick, move and be replaced over four months" {
   var stretches = List<Stretch>()
   for month in 0..4 {
@@ -124,7 +163,7 @@ fn compare_with_diary(stretches: [Stretch]) {
   var last_moved = 0  // Where the present meter's last change of digits began, or else its service.
   expect ask(edit state, "office", "INSTALL elm M1 2020-01-01 {count} 730") == "OK entry=1"
   for stretch in stretches {
-    date = day("2020-01-01").plus_days(diary.size + stretch.days) else panic("that's too late")
+    date = date_at(diary.size + stretch.days)
 
     if stretch.settles is some((pick, finding)) and not leaks.is_empty() {
       edit leak = leaks[pick % leaks.size]
