@@ -26,7 +26,8 @@ None.
 
 ## Other rules
 
-- The expected use is the median of the same days in each of the past three years, counting a year if at least half of those days are known. Failing that it's the past year's average, if 28 days are known, and failing that the office's yearly figure.
+- The expected use is the median daily use of the same days in each of the past three years, times the days being judged. A year counts if at least half of its own stretch is known. Failing that it goes by the past 365 days' average, if 28 of them are known, and failing that by the office's yearly figure.
+- The same days of an earlier year run between the same two calendar dates. In a year without 29 February, 28 February stands for it. If that leaves no days, it's the one day from 28 February.
 - These don't shape what's expected: estimates, possible leaks that aren't settled as `ORDINARY` or `CHANGED`, the periods before one that's settled as `CHANGED`, the period that ends on the date that a meter is replaced, and the periods on both sides of each reading that a `BACKWARDS` on the same meter showed to be too high. Confirmed low use does, unless the next rule leaves it out.
 - Once a meter has been replaced, the last period in which its digits changed at that property doesn't shape what's expected, and nor do its later ones. If they never changed, none of its periods do. Voiding the replacement brings them back.
 - For that rule, any change of digits counts, however small. The stretch that ends with a `REPLACE`'s last digits is a period too, and going `BACKWARDS` is a change, but an estimate isn't. Each `REPLACE` starts a new meter, even if its number has served there before.

@@ -2,13 +2,15 @@
 import time { Date }
 
 const days_in_year = 365
+const days_in_400_years = 146_097
 const years_compared = 3
 
 // Less history than this says little about a property's habits.
 const min_recent_days = 28
 
-// A period that ended longer ago than this has no bearing on what's expected.
-pub const days_remembered = years_compared * days_in_year
+// A period that ended longer ago than this has no bearing on what's expected. Any of those
+// years may have had a leap day.
+pub const days_remembered = years_compared * (days_in_year + 1)
 
 // Dials show whole units, so each end of a period can be nearly one out.
 const spare_units = 2
@@ -46,7 +48,19 @@ fn median(values: [F64]) -> F64? {
   (sorted[(sorted.size - 1) / 2] + sorted[sorted.size / 2]) / 2.0
 }
 
-// Goes by the same days in earlier years. Failing that it goes by the past year as a whole, and
+// The number of the day that had this date in an earlier year, where 28 February stands for a
+// missing 29th.
+fn day_in_earlier_year(date: Date, years_ago: Int) -> Int {
+  require 1 <= years_ago <= years_compared
+
+  if date.plus_months(-12 * years_ago) is some(earlier) { return earlier.day_number() }
+
+  // No Date comes before the year 0, but the calendar repeats every 400 years.
+  later = date.plus_months(12 * (400 - years_ago)) else panic("that's before the year 400")
+  later.day_number() - days_in_400_years
+}
+
+// Goes by the same dates in earlier years. Failing that it goes by the past year as a whole, and
 // failing that by `yearly_use`.
 pub fn expected_use(periods: [Period], yearly_use: Size, from: Date, to: Date) -> Expected {
   require from <= to
@@ -54,15 +68,16 @@ pub fn expected_use(periods: [Period], yearly_use: Size, from: Date, to: Date) -
   days = time.days_between(from, to)
   if days == 0 { return 0 }
 
-  first_day = from.day_number()
   var same_season = List<F64>()
   for years_ago in 1..=years_compared {
-    start = first_day - years_ago * days_in_year
-    if sample(periods, start, start + days).daily_use(days.ceil_div(2)) is some(daily) {
+    start = day_in_earlier_year(from, years_ago)
+    end = max(day_in_earlier_year(to, years_ago), start + 1)  // 28 to 29 February is still a day.
+    if sample(periods, start, end).daily_use((end - start).ceil_div(2)) is some(daily) {
       same_season.push(daily)
     }
   }
 
+  first_day = from.day_number()
   past_year = sample(periods, first_day - days_in_year, first_day).daily_use(min_recent_days)
   daily = median(same_season) else past_year else (F64(yearly_use) / F64(days_in_year))
   (daily * F64(days)).round().to_int() else panic("twelve dials a day for 10,000 years fit an Int")

@@ -39,6 +39,19 @@ test "a season needs half of its days to be known, and the past year needs 28" {
   expect expected_in_june([used("2023-04-01", "2023-04-28", 81)]) == 30
 }
 
+test "that's half of the earlier year's own days, which may be one more or one fewer" {
+  (year, known_until, expected) =
+    each((2023, 15, 29 * 3), (2023, 14, 29), (2024, 16, 28 * 3), (2024, 15, 28))
+  known = used("{year}-02-01", "{year}-02-{known_until}", 3 * (known_until - 1))
+  expect expected_use([known], 365, day("{year + 1}-02-01"), day("{year + 1}-03-01")) == expected
+}
+
+test "a season may begin before the first date that there is" {
+  periods = [used("0000-01-01", "0000-03-01", 60 * 3), used("0000-03-01", "0000-10-27", 240 * 8)]
+  expect expected_use(periods, 365, day("0000-11-02"), day("0001-03-01")) == 119 * 3
+  expect expected_use(periods, 365, day("0000-11-01"), day("0001-03-01")) == 120 * 7
+}
+
 test "a period of no days says nothing, and nothing is expected in one" {
   expect expected_in_june([used("2022-06-10", "2022-06-10", 5)]) == 30
   expect expected_use([june(2022, 60)], 365, day("2023-06-10"), day("2023-06-10")) == 0
