@@ -481,6 +481,19 @@ test "a new meter may show the old one's digits, if it was set to them or has it
   expect state.ask("ann", "READ {meter} 2020-01-02 0001").starts_with("ACCEPT")
 }
 
+test "the old meter's digits aren't suggested for the new one" {
+  var state = meter_a_at("9972", then: ["REPLACE A 2026-01-31 0002 A 0000 ROLLOVER"])
+  expect state.ask("ann", "READ A 2026-01-31 0020")
+    == "READ-AGAIN high-use entered=0020 suggest=0000:wrong-digit"
+  expect state.ask("ann", "CONFIRM A 2026-01-31 0000")
+    == "ACCEPT corrected entry=3 digits=0000 use=30 carried=30 expected=30"
+}
+
+test "high use that only those digits would explain is still read again" {
+  var state = meter_a_at("4972", then: ["REPLACE A 2026-01-31 5002 A 5000"])
+  expect state.ask("ann", "READ A 2026-01-31 5012") == "READ-AGAIN high-use entered=5012"
+}
+
 // ## HISTORY
 
 test "the history lists a property's own entries, newest first, in pages" {
