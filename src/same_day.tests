@@ -118,14 +118,33 @@ fn House.check_late_copies(self) {
   }
 }
 
+// Whatever is read next, the reader can confirm each of the suggestions that it gets.
+fn House.check_suggestions(self) {
+  for report in @next_reports() {
+    var asked = copy @server
+    for word in ask(edit asked, "ann", "READ {report.words()}").words() {
+      suggestion = word.strip_prefix("suggest=") else continue
+      digits = suggestion.cut(':').0
+      var server = copy asked
+      expect ask(edit server, "ann", "CONFIRM {report.meter.name} 2026-01-{report.day} {digits}")
+        .starts_with("ACCEPT corrected entry={asked.entries_made + 1} digits={digits} ")
+    }
+  }
+}
+
 fn check_each_step(take house: House, steps: [Step]) {
   for step in steps {
     house.carry_out(step)
     house.check_late_copies()
+    house.check_suggestions()
   }
 }
 
-test "meters of one number are told apart" (day: Day, first: Shown, steps: Steps) {
+test "meters of one number are told apart, and suggestions are accepted" (
+  day: Day,
+  first: Shown,
+  steps: Steps,
+) {
   check_each_step(House(day, first), steps)
 }
 
