@@ -2,7 +2,7 @@
 
 ## Open questions
 
-None.
+- **Should rule 18 cover a `READ-AGAIN` that an earlier version of the server left open?** It keeps the suggestions that it was saved with, and one that's an old meter's digits gets `meter-replaced`, as it would by any other command. The reader can send a new `READ`. The alternative is to accept those digits for the new meter.
 
 ## Rules that must always hold
 
@@ -23,6 +23,7 @@ None.
 15. After an `UNDO`, the customer is charged just as if that reading had never been saved.
 16. Dials that are stated to have gone back by under half a turn are credited exactly those units, wherever zero lies.
 17. Nothing that a reader sends removes a possible leak or the office's finding.
+18. If nothing has changed at the property since, the reader's `CONFIRM` of any digits that the server suggested is accepted.
 
 ## Other rules
 

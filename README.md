@@ -74,7 +74,7 @@ To confirm digits that are below the last reading, and weren't suggested, add `R
 | `use`, `expected` | The units since the last reading, and what they were expected to be. Estimates don't change `use`. |
 | `carried` | The part of both that went through a meter that has since been replaced. |
 | `estimated` | The units that were estimated since the last reading. If those were billed, `use` less `estimated` is left to bill. |
-| `suggest` | Digits that would be usual, and the slip: neighbors `swapped`, a dial `misread` by one, all `shifted` by starting a dial late, or one `wrong-digit`. There are up to three, the likeliest first. |
+| `suggest` | Digits that would be usual, and the slip: neighbors `swapped`, a dial `misread` by one, all `shifted` by starting a dial late, or one `wrong-digit`. There are up to three, the likeliest first. Digits that would get `meter-replaced` are left out, which changes neither the verdict nor its reason. |
 
 ### The office's commands
 
@@ -155,7 +155,7 @@ Before it saves a change, the server also checks the last two rules, and that no
 
 - If the dials go forward by less than a full turn, the use is counted exactly, across a rollover and across a replacement. Any `ROLLOVER` or `BACKWARDS` is taken on trust.
 - A `READ` is accepted exactly when the use is usual, and any rollover is of under half a turn and doesn't end below an estimate. It's a possible leak exactly when the use is high, is at most ten times what's expected plus 20, and none of the slips that were found explains it. Otherwise it's read again, for a reason that's true.
-- Each suggestion would have been accepted if it had been entered. Confirming it succeeds and raises no leak, if the history and the expected use haven't changed since.
+- Each suggestion would have been judged usual if it had been entered. The verdict on confirming it is to accept it, if the history and the expected use haven't changed since. That the `CONFIRM` isn't refused before it gets that far is only tested.
 - A `CONFIRM` takes only the entered digits or a suggestion. The reader can stand by what they entered, by saying how the dials moved, unless that's back by half a turn or more. The result is a possible leak exactly when the use is higher than usual.
 - A saved `REPLACE` is answered with `POSSIBLE-LEAK`, and its entry is marked with the old meter's last use, exactly when that use is higher than usual. Otherwise it gets `OK`. The rest of that reply is only tested.
 
@@ -182,7 +182,7 @@ The rest is only tested:
 | Working out the expected use, and that the commands judge by it and act on the verdict | Generated years of readings, findings and `UNDO`s are compared with a diary of every day (`diary.tests`). |
 | That valid commands other than `READ`, `UNDO` and `SETTLE` succeed, that replies and `HISTORY` show what was saved, and keeping track of which meters are in service | Generated histories of two houses are compared with the water that really flowed (`town.tests`). |
 | That `LEAKS` lists each unsettled possible leak once. It reads an index, and all that's proved is that just those entries are given a key in it | The same histories compare every page after every step. |
-| That an old meter's digits aren't taken for those of a new one with its number | Generated requests over two dates are compared with a list of all that was reported (`same_day.tests`). |
+| That an old meter's digits aren't taken for those of a new one with its number, and that a suggestion's `CONFIRM` is accepted | Generated requests over two dates are compared with a list of all that was reported, and every suggestion is confirmed (`same_day.tests`). |
 | `UNANSWERED`, and that a reply fits in a packet | Examples, and the longest lines in `test/run.stet`. Each page's size is checked as it's made. |
 | Finding and ranking slips | They're compared with a plain description, on meters of every size. The ranking has examples. |
 | That a saved write is kept, and a repeat gets its first reply | Prompt and late repeats, races, crashes and disk faults are simulated (`main.tests`). |

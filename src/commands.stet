@@ -2,7 +2,7 @@
 import time { Date }
 import ./accounts { Account, Replacement }
 import ./callers { Caller, Role }
-import ./checks { Reading, Sighting }
+import ./checks { Doubt, Reading, Sighting }
 import ./dials { Face, Movement }
 import ./entries { Entry, EntryId, Event }
 import ./meaning
@@ -133,7 +133,7 @@ spec fn Visit.is_current(self, state: State) -> Bool {
     and @latest.date <= @date
 }
 
-spec fn Visit.report(self) -> Report {
+fn Visit.report(self) -> Report {
   Report { meter: @latest.account.meter, date: @date, face: @face }
 }
 
@@ -223,11 +223,23 @@ fn check_reading(edit state: State, visit: Visit) -> Text {
   expected = visit.expected_use(state)
   match checks.judge(visit.latest.account, expected, visit.sighting()) {
     :save(reading) => replies.verdict(save_reading(edit state, visit, reading), expected)
-    :read_again(doubt) => {
+    :read_again(judged) => {
+      doubt = without_late_copies(state, visit, judged)
       state.doubts.put(visit.property, doubt)
       replies.read_again(doubt)
     }
   }
+}
+
+// Leaves out the suggestions that a CONFIRM would be refused for. This comes after judging, since
+// such a slip is still a reason to look again.
+fn without_late_copies(state: State, visit: Visit, doubt: Doubt) -> Doubt {
+  suggestions = doubt.suggestions.filter(suggestion => {
+    report = Report { ..visit.report(), face: suggestion.face }
+    not is_late_copy(state, visit.property, visit.latest, report)
+  })
+
+  Doubt { ..doubt, suggestions }
 }
 
 fn confirm(edit state: State, visit: Visit, stated: Movement?) -> Text {
