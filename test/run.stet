@@ -127,6 +127,28 @@ fn try_the_largest(port: net.Port) {
   office.check("HISTORY {name}", " old-digits=888888888881 possible-leak=888888888891 by=office")
 }
 
+// The most dials go as far back past zero as they can, and then the meter is replaced.
+fn try_the_furthest_back(port: net.Port) {
+  var office = Client(port, office_token)
+  name = "y".repeat(40)
+  zero = "0".repeat(12)
+  visit = "{name} 2024-02-29"
+  office.check("INSTALL {name} {name} 0000-02-29 {zero} 0", "OK")
+  office.check("ESTIMATE {visit} 500000000000 BACKWARDS", "ERROR not-lower")
+  office.check("ESTIMATE {visit} 500000000001 BACKWARDS", "OK")
+  office.check("READ {visit} 500000000001", "READ-AGAIN high-use")
+  for command in ["CONFIRM", "RECORD"] {
+    reply = office.ask("{command} {visit} 500000000001 BACKWARDS")
+    if not reply.contains(" use=-499999999999 ") { panic("{command} got {reply}") }
+    office.check("VOID {name} {entry_in(reply)}", "OK")
+  }
+
+  office.check("READ {visit} 500000000002", "READ-AGAIN high-use")
+  office.check("REPLACE {visit} 500000000001 {name} {zero} BACKWARDS", "OK")
+  office.check("READ {visit} 500000000002", "ERROR meter-replaced")
+  office.check("READ {visit} {zero}", " carried=-499999999999 ")
+}
+
 // Six lines with this caller's name wouldn't fit in a packet, and a Client drops a longer reply.
 fn try_the_longest_lines(port: net.Port) {
   var office = Client(port, long_name_token)
@@ -185,6 +207,7 @@ fn main() {
   office.check_length("LEAKS", handhelds * meters_each * leaks_each)
 
   try_the_largest(port)
+  try_the_furthest_back(port)
   try_the_longest_lines(port)
   if exec.stop(second, :term, 10s) is not :exited(0) { panic("the server didn't stop cleanly") }
 }
