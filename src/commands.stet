@@ -133,7 +133,7 @@ spec fn Visit.is_current(self, state: State) -> Bool {
     and @latest.date <= @date
 }
 
-fn Visit.report(self) -> Report {
+spec fn Visit.report(self) -> Report {
   Report { meter: @latest.account.meter, date: @date, face: @face }
 }
 
@@ -235,7 +235,7 @@ fn check_reading(edit state: State, visit: Visit) -> Text {
 // such a slip is still a reason to look again.
 fn without_late_copies(state: State, visit: Visit, doubt: Doubt) -> Doubt {
   suggestions = doubt.suggestions.filter(suggestion => {
-    report = Report { ..visit.report(), face: suggestion.face }
+    report = Report { meter: visit.latest.account.meter, date: visit.date, face: suggestion.face }
     not is_late_copy(state, visit.property, visit.latest, report)
   })
 
