@@ -41,7 +41,7 @@ A request is one datagram of at most 1,200 bytes: `WM1 id token COMMAND …`. An
 
 Give each request a new id. If no reply comes, or it's `ERROR try-later`, send the same datagram again. A repeated write gets its first reply and changes nothing. That holds for good if it saved an entry or a finding, even one that has since been voided or replaced, and otherwise for at least a day. So to save the same thing again after a `VOID` or an `UNDO`, use a new id.
 
-Ids, meters and properties have up to 40 letters, digits or `-_./`, and case matters. Dates are `YYYY-MM-DD`. Send one digit for each dial, up to 12, with the leading zeros and without any fraction.
+Ids, meters and properties have up to 40 letters, digits or `-_./`, and case matters. A request whose id is `WM1` gets no reply. Dates are `YYYY-MM-DD`. Send one digit for each dial, up to 12, with the leading zeros and without any fraction.
 
 ### A reader's commands
 
@@ -51,7 +51,7 @@ Ids, meters and properties have up to 40 letters, digits or `-_./`, and case mat
 
 `ACCEPT` and `POSSIBLE-LEAK` mean that the reading is saved. After `READ-AGAIN` it isn't. The reader looks again, and then either sends a new `READ`, or sends `CONFIRM` with the same digits or one of the suggestions.
 
-To confirm digits that are below the last reading, and weren't suggested, add `ROLLOVER` if the dials passed zero. Add `BACKWARDS` if they didn't, as when the last reading was wrong, and the use is then negative. Nobody can confirm going back by half a turn of the dials or more. If such a credit is real, the office saves it by `RECORD`.
+To confirm digits that are below the last reading, and weren't suggested, add `ROLLOVER` if the dials passed zero. Add `BACKWARDS` if they went back, as when the last reading was wrong, and the use is then negative. Nobody can confirm going back by half a turn of the dials or more. If such a credit is real, the office saves it by `RECORD`.
 
 `BACKWARDS` also applies to digits that are more than half a turn above those last seen, and then says that the dials went back past zero: from 0002 to 9995 is -7 units. **Without the word, higher digits always count as going forward,** since the digits alone can't tell which way the dials went, and that would be 9,993 units. A `READ` can't carry the word. If one is saved that way, as it can be when the meter is small for its use, the office voids it and sends a `RECORD`.
 
@@ -145,7 +145,7 @@ NOTES.md has the other rules that leave periods out, which still apply. `SETTLE`
 - A command adds at most one entry, with the meter, date, digits and movement that were sent, under its sender's name.
 - Digits below both those last seen and an estimate made since then are charged as a rollover only if the command says `ROLLOVER`.
 - No `CONFIRM` takes the dials back by half a turn or more.
-- Dials that are stated to have gone back by under half a turn never get `not-lower` or `too-far-back`, and the entry that's saved credits exactly those units, wherever zero lies.
+- Dials that are stated to have gone back by under half a turn never get `not-lower` or `too-far-back`, and the entry that's saved credits or estimates exactly those units, wherever zero lies.
 - Entered digits are replaced only by a `CONFIRM` from the reader who was asked about them, for that date.
 - A request that saves an entry or a finding is remembered for good, and never saves another. Recognizing a repeat as the same request is only tested.
 
