@@ -1,88 +1,68 @@
-import ./samples { day }
-
-fn State.ask(edit self, name: Str, body: Str) -> Text { samples.ask(edit self, name, body) }
-
-// A property that's expected to use a unit a day, which makes 30 by 2020-01-31.
-fn installed_at(digits: Str, then: [Str] = []) -> State {
-  set_up("INSTALL elm-1 M1 2020-01-01 {digits} 365", then)
-}
-
-// The same in a year with no leap day, as in the owner's examples.
-fn meter_a_at(digits: Str, then: [Str] = []) -> State {
-  set_up("INSTALL P A 2026-01-01 {digits} 365", then)
-}
-
-fn set_up(installation: Str, then: [Str]) -> State {
-  var state = State.new()
-  expect state.ask("office", installation) == "OK entry=1"
-  for body in then { expect state.ask("office", body).starts_with("OK") }
-
-  state
-}
+import ./samples { day, house_at, Server }
 
 // ## READ
 
 test "a usual reading is saved, and the next is measured from it" {
-  var state = installed_at("9950")
-  expect state.ask("ann", "READ M1 2020-01-31 9990")
+  var server = house_at("9950")
+  expect server.ask("ann", "READ A 2026-01-31 9990")
     == "ACCEPT usual entry=2 digits=9990 use=40 expected=30"
-  expect state.ask("ann", "READ M1 2020-03-01 0025")
+  expect server.ask("ann", "READ A 2026-03-02 0025")
     == "ACCEPT rollover entry=3 digits=0025 use=35 expected=40"
 }
 
 test "a reading that has to be read again isn't saved" {
-  var state = installed_at("1200")
-  expect state.ask("ann", "READ M1 2020-01-31 1324")
+  var server = house_at("1200")
+  expect server.ask("ann", "READ A 2026-01-31 1324")
     == "READ-AGAIN high-use entered=1324 suggest=1234:swapped suggest=1224:misread"
-  expect state.ask("ann", "READ M1 2020-01-31 1235")
+  expect server.ask("ann", "READ A 2026-01-31 1235")
     == "ACCEPT usual entry=2 digits=1235 use=35 expected=30"
 }
 
 test "a possible leak is saved, but doesn't become what's expected" {
-  var state = installed_at("1200")
-  expect state.ask("ann", "READ M1 2020-01-31 1388")
+  var server = house_at("1200")
+  expect server.ask("ann", "READ A 2026-01-31 1388")
     == "POSSIBLE-LEAK high-use entry=2 digits=1388 use=188 expected=30"
-  expect state.ask("ann", "READ M1 2020-03-01 1577")
+  expect server.ask("ann", "READ A 2026-03-02 1577")
     == "POSSIBLE-LEAK high-use entry=3 digits=1577 use=189 expected=30"
 }
 
 test "a dropped or an extra digit is read again, and can't be confirmed" {
-  var state = installed_at("1200")
+  var server = house_at("1200")
   digits = each("123", "01230")
-  expect state.ask("ann", "READ M1 2020-01-31 {digits}")
+  expect server.ask("ann", "READ A 2026-01-31 {digits}")
     == "READ-AGAIN wrong-length entered={digits} dials=4"
-  expect state.ask("ann", "CONFIRM M1 2020-01-31 {digits}") == "ERROR nothing-to-confirm"
-  expect state.ask("office", "RECORD M1 2020-01-31 {digits}") == "ERROR wrong-length"
+  expect server.ask("ann", "CONFIRM A 2026-01-31 {digits}") == "ERROR nothing-to-confirm"
+  expect server.ask("office", "RECORD A 2026-01-31 {digits}") == "ERROR wrong-length"
 }
 
 test "a reading needs a known meter, and a date that can come next" {
-  var state = installed_at("1200")
-  expect state.ask("ann", "READ M9 2020-01-31 1230") == "ERROR unknown-meter"
-  expect state.ask("ann", "READ M1 2019-12-31 1230") == "ERROR old-date"
-  expect state.ask("ann", "READ M1 {each("2040-01-03", "9999-12-31")} 8500") == "ERROR future-date"
-  expect state.ask("ann", "READ M1 2040-01-02 8500").starts_with("ACCEPT")
-  expect state.ask("bob", "READ M1 2040-01-02 8501") == "ERROR already-read"
+  var server = house_at("1200")
+  expect server.ask("ann", "READ X 2026-01-31 1230") == "ERROR unknown-meter"
+  expect server.ask("ann", "READ A 2025-12-31 1230") == "ERROR old-date"
+  expect server.ask("ann", "READ A {each("2040-01-03", "9999-12-31")} 8500") == "ERROR future-date"
+  expect server.ask("ann", "READ A 2040-01-02 8500").starts_with("ACCEPT")
+  expect server.ask("bob", "READ A 2040-01-02 8501") == "ERROR already-read"
 }
 
 // ## CONFIRM
 
 // Ann has been told to read the meter again.
-fn doubted(last: Str, entered: Str) -> State {
-  var state = installed_at(last)
-  expect state.ask("ann", "READ M1 2020-01-31 {entered}").starts_with("READ-AGAIN")
-  state
+fn doubted(last: Str, entered: Str) -> Server {
+  var server = house_at(last)
+  expect server.ask("ann", "READ A 2026-01-31 {entered}").starts_with("READ-AGAIN")
+  server
 }
 
 test "a suggestion is saved once the reader confirms it" {
-  var state = doubted("1200", "1324")
-  expect state.ask("ann", "CONFIRM M1 2020-01-31 1224")
+  var server = doubted("1200", "1324")
+  expect server.ask("ann", "CONFIRM A 2026-01-31 1224")
     == "ACCEPT corrected entry=2 digits=1224 use=24 expected=30"
-  expect state.ask("ann", "CONFIRM M1 2020-01-31 1234") == "ERROR nothing-to-confirm"
+  expect server.ask("ann", "CONFIRM A 2026-01-31 1234") == "ERROR nothing-to-confirm"
 }
 
 test "a suggestion may be on the far side of a rollover" {
-  var state = doubted("9980", "0100")
-  expect state.ask("ann", "CONFIRM M1 2020-01-31 0010")
+  var server = doubted("9980", "0100")
+  expect server.ask("ann", "CONFIRM A 2026-01-31 0010")
     == "ACCEPT corrected entry=2 digits=0010 use=30 expected=30"
 }
 
@@ -91,299 +71,299 @@ test "a reader may stand by the entered digits" {
     ("1324", "POSSIBLE-LEAK high-use entry=2 digits=1324 use=124 expected=30"),
     ("1200", "ACCEPT confirmed entry=2 digits=1200 use=0 expected=30"),
   )
-  var state = doubted("1200", digits)
-  expect state.ask("ann", "READ M1 2020-01-31 {digits}").starts_with("READ-AGAIN")
-  expect state.ask("ann", "CONFIRM M1 2020-01-31 {digits}") == reply
+  var server = doubted("1200", digits)
+  expect server.ask("ann", "READ A 2026-01-31 {digits}").starts_with("READ-AGAIN")
+  expect server.ask("ann", "CONFIRM A 2026-01-31 {digits}") == reply
 }
 
 test "a confirmation has to answer the latest question" {
-  var state = doubted("1200", "1324")
-  expect state.ask(each("bob", "office"), "CONFIRM M1 2020-01-31 1234")
+  var server = doubted("1200", "1324")
+  expect server.ask(each("bob", "office"), "CONFIRM A 2026-01-31 1234")
     == "ERROR nothing-to-confirm"
-  expect state.ask("ann", "CONFIRM M1 2020-02-01 1234") == "ERROR nothing-to-confirm"
-  expect state.ask("ann", "CONFIRM M1 2020-01-31 1235") == "ERROR not-suggested"
+  expect server.ask("ann", "CONFIRM A 2026-02-01 1234") == "ERROR nothing-to-confirm"
+  expect server.ask("ann", "CONFIRM A 2026-01-31 1235") == "ERROR not-suggested"
 
-  expect state.ask("ann", "READ M1 2020-01-31 7788") == "READ-AGAIN high-use entered=7788"
-  expect state.ask("ann", "CONFIRM M1 2020-01-31 1234") == "ERROR not-suggested"
+  expect server.ask("ann", "READ A 2026-01-31 7788") == "READ-AGAIN high-use entered=7788"
+  expect server.ask("ann", "CONFIRM A 2026-01-31 1234") == "ERROR not-suggested"
 }
 
 test "a dropped digit on the second look leaves the question open" {
-  var state = doubted("1200", "1324")
-  expect state.ask("ann", "READ M1 2020-01-31 123").starts_with("READ-AGAIN wrong-length")
-  expect state.ask("ann", "CONFIRM M1 2020-01-31 1234").starts_with("ACCEPT corrected")
+  var server = doubted("1200", "1324")
+  expect server.ask("ann", "READ A 2026-01-31 123").starts_with("READ-AGAIN wrong-length")
+  expect server.ask("ann", "CONFIRM A 2026-01-31 1234").starts_with("ACCEPT corrected")
 }
 
 test "a reader who confirms lower digits has to say how they got there" {
-  var state = doubted("9987", "0177")
-  expect state.ask("ann", "CONFIRM M1 2020-01-31 0177") == "ERROR movement-needed"
-  expect state.ask("ann", "CONFIRM M1 2020-01-31 0177 ROLLOVER")
+  var server = doubted("9987", "0177")
+  expect server.ask("ann", "CONFIRM A 2026-01-31 0177") == "ERROR movement-needed"
+  expect server.ask("ann", "CONFIRM A 2026-01-31 0177 ROLLOVER")
     == "POSSIBLE-LEAK high-use entry=2 digits=0177 use=190 expected=30"
 }
 
 test "a reading that was too high is given back, and doesn't shape what's expected" {
-  var state = installed_at("1200")
-  expect state.ask("ann", "READ M1 2020-01-31 1260").starts_with("ACCEPT")
-  expect state.ask("ann", "READ M1 2020-03-01 1255").starts_with("READ-AGAIN below-last-reading")
-  expect state.ask("ann", "CONFIRM M1 2020-03-01 1255 BACKWARDS")
+  var server = house_at("1200")
+  expect server.ask("ann", "READ A 2026-01-31 1260").starts_with("ACCEPT")
+  expect server.ask("ann", "READ A 2026-03-02 1255").starts_with("READ-AGAIN below-last-reading")
+  expect server.ask("ann", "CONFIRM A 2026-03-02 1255 BACKWARDS")
     == "ACCEPT backwards entry=3 digits=1255 use=-5 expected=60"
-  expect state.ask("ann", "READ M1 2020-03-31 1280")
+  expect server.ask("ann", "READ A 2026-04-01 1280")
     == "ACCEPT usual entry=4 digits=1280 use=25 expected=30"
 }
 
 test "nor do two in a row that were too high" {
-  var state = installed_at("1200", then: [
-    "RECORD M1 2020-01-31 1330",
-    "RECORD M1 2020-03-01 1360",
-    "RECORD M1 2020-03-31 1290 BACKWARDS",
+  var server = house_at("1200", then: [
+    "RECORD A 2026-01-31 1330",
+    "RECORD A 2026-03-02 1360",
+    "RECORD A 2026-04-01 1290 BACKWARDS",
   ])
-  expect state.ask("ann", "READ M1 2020-04-30 1478")
+  expect server.ask("ann", "READ A 2026-05-01 1478")
     == "POSSIBLE-LEAK high-use entry=5 digits=1478 use=188 expected=30"
 }
 
 test "the same periods are left out wherever zero lies" {
   first = each(9_800..10_000)
-  var state = installed_at("{first}"), last = first
-  for (date, units) in [("01-31", 60), ("03-01", 70), ("03-31", 30), ("04-30", -40)] {
+  var server = house_at("{first}"), last = first
+  for (date, units) in [("01-31", 60), ("03-02", 70), ("04-01", 30), ("05-01", -40)] {
     next = (last + units).floor_mod(10_000)
     word = if units < 0 { "BACKWARDS" } else if next < last { "ROLLOVER" } else { "" }
-    expect state.ask("office", "RECORD M1 2020-{date} {next.zero_pad(4)} {word}")
+    expect server.ask("office", "RECORD A 2026-{date} {next.zero_pad(4)} {word}")
       .ends_with(" use={units}")
     last = next
   }
 
-  expect state.ask("ann", "READ M1 2020-05-30 {((last + 50) % 10_000).zero_pad(4)}")
+  expect server.ask("ann", "READ A 2026-05-31 {((last + 50) % 10_000).zero_pad(4)}")
     .ends_with(" use=50 expected=60")
 }
 
 test "one wrong word doesn't credit most of a turn, and the question stays open" {
-  var state = meter_a_at("9980")
-  expect state.ask("ann", "READ A 2026-01-31 0100").starts_with("READ-AGAIN")
-  expect state.ask("ann", "CONFIRM A 2026-01-31 0010 BACKWARDS") == "ERROR too-far-back"
-  expect state.ask("ann", "CONFIRM A 2026-01-31 0010")
+  var server = house_at("9980")
+  expect server.ask("ann", "READ A 2026-01-31 0100").starts_with("READ-AGAIN")
+  expect server.ask("ann", "CONFIRM A 2026-01-31 0010 BACKWARDS") == "ERROR too-far-back"
+  expect server.ask("ann", "CONFIRM A 2026-01-31 0010")
     == "ACCEPT corrected entry=2 digits=0010 use=30 expected=30"
 }
 
 test "nobody can confirm that the dials went back by half a turn" {
-  var state = meter_a_at("6000")
+  var server = house_at("6000")
   name = each("ann", "office")
-  expect state.ask(name, "READ A 2026-01-31 1000").starts_with("READ-AGAIN")
-  expect state.ask(name, "CONFIRM A 2026-01-31 1000 BACKWARDS") == "ERROR too-far-back"
-  expect state.ask(name, "READ A 2026-01-31 1001").starts_with("READ-AGAIN")
-  expect state.ask(name, "CONFIRM A 2026-01-31 1001 BACKWARDS")
+  expect server.ask(name, "READ A 2026-01-31 1000").starts_with("READ-AGAIN")
+  expect server.ask(name, "CONFIRM A 2026-01-31 1000 BACKWARDS") == "ERROR too-far-back"
+  expect server.ask(name, "READ A 2026-01-31 1001").starts_with("READ-AGAIN")
+  expect server.ask(name, "CONFIRM A 2026-01-31 1001 BACKWARDS")
     == "ACCEPT backwards entry=2 digits=1001 use=-4999 expected=30"
 }
 
 test "a confirmation's other errors come before that one" {
-  var state = doubted("6000", "1000")
-  expect state.ask("bob", "CONFIRM M1 2020-01-31 1000 BACKWARDS") == "ERROR nothing-to-confirm"
-  expect state.ask("ann", "CONFIRM M1 2020-01-31 0777 BACKWARDS") == "ERROR not-suggested"
-  expect state.ask("ann", "READ M1 2020-01-31 9999").starts_with("READ-AGAIN")
-  expect state.ask("ann", "CONFIRM M1 2020-01-31 9999 BACKWARDS") == "ERROR not-lower"
+  var server = doubted("6000", "1000")
+  expect server.ask("bob", "CONFIRM A 2026-01-31 1000 BACKWARDS") == "ERROR nothing-to-confirm"
+  expect server.ask("ann", "CONFIRM A 2026-01-31 0777 BACKWARDS") == "ERROR not-suggested"
+  expect server.ask("ann", "READ A 2026-01-31 9999").starts_with("READ-AGAIN")
+  expect server.ask("ann", "CONFIRM A 2026-01-31 9999 BACKWARDS") == "ERROR not-lower"
 }
 
 test "carried units count neither toward that half turn nor against it" {
   replacement =
     each("REPLACE A 2026-01-21 6020 B 6000", "REPLACE A 2026-01-21 5980 B 6000 BACKWARDS")
-  var state = meter_a_at("6000", then: [replacement])
+  var server = house_at("6000", then: [replacement])
   (digits, outcome) = each(("1000", "ERROR too-far-back"), ("1001", "ACCEPT backwards"))
-  expect state.ask("ann", "READ B 2026-01-31 {digits}").starts_with("READ-AGAIN")
-  expect state.ask("ann", "CONFIRM B 2026-01-31 {digits} BACKWARDS").starts_with(outcome)
+  expect server.ask("ann", "READ B 2026-01-31 {digits}").starts_with("READ-AGAIN")
+  expect server.ask("ann", "CONFIRM B 2026-01-31 {digits} BACKWARDS").starts_with(outcome)
 }
 
 test "dials that went back past zero are credited those units" {
-  var state = meter_a_at("9970")
-  expect state.ask("ann", "READ A 2026-01-31 0002")
+  var server = house_at("9970")
+  expect server.ask("ann", "READ A 2026-01-31 0002")
     == "ACCEPT rollover entry=2 digits=0002 use=32 expected=30"
-  expect state.ask("ann", "READ A 2026-02-03 9995") == "READ-AGAIN high-use entered=9995"
-  expect state.ask("ann", "CONFIRM A 2026-02-03 9995 BACKWARDS")
+  expect server.ask("ann", "READ A 2026-02-03 9995") == "READ-AGAIN high-use entered=9995"
+  expect server.ask("ann", "CONFIRM A 2026-02-03 9995 BACKWARDS")
     == "ACCEPT backwards entry=3 digits=9995 use=-7 expected=3"
-  expect state.ask("ann", "READ A 2026-03-05 0025")
+  expect server.ask("ann", "READ A 2026-03-05 0025")
     == "ACCEPT rollover entry=4 digits=0025 use=30 expected=30"
 }
 
 test "without BACKWARDS, higher digits count as going forward" {
-  var state = meter_a_at("0002")
-  expect state.ask("ann", "READ A 2026-01-04 9995") == "READ-AGAIN high-use entered=9995"
+  var server = house_at("0002")
+  expect server.ask("ann", "READ A 2026-01-04 9995") == "READ-AGAIN high-use entered=9995"
   (name, command, reply) = each(
     ("ann", "CONFIRM", "POSSIBLE-LEAK high-use entry=2 digits=9995 use=9993 expected=3"),
     ("office", "RECORD", "OK entry=2 digits=9995 use=9993"),
   )
-  expect state.ask(name, "{command} A 2026-01-04 9995") == reply
+  expect server.ask(name, "{command} A 2026-01-04 9995") == reply
 }
 
 // ## The office
 
 test "the office's own commands may go back by half a turn" {
-  var state = meter_a_at("6000")
+  var server = house_at("6000")
   (body, reply) = each(
     ("RECORD A 2026-01-31 1000 BACKWARDS", "OK entry=2 digits=1000 use=-5000"),
     ("ESTIMATE A 2026-01-31 1000 BACKWARDS", "OK entry=2"),
     ("REPLACE A 2026-01-31 1000 B 0000 BACKWARDS", "OK entry=2"),
   )
-  expect state.ask("office", body) == reply
+  expect server.ask("office", body) == reply
 }
 
 test "they may go back past zero too, but only by less than half a turn" {
-  var state = meter_a_at("0000")
+  var server = house_at("0000")
   for words in ["0000 BACKWARDS", "5000 BACKWARDS", "9998 ROLLOVER"] {
-    expect state.ask("office", "RECORD A 2026-01-31 {words}") == "ERROR not-lower"
+    expect server.ask("office", "RECORD A 2026-01-31 {words}") == "ERROR not-lower"
   }
 
-  expect state.ask("office", "RECORD A 2026-01-31 5001 BACKWARDS")
+  expect server.ask("office", "RECORD A 2026-01-31 5001 BACKWARDS")
     == "OK entry=2 digits=5001 use=-4999"
-  expect state.ask("office", "VOID P 2") == "OK"
-  expect state.ask("office", "ESTIMATE A 2026-01-11 9999 BACKWARDS") == "OK entry=3"
-  expect state.ask("office", "REPLACE A 2026-01-31 9998 B 0000 BACKWARDS") == "OK entry=4"
-  expect state.ask("ann", "READ B 2026-03-02 0030")
+  expect server.ask("office", "VOID P 2") == "OK"
+  expect server.ask("office", "ESTIMATE A 2026-01-11 9999 BACKWARDS") == "OK entry=3"
+  expect server.ask("office", "REPLACE A 2026-01-31 9998 B 0000 BACKWARDS") == "OK entry=4"
+  expect server.ask("ann", "READ B 2026-03-02 0030")
     == "ACCEPT usual entry=5 digits=0030 use=28 carried=-2 estimated=-1 expected=28"
 }
 
 test "a property is installed once, and a meter serves one property" {
-  var state = installed_at("1200")
-  expect state.ask("office", "INSTALL elm-1 M2 2020-01-01 0000 365") == "ERROR property-exists"
-  expect state.ask("office", "INSTALL elm-2 M1 2020-01-01 0000 365") == "ERROR meter-in-use"
-  expect state.ask("office", "INSTALL elm-2 M2 2050-01-01 0000 365") == "ERROR future-date"
+  var server = house_at("1200")
+  expect server.ask("office", "INSTALL P B 2026-01-01 0000 365") == "ERROR property-exists"
+  expect server.ask("office", "INSTALL Q A 2026-01-01 0000 365") == "ERROR meter-in-use"
+  expect server.ask("office", "INSTALL Q B 2050-01-01 0000 365") == "ERROR future-date"
 }
 
 test "a reader can't use the office's commands" {
-  var state = installed_at("1200")
+  var server = house_at("1200")
   body = each(
-    "INSTALL elm-2 M2 2020-01-01 0000 365",
-    "HISTORY elm-1",
+    "INSTALL Q B 2026-01-01 0000 365",
+    "HISTORY P",
     "LEAKS",
     "UNANSWERED",
-    "SETTLE elm-1 1 LEAK",
-    "VOID elm-1 1",
-    "RECORD M1 2020-01-31 1230",
-    "ESTIMATE M1 2020-01-31 1230",
-    "REPLACE M1 2020-01-31 1230 M2 0000",
+    "SETTLE P 1 LEAK",
+    "VOID P 1",
+    "RECORD A 2026-01-31 1230",
+    "ESTIMATE A 2026-01-31 1230",
+    "REPLACE A 2026-01-31 1230 B 0000",
   )
-  expect state.ask("ann", body) == "ERROR office-only"
+  expect server.ask("ann", body) == "ERROR office-only"
 }
 
 test "use that's usual in summer is a possible leak in winter" {
-  var state = installed_at("1000", then: [
-    "RECORD M1 2020-06-01 1152",
-    "ESTIMATE M1 2020-07-01 1160",
-    "RECORD M1 2020-09-01 1704",
-    "RECORD M1 2021-06-01 1977",
+  var server = house_at("1000", since: "2020-01-01", then: [
+    "RECORD A 2020-06-01 1152",
+    "ESTIMATE A 2020-07-01 1160",
+    "RECORD A 2020-09-01 1704",
+    "RECORD A 2021-06-01 1977",
   ])
-  expect state.ask("ann", "READ M1 2021-07-01 2165")
+  expect server.ask("ann", "READ A 2021-07-01 2165")
     == "ACCEPT usual entry=6 digits=2165 use=188 expected=180"
-  expect state.ask("office", "RECORD M1 2021-11-01 2600") == "OK entry=7 digits=2600 use=435"
-  expect state.ask("ann", "READ M1 2021-12-01 2788")
+  expect server.ask("office", "RECORD A 2021-11-01 2600") == "OK entry=7 digits=2600 use=435"
+  expect server.ask("ann", "READ A 2021-12-01 2788")
     == "POSSIBLE-LEAK high-use entry=8 digits=2788 use=188 expected=30"
 }
 
 test "after a leap day, May is still compared with May" {
-  var state = set_up("INSTALL P A 2023-05-01 00000 365", [
+  var server = house_at("00000", since: "2023-05-01", then: [
     "RECORD A 2023-06-01 00010",
     "RECORD A 2023-07-01 00910",
     "RECORD A 2024-05-01 01400",
   ])
   suggestions = "suggest=01407:swapped suggest=01410:wrong-digit suggest=01420:wrong-digit"
-  expect state.ask("ann", "READ A 2024-06-01 01470")
+  expect server.ask("ann", "READ A 2024-06-01 01470")
     == "READ-AGAIN high-use entered=01470 {suggestions}"
-  expect state.ask("ann", "READ A 2024-06-01 01410")
+  expect server.ask("ann", "READ A 2024-06-01 01410")
     == "ACCEPT usual entry=5 digits=01410 use=10 expected=10"
 }
 
 test "a February of 29 days, and its last days, go by the daily use of one that had 28" {
-  var state = set_up("INSTALL P A 2023-02-01 00000 365", [
+  var server = house_at("00000", since: "2023-02-01", then: [
     "RECORD A 2023-03-01 00280",
     "RECORD A 2023-04-01 03380",
     "RECORD A 2024-02-01 04000",
   ])
-  expect state.ask("ann", "READ A 2024-03-01 04290")
+  expect server.ask("ann", "READ A 2024-03-01 04290")
     == "ACCEPT usual entry=5 digits=04290 use=290 expected=290"
-  expect state.ask("office", "VOID P 5") == "OK"
-  expect state.ask("office", "RECORD A 2024-02-28 04270").starts_with("OK")
-  expect state.ask("ann", "READ A 2024-02-29 04280")
+  expect server.ask("office", "VOID P 5") == "OK"
+  expect server.ask("office", "RECORD A 2024-02-28 04270").starts_with("OK")
+  expect server.ask("ann", "READ A 2024-02-29 04280")
     == "ACCEPT usual entry=7 digits=04280 use=10 expected=10"
-  expect state.ask("ann", "READ A 2024-03-01 04290")
+  expect server.ask("ann", "READ A 2024-03-01 04290")
     == "ACCEPT usual entry=8 digits=04290 use=10 expected=10"
 }
 
 test "no rollover is assumed for the office" {
-  var state = installed_at("9990")
+  var server = house_at("9990")
   body = each(
-    "RECORD M1 2020-01-31 0020",
-    "ESTIMATE M1 2020-01-31 0020",
-    "REPLACE M1 2020-01-31 0020 M2 0000",
+    "RECORD A 2026-01-31 0020",
+    "ESTIMATE A 2026-01-31 0020",
+    "REPLACE A 2026-01-31 0020 B 0000",
   )
-  expect state.ask("office", body) == "ERROR movement-needed"
-  expect state.ask("office", "{body} ROLLOVER").starts_with("OK entry=2")
+  expect server.ask("office", body) == "ERROR movement-needed"
+  expect server.ask("office", "{body} ROLLOVER").starts_with("OK entry=2")
 }
 
 // ## Estimates
 
 test "a reading below an estimate shows that too much was estimated" {
-  var state = installed_at("1200", then: ["ESTIMATE M1 2020-01-16 1250"])
-  expect state.ask("ann", "READ M1 2020-01-31 1234")
+  var server = house_at("1200", then: ["ESTIMATE A 2026-01-16 1250"])
+  expect server.ask("ann", "READ A 2026-01-31 1234")
     == "ACCEPT overestimated entry=3 digits=1234 use=34 estimated=50 expected=30"
 }
 
 test "an estimate that was exactly right wasn't too high" {
-  var state = installed_at("1200", then: ["ESTIMATE M1 2020-01-16 1234"])
-  expect state.ask("ann", "READ M1 2020-01-31 1234")
+  var server = house_at("1200", then: ["ESTIMATE A 2026-01-16 1234"])
+  expect server.ask("ann", "READ A 2026-01-31 1234")
     == "ACCEPT usual entry=3 digits=1234 use=34 estimated=34 expected=30"
 }
 
 test "a rollover to below an estimate is saved only on the reader's word" {
-  var state = installed_at("9980", then: ["ESTIMATE M1 2020-01-16 9995"])
-  expect state.ask("ann", "READ M1 2020-01-31 0010") == "READ-AGAIN below-estimate entered=0010"
-  expect state.ask("ann", "CONFIRM M1 2020-01-31 0010") == "ERROR movement-needed"
-  expect state.ask("ann", "CONFIRM M1 2020-01-31 0010 ROLLOVER")
+  var server = house_at("9980", then: ["ESTIMATE A 2026-01-16 9995"])
+  expect server.ask("ann", "READ A 2026-01-31 0010") == "READ-AGAIN below-estimate entered=0010"
+  expect server.ask("ann", "CONFIRM A 2026-01-31 0010") == "ERROR movement-needed"
+  expect server.ask("ann", "CONFIRM A 2026-01-31 0010 ROLLOVER")
     == "ACCEPT rollover entry=3 digits=0010 use=30 estimated=15 expected=30"
 }
 
 test "a question lapses when the history changes" {
-  var state = doubted("9980", "0100")
-  expect state.ask("office", "ESTIMATE M1 2020-01-16 9995") == "OK entry=2"
-  expect state.ask("ann", "CONFIRM M1 2020-01-31 0010") == "ERROR nothing-to-confirm"
+  var server = doubted("9980", "0100")
+  expect server.ask("office", "ESTIMATE A 2026-01-16 9995") == "OK entry=2"
+  expect server.ask("ann", "CONFIRM A 2026-01-31 0010") == "ERROR nothing-to-confirm"
 }
 
 // ## Replacements
 
 test "use across a replacement is what both meters measured" {
-  var state = installed_at("9990", then: ["REPLACE M1 2020-01-21 0012 M2 000003 ROLLOVER"])
-  expect state.ask("ann", "READ M1 2020-01-31 0014") == "ERROR meter-replaced"
-  expect state.ask("ann", "READ M2 2020-01-31 000014")
+  var server = house_at("9990", then: ["REPLACE A 2026-01-21 0012 B 000003 ROLLOVER"])
+  expect server.ask("ann", "READ A 2026-01-31 0014") == "ERROR meter-replaced"
+  expect server.ask("ann", "READ B 2026-01-31 000014")
     == "ACCEPT usual entry=3 digits=000014 use=33 carried=22 expected=32"
 }
 
 test "a stuck meter doesn't make its successor's ordinary use look like a leak" {
-  var state = installed_at("1200", then: ["REPLACE M1 2020-03-01 1200 M2 0000"])
-  expect state.ask("ann", "READ M2 2020-03-31 0030")
+  var server = house_at("1200", then: ["REPLACE A 2026-03-02 1200 B 0000"])
+  expect server.ask("ann", "READ B 2026-04-01 0030")
     == "ACCEPT usual entry=3 digits=0030 use=30 expected=30"
 }
 
 test "nor does one that was read on the day that it was replaced" {
-  var state =
-    installed_at("1200", then: ["RECORD M1 2020-03-01 1200", "REPLACE M1 2020-03-01 1200 M2 0000"])
-  expect state.ask("ann", "READ M2 2020-03-31 0030")
+  var server =
+    house_at("1200", then: ["RECORD A 2026-03-02 1200", "REPLACE A 2026-03-02 1200 B 0000"])
+  expect server.ask("ann", "READ B 2026-04-01 0030")
     == "ACCEPT usual entry=4 digits=0030 use=30 expected=30"
 }
 
 test "nor does one that's replaced some days after a reader confirmed no use" {
-  var state = meter_a_at("1000")
-  expect state.ask("ann", "READ A 2026-01-31 1000").starts_with("READ-AGAIN low-use")
-  expect state.ask("ann", "CONFIRM A 2026-01-31 1000").starts_with("ACCEPT confirmed")
-  expect state.ask("office", "REPLACE A 2026-02-10 1000 B 0000") == "OK entry=3"
-  expect state.ask("ann", "READ B 2026-03-12 0033")
+  var server = house_at("1000")
+  expect server.ask("ann", "READ A 2026-01-31 1000").starts_with("READ-AGAIN low-use")
+  expect server.ask("ann", "CONFIRM A 2026-01-31 1000").starts_with("ACCEPT confirmed")
+  expect server.ask("office", "REPLACE A 2026-02-10 1000 B 0000") == "OK entry=3"
+  expect server.ask("ann", "READ B 2026-03-12 0033")
     == "ACCEPT usual entry=4 digits=0033 use=33 expected=30"
-  expect state.ask("ann", "READ B 2026-04-11 0066")
+  expect server.ask("ann", "READ B 2026-04-11 0066")
     == "ACCEPT usual entry=5 digits=0066 use=33 expected=33"
 }
 
 test "the period in which a replaced meter stuck is left out, and those before it count" {
-  var state = meter_a_at("1000", then: [
+  var server = house_at("1000", then: [
     "RECORD A 2026-01-31 1060",
     "RECORD A 2026-03-02 1065",
     "RECORD A 2026-04-01 1065",
     "REPLACE A 2026-04-11 1065 B 0000",
   ])
-  expect state.ask("ann", "READ B 2026-05-11 0060")
+  expect server.ask("ann", "READ B 2026-05-11 0060")
     == "ACCEPT usual entry=6 digits=0060 use=60 expected=60"
 }
 
@@ -392,31 +372,31 @@ test "an empty house counts if its meter moved again before it was replaced, but
     ("1001", "use=1 carried=1 estimated=5 expected=1"),
     ("1000", "use=0 estimated=5 expected=2"),
   )
-  var state = meter_a_at("1000", then: [
+  var server = house_at("1000", then: [
     "RECORD A 2026-01-31 1000",
     "ESTIMATE A 2026-02-05 1005",
     "REPLACE A 2026-02-10 {last_digits} B 0000",
   ])
-  expect state.ask("ann", "READ B 2026-02-12 0000")
+  expect server.ask("ann", "READ B 2026-02-12 0000")
     == "ACCEPT overestimated entry=5 digits=0000 {fields}"
 }
 
 test "a meter's lack of use counts again if its replacement is voided" {
-  var state = meter_a_at("1000", then: [
+  var server = house_at("1000", then: [
     "RECORD A 2026-01-31 1000",
     "REPLACE A 2026-02-10 1000 B 0000",
     "VOID P 3",
   ])
-  expect state.ask("ann", "READ A 2026-03-02 1000")
+  expect server.ask("ann", "READ A 2026-03-02 1000")
     == "ACCEPT usual entry=4 digits=1000 use=0 expected=0"
 }
 
 test "the office is told when a replaced meter's last use is higher than usual" {
-  var state = meter_a_at("9980")
-  expect state.ask("office", "REPLACE A 2026-01-31 0042 B 0000 ROLLOVER") == "OK entry=2"
-  expect state.ask("office", "REPLACE B 2026-03-02 0063 C 0000")
+  var server = house_at("9980")
+  expect server.ask("office", "REPLACE A 2026-01-31 0042 B 0000 ROLLOVER") == "OK entry=2"
+  expect server.ask("office", "REPLACE B 2026-03-02 0063 C 0000")
     == "POSSIBLE-LEAK high-use entry=3 digits=0063 use=63 expected=30"
-  expect state.ask("office", "HISTORY P") == """
+  expect server.ask("office", "HISTORY P") == """
     OK
     3 2026-03-02 replaced meter=C digits=0000 old-digits=0063 possible-leak=63 by=office
     2 2026-01-31 replaced meter=B digits=0000 old-digits=0042 by=office
@@ -425,222 +405,220 @@ test "the office is told when a replaced meter's last use is higher than usual" 
 }
 
 test "that use is judged as a reading would be, while the meter's own periods still count" {
-  var state = meter_a_at("1000", then: ["RECORD A 2026-01-31 1000", "ESTIMATE A 2026-02-20 1020"])
-  expect state.ask("office", "REPLACE A 2026-03-02 1030 B 0000")
+  var server = house_at("1000", then: ["RECORD A 2026-01-31 1000", "ESTIMATE A 2026-02-20 1020"])
+  expect server.ask("office", "REPLACE A 2026-03-02 1030 B 0000")
     == "POSSIBLE-LEAK high-use entry=4 digits=1030 use=30 expected=0"
 }
 
 test "a replaced meter may keep its number, or go back into service elsewhere" {
-  var state = installed_at("1200", then: ["INSTALL elm-2 M2 2020-01-01 0000 365"])
-  expect state.ask("office", "REPLACE M2 2020-01-11 0010 M1 0000") == "ERROR meter-in-use"
-  expect state.ask("office", "REPLACE M1 2020-01-11 1210 M1 0000") == "OK entry=3"
-  expect state.ask("office", "REPLACE M1 2020-01-11 0000 M3 0000") == "OK entry=4"
-  expect state.ask("office", "REPLACE M2 2020-01-11 0007 M1 0000") == "OK entry=5"
-  expect state.ask("ann", "READ M1 2020-01-31 0020").contains(" use=27 ")
+  var server = house_at("1200", then: ["INSTALL Q B 2026-01-01 0000 365"])
+  expect server.ask("office", "REPLACE B 2026-01-11 0010 A 0000") == "ERROR meter-in-use"
+  expect server.ask("office", "REPLACE A 2026-01-11 1210 A 0000") == "OK entry=3"
+  expect server.ask("office", "REPLACE A 2026-01-11 0000 C 0000") == "OK entry=4"
+  expect server.ask("office", "REPLACE B 2026-01-11 0007 A 0000") == "OK entry=5"
+  expect server.ask("ann", "READ A 2026-01-31 0020").contains(" use=27 ")
 }
 
 test "the old meter's digits aren't taken for those of a new one with its number" {
-  guess = "ESTIMATE M1 2020-01-31 1230"
-  var state = installed_at("1200", then: [guess])
-  expect state.ask("ann", "READ M1 2020-01-31 1324").starts_with("READ-AGAIN")
-  expect state.ask("ann", "CONFIRM M1 2020-01-31 1234").starts_with("ACCEPT")
-  replacement = "REPLACE M1 2020-01-31 1235 M1 0000"
-  expect state.ask("office", replacement) == "OK entry=4"
+  guess = "ESTIMATE A 2026-01-31 1230"
+  var server = house_at("1200", then: [guess])
+  expect server.ask("ann", "READ A 2026-01-31 1324").starts_with("READ-AGAIN")
+  expect server.ask("ann", "CONFIRM A 2026-01-31 1234").starts_with("ACCEPT")
+  replacement = "REPLACE A 2026-01-31 1235 A 0000"
+  expect server.ask("office", replacement) == "OK entry=4"
   if each(false, true) {
-    expect state.ask("office", "ESTIMATE M1 2020-01-31 0001") == "OK entry=5"
+    expect server.ask("office", "ESTIMATE A 2026-01-31 0001") == "OK entry=5"
   }
 
-  for body in [replacement, guess, "RECORD M1 2020-01-31 1234", "READ M1 2020-01-31 1324"] {
-    expect state.ask("office", body) == "ERROR meter-replaced"
+  for body in [replacement, guess, "RECORD A 2026-01-31 1234", "READ A 2026-01-31 1324"] {
+    expect server.ask("office", body) == "ERROR meter-replaced"
   }
 
   // The new meter can still be read, and replaced in its turn.
-  expect state.ask("ann", "READ M1 2020-01-31 0001").contains(" use=2 carried=1 ")
-  expect state.ask("office", "REPLACE M1 2020-01-31 0001 M1 0000").starts_with("OK")
-  expect state.ask("office", "REPLACE M1 2023-01-31 1235 M1 0000").starts_with("OK")
+  expect server.ask("ann", "READ A 2026-01-31 0001").contains(" use=2 carried=1 ")
+  expect server.ask("office", "REPLACE A 2026-01-31 0001 A 0000").starts_with("OK")
+  expect server.ask("office", "REPLACE A 2029-01-31 1235 A 0000").starts_with("OK")
 }
 
 test "nor are the digits that it was installed with that day, until the replacement is voided" {
-  var state = set_up("INSTALL P A 2026-01-31 1000 365", ["REPLACE A 2026-01-31 1001 A 0000"])
-  expect state.ask("office", "RECORD A 2026-01-31 1000") == "ERROR meter-replaced"
-  expect state.ask("office", "VOID P 2") == "OK"
-  expect state.ask("office", "RECORD A 2026-01-31 1000") == "OK entry=3 digits=1000 use=0"
+  var server = house_at("1000", since: "2026-01-31", then: ["REPLACE A 2026-01-31 1001 A 0000"])
+  expect server.ask("office", "RECORD A 2026-01-31 1000") == "ERROR meter-replaced"
+  expect server.ask("office", "VOID P 2") == "OK"
+  expect server.ask("office", "RECORD A 2026-01-31 1000") == "OK entry=3 digits=1000 use=0"
 }
 
 test "nor those that an earlier REPLACE of that day put it in with" {
-  var state = meter_a_at("5000", then: [
-    "REPLACE A 2026-01-31 5030 B 1000",
-    "REPLACE B 2026-01-31 1001 B 0000",
-  ])
-  expect state.ask("office", "RECORD B 2026-01-31 1000") == "ERROR meter-replaced"
+  var server =
+    house_at("5000", then: ["REPLACE A 2026-01-31 5030 B 1000", "REPLACE B 2026-01-31 1001 B 0000"])
+  expect server.ask("office", "RECORD B 2026-01-31 1000") == "ERROR meter-replaced"
 }
 
 test "a new meter may show the old one's digits, if it was set to them or has its own number" {
-  (meter, first) = each(("M1", "0001"), ("M2", "0000"))
-  var state = installed_at("0000", then: ["REPLACE M1 2020-01-02 0001 {meter} {first}"])
-  expect state.ask("ann", "READ {meter} 2020-01-02 0001").starts_with("ACCEPT")
+  (meter, first) = each(("A", "0001"), ("B", "0000"))
+  var server = house_at("0000", then: ["REPLACE A 2026-01-02 0001 {meter} {first}"])
+  expect server.ask("ann", "READ {meter} 2026-01-02 0001").starts_with("ACCEPT")
 }
 
 test "the old meter's digits aren't suggested for the new one" {
-  var state = meter_a_at("9972", then: ["REPLACE A 2026-01-31 0002 A 0000 ROLLOVER"])
-  expect state.ask("ann", "READ A 2026-01-31 0020")
+  var server = house_at("9972", then: ["REPLACE A 2026-01-31 0002 A 0000 ROLLOVER"])
+  expect server.ask("ann", "READ A 2026-01-31 0020")
     == "READ-AGAIN high-use entered=0020 suggest=0000:wrong-digit"
-  expect state.ask("ann", "CONFIRM A 2026-01-31 0000")
+  expect server.ask("ann", "CONFIRM A 2026-01-31 0000")
     == "ACCEPT corrected entry=3 digits=0000 use=30 carried=30 expected=30"
 }
 
 test "high use that only those digits would explain is still read again" {
-  var state = meter_a_at("4972", then: ["REPLACE A 2026-01-31 5002 A 5000"])
-  expect state.ask("ann", "READ A 2026-01-31 5012") == "READ-AGAIN high-use entered=5012"
+  var server = house_at("4972", then: ["REPLACE A 2026-01-31 5002 A 5000"])
+  expect server.ask("ann", "READ A 2026-01-31 5012") == "READ-AGAIN high-use entered=5012"
 }
 
 // ## HISTORY
 
 test "the history lists a property's own entries, newest first, in pages" {
-  var state = doubted("1200", "1324")
-  expect state.ask("ann", "CONFIRM M1 2020-01-31 1234").starts_with("ACCEPT")
+  var server = doubted("1200", "1324")
+  expect server.ask("ann", "CONFIRM A 2026-01-31 1234").starts_with("ACCEPT")
   for body in [
-    "INSTALL elm-10 M10 2020-01-01 0000 365",
-    "RECORD M1 2020-03-01 1260",
-    "ESTIMATE M1 2020-04-01 1290",
-    "REPLACE M1 2020-05-01 1320 M2 0000",
-    "READ M2 2020-05-31 0188",
-    "CONFIRM M2 2020-05-31 0188",
-    "READ M2 2020-06-30 0218",
+    "INSTALL P1 A1 2026-01-01 0000 365",
+    "RECORD A 2026-03-02 1260",
+    "ESTIMATE A 2026-04-02 1290",
+    "REPLACE A 2026-05-02 1320 B 0000",
+    "READ B 2026-06-01 0188",
+    "CONFIRM B 2026-06-01 0188",
+    "READ B 2026-07-01 0218",
   ] {
-    expect not state.ask("office", body).starts_with("ERROR")
+    expect not server.ask("office", body).starts_with("ERROR")
   }
 
-  expect state.ask("office", "HISTORY elm-1") == """
+  expect server.ask("office", "HISTORY P") == """
     OK more-before=2
-    8 2020-06-30 reading meter=M2 digits=0218 use=30 by=office
-    7 2020-05-31 possible-leak meter=M2 digits=0188 use=248 entered=0188 by=office
-    6 2020-05-01 replaced meter=M2 digits=0000 old-digits=1320 by=office
-    5 2020-04-01 estimate meter=M1 digits=1290 estimated=30 by=office
-    4 2020-03-01 reading meter=M1 digits=1260 use=26 by=office
-    2 2020-01-31 reading meter=M1 digits=1234 use=34 entered=1324 by=ann
+    8 2026-07-01 reading meter=B digits=0218 use=30 by=office
+    7 2026-06-01 possible-leak meter=B digits=0188 use=248 entered=0188 by=office
+    6 2026-05-02 replaced meter=B digits=0000 old-digits=1320 by=office
+    5 2026-04-02 estimate meter=A digits=1290 estimated=30 by=office
+    4 2026-03-02 reading meter=A digits=1260 use=26 by=office
+    2 2026-01-31 reading meter=A digits=1234 use=34 entered=1324 by=ann
     """
-  expect state.ask("office", "HISTORY elm-1 2")
-    == "OK\n1 2020-01-01 installed meter=M1 digits=1200 by=office"
-  expect state.ask("office", "HISTORY elm-1 0") == "OK"
-  expect state.ask("office", "HISTORY elm") == "ERROR unknown-property"
+  expect server.ask("office", "HISTORY P 2")
+    == "OK\n1 2026-01-01 installed meter=A digits=1200 by=office"
+  expect server.ask("office", "HISTORY P 0") == "OK"
+
+  // A name isn't matched by how it begins.
+  server.send_all(["INSTALL Q1 C 2026-01-01 0000 365"])
+  expect server.ask("office", "HISTORY Q") == "ERROR unknown-property"
 }
 
 test "a history that just fills its page has no more" {
-  var state = installed_at("1200")
+  var server = house_at("1200")
   for _ in 0..5 {
-    expect state.ask("office", "ESTIMATE M1 2020-01-31 1230").starts_with("OK")
+    expect server.ask("office", "ESTIMATE A 2026-01-31 1230").starts_with("OK")
   }
 
-  expect state.ask("office", "HISTORY elm-1").starts_with("OK\n6 ")
+  expect server.ask("office", "HISTORY P").starts_with("OK\n6 ")
 }
 
 // ## VOID
 
 test "voiding the latest reading lets the meter be read again" {
-  var state = installed_at("1200", then: ["RECORD M1 2020-01-31 1260"])
-  expect state.ask("office", "VOID elm-1 1") == "ERROR not-latest"
-  expect state.ask("office", "VOID elm-2 2") == "ERROR unknown-property"
-  expect state.ask("office", "VOID elm-1 2") == "OK"
-  expect state.ask("ann", "READ M1 2020-01-31 1230")
+  var server = house_at("1200", then: ["RECORD A 2026-01-31 1260"])
+  expect server.ask("office", "VOID P 1") == "ERROR not-latest"
+  expect server.ask("office", "VOID Q 2") == "ERROR unknown-property"
+  expect server.ask("office", "VOID P 2") == "OK"
+  expect server.ask("ann", "READ A 2026-01-31 1230")
     == "ACCEPT usual entry=3 digits=1230 use=30 expected=30"
-  expect state.ask("office", "VOID elm-1 2") == "ERROR not-latest"
+  expect server.ask("office", "VOID P 2") == "ERROR not-latest"
 }
 
 test "voiding a replacement puts the old meter back, unless it's in service elsewhere" {
-  var state = installed_at("1200", then: [
-    "REPLACE M1 2020-01-11 1210 M2 0000",
-    "INSTALL elm-2 M1 2020-01-12 1210 365",
-  ])
-  expect state.ask("office", "VOID elm-1 2") == "ERROR meter-in-use"
-  expect state.ask("office", "VOID elm-2 3") == "OK"
-  expect state.ask("office", "HISTORY elm-2") == "ERROR unknown-property"
-  expect state.ask("office", "VOID elm-1 2") == "OK"
-  expect state.ask("ann", "READ M2 2020-01-31 0020") == "ERROR unknown-meter"
-  expect state.ask("ann", "READ M1 2020-01-31 1230").contains(" use=30 ")
+  var server =
+    house_at("1200", then: ["REPLACE A 2026-01-11 1210 B 0000", "INSTALL Q A 2026-01-12 1210 365"])
+  expect server.ask("office", "VOID P 2") == "ERROR meter-in-use"
+  expect server.ask("office", "VOID Q 3") == "OK"
+  expect server.ask("office", "HISTORY Q") == "ERROR unknown-property"
+  expect server.ask("office", "VOID P 2") == "OK"
+  expect server.ask("ann", "READ B 2026-01-31 0020") == "ERROR unknown-meter"
+  expect server.ask("ann", "READ A 2026-01-31 1230").contains(" use=30 ")
 }
 
 test "a question lapses when the entry behind it is voided" {
-  var state = doubted("1200", "1324")
-  expect state.ask("office", "VOID elm-1 1") == "OK"
-  expect state.ask("office", "INSTALL elm-1 M1 2020-01-01 1300 365") == "OK entry=2"
-  expect state.ask("ann", "CONFIRM M1 2020-01-31 1234") == "ERROR nothing-to-confirm"
+  var server = doubted("1200", "1324")
+  expect server.ask("office", "VOID P 1") == "OK"
+  expect server.ask("office", "INSTALL P A 2026-01-01 1300 365") == "OK entry=2"
+  expect server.ask("ann", "CONFIRM A 2026-01-31 1234") == "ERROR nothing-to-confirm"
 }
 
 // ## UNDO
 
-// In the owner's examples, today is 2026-01-31.
-fn State.ask_today(edit self, name: Str, body: Str) -> Text {
-  samples.ask(edit self, name, body, today: day("2026-01-31"))
-}
-
 test "taking back a new meter's first reading leaves its carried and estimated units to the next" {
-  var state =
-    meter_a_at("1000", then: ["ESTIMATE A 2026-01-11 1015", "REPLACE A 2026-01-30 1029 B 0000"])
-  expect state.ask_today("ann", "READ B 2026-01-31 0003").starts_with("ACCEPT usual entry=4 ")
-  expect state.ask_today("ann", "UNDO A 4") == "ERROR meter-replaced"
-  expect state.ask_today("ann", "UNDO B 4") == "OK"
-  expect state.ask_today("ann", "UNDO B 3") == "ERROR ask-office"
-  expect state.ask_today("ann", "READ B 2026-01-31 0002")
+  var server =
+    house_at("1000", then: ["ESTIMATE A 2026-01-11 1015", "REPLACE A 2026-01-30 1029 B 0000"])
+  server.today = day("2026-01-31")
+  expect server.ask("ann", "READ B 2026-01-31 0003").starts_with("ACCEPT usual entry=4 ")
+  expect server.ask("ann", "UNDO A 4") == "ERROR meter-replaced"
+  expect server.ask("ann", "UNDO B 4") == "OK"
+  expect server.ask("ann", "UNDO B 3") == "ERROR ask-office"
+  expect server.ask("ann", "READ B 2026-01-31 0002")
     == "ACCEPT usual entry=5 digits=0002 use=31 carried=29 estimated=15 expected=30"
 }
 
 test "taking back a confirmed reading doesn't reopen its question" {
-  var state = meter_a_at("1000")
-  expect state.ask_today("ann", "READ A 2026-01-31 1000").starts_with("READ-AGAIN low-use")
-  expect state.ask_today("ann", "CONFIRM A 2026-01-31 1000")
-    .starts_with("ACCEPT confirmed entry=2 ")
-  expect state.ask_today("ann", "UNDO A 2") == "OK"
-  expect state.ask_today("office", "UNANSWERED") == "OK"
-  expect state.ask_today("ann", "CONFIRM A 2026-01-31 1000") == "ERROR nothing-to-confirm"
+  var server = house_at("1000")
+  server.today = day("2026-01-31")
+  expect server.ask("ann", "READ A 2026-01-31 1000").starts_with("READ-AGAIN low-use")
+  expect server.ask("ann", "CONFIRM A 2026-01-31 1000").starts_with("ACCEPT confirmed entry=2 ")
+  expect server.ask("ann", "UNDO A 2") == "OK"
+  expect server.ask("office", "UNANSWERED") == "OK"
+  expect server.ask("ann", "CONFIRM A 2026-01-31 1000") == "ERROR nothing-to-confirm"
 }
 
 test "a reading from before yesterday can't be taken back" {
-  var state = meter_a_at("1000")
-  expect state.ask_today("ann", "READ A 2026-01-29 1028").starts_with("ACCEPT usual entry=2 ")
-  expect state.ask_today("ann", "UNDO A 2") == "ERROR ask-office"
-  expect state.ask_today("ann", "READ A 2026-01-30 1029").starts_with("ACCEPT usual entry=3 ")
-  expect state.ask_today("ann", "UNDO A 2") == "ERROR not-latest"
-  expect state.ask_today("ann", "UNDO A 3") == "OK"
+  var server = house_at("1000")
+  server.today = day("2026-01-31")
+  expect server.ask("ann", "READ A 2026-01-29 1028").starts_with("ACCEPT usual entry=2 ")
+  expect server.ask("ann", "UNDO A 2") == "ERROR ask-office"
+  expect server.ask("ann", "READ A 2026-01-30 1029").starts_with("ACCEPT usual entry=3 ")
+  expect server.ask("ann", "UNDO A 2") == "ERROR not-latest"
+  expect server.ask("ann", "UNDO A 3") == "OK"
 }
 
 test "tomorrow's, today's and yesterday's readings can be taken back in turn" {
-  var state = meter_a_at("1000")
+  var server = house_at("1000")
+  server.today = day("2026-01-31")
   for report in ["2026-01-30 1029", "2026-01-31 1030", "2026-02-01 1031"] {
-    expect state.ask_today("ann", "READ A {report}").starts_with("ACCEPT")
+    expect server.ask("ann", "READ A {report}").starts_with("ACCEPT")
   }
 
-  for id in reverse 2..=4 { expect state.ask_today("ann", "UNDO A {id}") == "OK" }
+  for id in reverse 2..=4 { expect server.ask("ann", "UNDO A {id}") == "OK" }
 }
 
 test "only its own reader can take back a reading, which ends the question that followed it" {
-  var state = meter_a_at("1000")
-  expect state.ask_today("ann", "READ A 2026-01-30 1052").starts_with("ACCEPT usual entry=2 ")
-  expect state.ask_today("ann", "READ A 2026-01-31 1026")
-    .starts_with("READ-AGAIN below-last-reading")
+  var server = house_at("1000")
+  server.today = day("2026-01-31")
+  expect server.ask("ann", "READ A 2026-01-30 1052").starts_with("ACCEPT usual entry=2 ")
+  expect server.ask("ann", "READ A 2026-01-31 1026").starts_with("READ-AGAIN below-last-reading")
   for name in ["bob", "office"] {
-    expect state.ask_today(name, "UNDO A 2") == "ERROR ask-office"
-    expect state.ask_today("office", "UNANSWERED").starts_with("OK\nP ")
+    expect server.ask(name, "UNDO A 2") == "ERROR ask-office"
+    expect server.ask("office", "UNANSWERED").starts_with("OK\nP ")
   }
 
-  expect state.ask_today("ann", "UNDO A 2") == "OK"
-  expect state.ask_today("office", "UNANSWERED") == "OK"
-  expect state.ask_today("ann", "READ A 2026-01-31 1026")
+  expect server.ask("ann", "UNDO A 2") == "OK"
+  expect server.ask("office", "UNANSWERED") == "OK"
+  expect server.ask("ann", "READ A 2026-01-31 1026")
     == "ACCEPT usual entry=3 digits=1026 use=26 expected=30"
 }
 
 test "an UNDO has to name a meter in service, and that property's latest entry" {
-  var state = meter_a_at("1000")
-  expect state.ask_today("ann", "READ A 2026-01-31 1030").starts_with("ACCEPT usual entry=2 ")
-  expect state.ask_today("ann", "UNDO X 2") == "ERROR unknown-meter"
-  expect state.ask_today("ann", "UNDO A 9") == "ERROR not-latest"
-  expect state.ask_today("ann", "UNDO A x") == "ERROR bad-number"
-  expect state.ask_today("ann", "UNDO A") == "ERROR bad-request"
-  expect state.ask_today("ann", "VOID P 2") == "ERROR office-only"
+  var server = house_at("1000")
+  server.today = day("2026-01-31")
+  expect server.ask("ann", "READ A 2026-01-31 1030").starts_with("ACCEPT usual entry=2 ")
+  expect server.ask("ann", "UNDO X 2") == "ERROR unknown-meter"
+  expect server.ask("ann", "UNDO A 9") == "ERROR not-latest"
+  expect server.ask("ann", "UNDO A x") == "ERROR bad-number"
+  expect server.ask("ann", "UNDO A") == "ERROR bad-request"
+  expect server.ask("ann", "VOID P 2") == "ERROR office-only"
 
-  expect state.ask_today("office", "INSTALL Q B 2026-01-01 1000 365") == "OK entry=3"
-  expect state.ask_today("ann", "UNDO B 2") == "ERROR not-latest"
-  expect state.ask_today("office", "HISTORY P").starts_with("OK\n2 ")
+  expect server.ask("office", "INSTALL Q B 2026-01-01 1000 365") == "OK entry=3"
+  expect server.ask("ann", "UNDO B 2") == "ERROR not-latest"
+  expect server.ask("office", "HISTORY P").starts_with("OK\n2 ")
 }
 
 test "the office can take back its own recent reading, but no other kind of entry" {
@@ -652,47 +630,50 @@ test "the office can take back its own recent reading, but no other kind of entr
     ("ESTIMATE A 2026-01-31 1030", "ERROR ask-office"),
     ("REPLACE A 2026-01-31 1030 A 0000", "ERROR ask-office"),
   )
-  var state = meter_a_at("1000")
-  expect state.ask_today("office", body).contains(" entry=2")
-  expect state.ask_today("office", "UNDO A 2") == reply
+  var server = house_at("1000")
+  server.today = day("2026-01-31")
+  expect server.ask("office", body).contains(" entry=2")
+  expect server.ask("office", "UNDO A 2") == reply
 
-  expect state.ask_today("office", "INSTALL Q B 2026-01-31 1000 365") == "OK entry=3"
-  expect state.ask_today("office", "UNDO B 3") == "ERROR ask-office"
+  expect server.ask("office", "INSTALL Q B 2026-01-31 1000 365") == "OK entry=3"
+  expect server.ask("office", "UNDO B 3") == "ERROR ask-office"
 }
 
 test "only the office can remove a possible leak, whether or not it's settled" {
-  var state = meter_a_at("1000")
-  expect state.ask_today("ann", "READ A 2026-01-31 1188").starts_with("POSSIBLE-LEAK")
-  expect state.ask_today("ann", "UNDO A 2") == "ERROR ask-office"
-  expect state.ask_today("office", "LEAKS").starts_with("OK\n2 ")
+  var server = house_at("1000")
+  server.today = day("2026-01-31")
+  expect server.ask("ann", "READ A 2026-01-31 1188").starts_with("POSSIBLE-LEAK")
+  expect server.ask("ann", "UNDO A 2") == "ERROR ask-office"
+  expect server.ask("office", "LEAKS").starts_with("OK\n2 ")
 
   for finding in ["LEAK", "ORDINARY", "CHANGED"] {
-    expect state.ask_today("office", "SETTLE P 2 {finding}") == "OK"
-    expect state.ask_today("ann", "UNDO A 2") == "ERROR ask-office"
+    expect server.ask("office", "SETTLE P 2 {finding}") == "OK"
+    expect server.ask("ann", "UNDO A 2") == "ERROR ask-office"
   }
 
-  expect state.ask_today("office", "HISTORY P").lines()[1]
+  expect server.ask("office", "HISTORY P").lines()[1]
     == "2 2026-01-31 possible-leak meter=A digits=1188 use=188 settled=changed by=ann"
 
   // The finding goes with its entry.
-  expect state.ask_today("office", "VOID P 2") == "OK"
-  expect state.ask_today("ann", "READ A 2026-01-31 1030")
+  expect server.ask("office", "VOID P 2") == "OK"
+  expect server.ask("ann", "READ A 2026-01-31 1030")
     == "ACCEPT usual entry=3 digits=1030 use=30 expected=30"
 }
 
 test "the office can take back its own possible leak after settling it" {
-  var state = meter_a_at("1000")
-  expect state.ask_today("office", "READ A 2026-01-31 1188").starts_with("POSSIBLE-LEAK")
-  expect state.ask_today("office", "SETTLE P 2 {each("LEAK", "ORDINARY", "CHANGED")}") == "OK"
-  expect state.ask_today("office", "UNDO A 2") == "OK"
-  expect state.ask_today("ann", "READ A 2026-01-31 1030")
+  var server = house_at("1000")
+  server.today = day("2026-01-31")
+  expect server.ask("office", "READ A 2026-01-31 1188").starts_with("POSSIBLE-LEAK")
+  expect server.ask("office", "SETTLE P 2 {each("LEAK", "ORDINARY", "CHANGED")}") == "OK"
+  expect server.ask("office", "UNDO A 2") == "OK"
+  expect server.ask("ann", "READ A 2026-01-31 1030")
     == "ACCEPT usual entry=3 digits=1030 use=30 expected=30"
 }
 
 test "an estimate questions a rollover again once the reading that settled it is taken back" {
-  var state = meter_a_at("9980", then: ["ESTIMATE A 2026-01-16 9995"])
-  expect state.ask_today("ann", "READ A 2026-01-31 9999").starts_with("ACCEPT usual entry=3 ")
-  expect state.ask_today("ann", "UNDO A 3") == "OK"
-  expect state.ask_today("ann", "READ A 2026-01-31 0010")
-    == "READ-AGAIN below-estimate entered=0010"
+  var server = house_at("9980", then: ["ESTIMATE A 2026-01-16 9995"])
+  server.today = day("2026-01-31")
+  expect server.ask("ann", "READ A 2026-01-31 9999").starts_with("ACCEPT usual entry=3 ")
+  expect server.ask("ann", "UNDO A 3") == "OK"
+  expect server.ask("ann", "READ A 2026-01-31 0010") == "READ-AGAIN below-estimate entered=0010"
 }

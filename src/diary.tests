@@ -2,8 +2,7 @@
 // plain model of the rules in NOTES.md. The model keeps a diary of each day's use.
 import time { Date }
 import ./entries { Finding }
-import ./samples { ask, day, field }
-import ./state { State }
+import ./samples { day, field, Server }
 
 // A day is none if it doesn't shape what's expected.
 type Diary = List<Int?>
@@ -158,39 +157,38 @@ test "so does every way to settle two possible leaks, and the first of them agai
 data Sighting { count: Int, first_day: Int }
 
 fn compare_with_diary(stretches: [Stretch]) {
-  var state = State.new(), diary: Diary = [], sightings = List<Sighting>()
+  var server = Server {}, diary: Diary = [], sightings = List<Sighting>()
   var count = 500_000, guesses = List<(Date, Int)>(), last_seen = 0, leaks = List<Leak>()
   var last_moved = 0  // Where the present meter's last change of digits began, or else its service.
-  expect ask(edit state, "office", "INSTALL elm M1 2020-01-01 {count} 730") == "OK entry=1"
+  expect server.ask("office", "INSTALL elm M1 2020-01-01 {count} 730") == "OK entry=1"
   for stretch in stretches {
     date = date_at(diary.size + stretch.days)
 
     if stretch.settles is some((pick, finding)) and not leaks.is_empty() {
       edit leak = leaks[pick % leaks.size]
       leak.finding = finding
-      expect ask(edit state, "office", "SETTLE elm {leak.entry} {finding.name.upper_ascii()}")
-        == "OK"
+      expect server.ask("office", "SETTLE elm {leak.entry} {finding.name.upper_ascii()}") == "OK"
     }
 
     if stretch.had_voided_replacement {
-      mistake = ask(edit state, "office", "REPLACE M1 {date} {count} M2 000")
+      mistake = server.ask("office", "REPLACE M1 {date} {count} M2 000")
       id = field(mistake, "entry") else panic("the replacement got {mistake}")
-      expect ask(edit state, "office", "VOID elm {id}") == "OK"
+      expect server.ask("office", "VOID elm {id}") == "OK"
     }
 
     // Only a replacement can follow a reading on the same date.
     if stretch.days == 0 and not sightings.is_empty() {
-      expect ask(edit state, "office", "RECORD M1 {date} {count}") == "ERROR already-read"
+      expect server.ask("office", "RECORD M1 {date} {count}") == "ERROR already-read"
       if stretch.ending is not :replaced { continue }
     } else if stretch.was_estimated {
       guess = max(count + 50, (guesses.last()?.1 else 0) + 1)  // No two are the same.
       guesses.push((date, guess))
-      expect ask(edit state, "office", "ESTIMATE M1 {date} {guess}").starts_with("OK")
+      expect server.ask("office", "ESTIMATE M1 {date} {guess}").starts_with("OK")
     }
 
     if stretch.had_undone_reading and stretch.days > 0 {
       usual_slip = count + expected_next(after_findings(diary, leaks), stretch.days) + 2
-      read_and_undo(edit state, date, usual_slip)
+      read_and_undo(edit server, date, usual_slip)
     }
 
     units = stretch.units()
@@ -198,17 +196,17 @@ fn compare_with_diary(stretches: [Stretch]) {
 
     // Digits that were estimated today for the old meter aren't taken for the new one's.
     if units < 0 and guesses.has((date, count + units)) {
-      expect ask(edit state, "office", "RECORD {report} BACKWARDS") == "ERROR meter-replaced"
+      expect server.ask("office", "RECORD {report} BACKWARDS") == "ERROR meter-replaced"
       continue
     }
 
     count += units
     expected = expected_next(after_findings(diary, leaks), stretch.days)
     reply = match stretch.ending {
-      :read => read_and_check(edit state, report, units, expected)
-      :recorded => ask(edit state, "office", "RECORD {report}")
-      :replaced => replace_and_check(edit state, date, count, units, expected)
-      :found_lower(_) => ask(edit state, "office", "RECORD {report} BACKWARDS")
+      :read => read_and_check(edit server, report, units, expected)
+      :recorded => server.ask("office", "RECORD {report}")
+      :replaced => replace_and_check(edit server, date, count, units, expected)
+      :found_lower(_) => server.ask("office", "RECORD {report} BACKWARDS")
     }
 
     expect reply.contains(" entry=")
@@ -220,7 +218,11 @@ fn compare_with_diary(stretches: [Stretch]) {
     sightings.push(Sighting { count, first_day: diary.size })
 
     if reply.starts_with("POSSIBLE-LEAK") {
-      leaks.push(Leak { entry: state.entries_made, first_day: diary.size, days: stretch.days })
+      leaks.push(Leak {
+        entry: server.state.entries_made,
+        first_day: diary.size,
+        days: stretch.days,
+      })
     }
 
     if stretch.days > 0 { last_seen = diary.size }
@@ -242,28 +244,34 @@ fn forget(edit diary: Diary, from: Int) {
 }
 
 // Sends the reading, stands by it if need be, and returns the reply that saved it.
-fn read_and_check(edit state: State, report: Str, units: Int, expected: Int) -> Text {
-  var reply = ask(edit state, "ann", "READ {report}")
+fn read_and_check(edit server: Server, report: Str, units: Int, expected: Int) -> Text {
+  var reply = server.ask("ann", "READ {report}")
   expect reply.starts_with("ACCEPT") == (expected / 2 - 2 <= units <= 2 * expected + 2)
 
-  if reply.starts_with("READ-AGAIN") { reply = ask(edit state, "ann", "CONFIRM {report}") }
+  if reply.starts_with("READ-AGAIN") { reply = server.ask("ann", "CONFIRM {report}") }
   expect field(reply, "expected") == expected + (field(reply, "carried") else 0)
   expect reply.starts_with("POSSIBLE-LEAK") == (units > 2 * expected + 2)
   reply
 }
 
 // Sends digits that are accepted, and takes them back. The diary takes no note of it.
-fn read_and_undo(edit state: State, date: Date, count: Int) {
-  reply = ask(edit state, "ann", "READ M1 {date} {count}")
+fn read_and_undo(edit server: Server, date: Date, count: Int) {
+  reply = server.ask("ann", "READ M1 {date} {count}")
   id = field(reply, "entry") else panic("the reading got {reply}")
-  expect ask(edit state, "ann", "UNDO M1 {id}", today: date) == "OK"
+  expect server.ask("ann", "UNDO M1 {id}", today: date) == "OK"
 }
 
 // Puts in a meter that shows the same count, and returns the reply.
-fn replace_and_check(edit state: State, date: Date, count: Int, units: Int, expected: Int) -> Text {
-  reply = ask(edit state, "office", "REPLACE M1 {date} {count} M1 {count}")
-  entry = "entry={state.entries_made}"
-  line = ask(edit state, "office", "HISTORY elm").lines()[1]
+fn replace_and_check(
+  edit server: Server,
+  date: Date,
+  count: Int,
+  units: Int,
+  expected: Int,
+) -> Text {
+  reply = server.ask("office", "REPLACE M1 {date} {count} M1 {count}")
+  entry = "entry={server.state.entries_made}"
+  line = server.ask("office", "HISTORY elm").lines()[1]
   if units > 2 * expected + 2 {
     expect reply == "POSSIBLE-LEAK high-use {entry} digits={count} use={units} expected={expected}"
     expect line.ends_with(" old-digits={count} possible-leak={units} by=office")

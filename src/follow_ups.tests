@@ -1,61 +1,41 @@
-import ./samples
-
-fn State.ask(edit self, name: Str, body: Str) -> Text { samples.ask(edit self, name, body) }
-
-// Ann sends each READ and CONFIRM, and the office sends the rest.
-fn State.send_all(edit self, bodies: [Str]) {
-  for body in bodies {
-    name = if body.cut(' ').0 is "READ" | "CONFIRM" { "ann" } else { "office" }
-    expect not @ask(name, body).starts_with("ERROR")
-  }
-}
+import ./samples { day, house_at, Server }
 
 // A page's heading, and then the first word of each line.
-fn State.outline(edit self, body: Str) -> Text {
+fn Server.outline(edit self, body: Str) -> Text {
   page = @ask("office", body)
   lines = page.lines()
   "{lines[0]}: {lines[1..].map(line => line.cut(' ').0).join(" ")}"
 }
 
-fn town_after(bodies: [Str]) -> State {
-  var state = State.new()
-  state.send_all(["INSTALL P A 2026-01-01 1000 365"])
-  state.send_all(bodies)
-  state
-}
-
 // Each of Q4 to Q10 has a possible leak, and then an open READ-AGAIN.
-fn seven_properties() -> State {
-  var state = town_after([])
+fn seven_properties() -> Server {
+  var server = house_at("1000")
   for n in 4..=10 {
-    state.send_all([
+    server.send_all([
       "INSTALL Q{n} M{n} 2026-01-01 1000 365",
       "READ M{n} 2026-01-31 1188",
       "READ M{n} 2026-03-02 1188",
     ])
   }
 
-  state
+  server
 }
 
 // ## LEAKS
 
-fn three_leaks() -> State {
-  town_after([
-    "READ A 2026-01-31 1188",
-    "ESTIMATE A 2026-02-15 1200",
-    "REPLACE A 2026-03-02 1400 B 0000",
-    "READ B 2026-04-01 0188",
-    "CONFIRM B 2026-04-01 0188",
-  ])
+fn three_leaks() -> Server {
+  var server = house_at("1000", then: ["READ A 2026-01-31 1188", "ESTIMATE A 2026-02-15 1200"])
+  expect server.ask("office", "REPLACE A 2026-03-02 1400 B 0000").starts_with("POSSIBLE-LEAK")
+  server.send_all(["READ B 2026-04-01 0188", "CONFIRM B 2026-04-01 0188"])
+  server
 }
 
 test "each possible leak is listed with what its own meter measured since it was last seen" {
-  var state = town_after([])
-  expect state.ask("office", "LEAKS") == "OK"
+  var server = house_at("1000")
+  expect server.ask("office", "LEAKS") == "OK"
 
-  state = three_leaks()
-  expect state.ask("office", "LEAKS") == """
+  server = three_leaks()
+  expect server.ask("office", "LEAKS") == """
     OK
     2 2026-01-31 property=P meter=A units=188 days=30
     4 2026-03-02 property=P meter=A units=212 days=30
@@ -64,56 +44,57 @@ test "each possible leak is listed with what its own meter measured since it was
 }
 
 test "possible leaks are listed in pages, which may start after any number" {
-  var state = seven_properties()
-  expect state.outline("LEAKS") == "OK more-after=13: 3 5 7 9 11 13"
-  expect state.outline("LEAKS {each(3, 4)}") == "OK: 5 7 9 11 13 15"
-  expect state.ask("office", "LEAKS {each(15, Int.max_value())}") == "OK"
+  var server = seven_properties()
+  expect server.outline("LEAKS") == "OK more-after=13: 3 5 7 9 11 13"
+  expect server.outline("LEAKS {each(3, 4)}") == "OK: 5 7 9 11 13 15"
+  expect server.ask("office", "LEAKS {each(15, Int.max_value())}") == "OK"
 }
 
 test "a BACKWARDS takes no possible leak off the list, but voiding it does" {
-  var state = town_after(["READ A 2026-01-31 1188", "RECORD A 2026-03-02 1060 BACKWARDS"])
-  expect state.ask("office", "LEAKS") == "OK\n2 2026-01-31 property=P meter=A units=188 days=30"
-  state.send_all(["VOID P 3", "VOID P 2"])
-  expect state.ask("office", "LEAKS") == "OK"
+  var server =
+    house_at("1000", then: ["READ A 2026-01-31 1188", "RECORD A 2026-03-02 1060 BACKWARDS"])
+  expect server.ask("office", "LEAKS") == "OK\n2 2026-01-31 property=P meter=A units=188 days=30"
+  server.send_all(["VOID P 3", "VOID P 2"])
+  expect server.ask("office", "LEAKS") == "OK"
 }
 
 // ## UNANSWERED
 
 test "open questions are listed in pages, which may start after one that has ended" {
-  var state = seven_properties()
-  expect state.outline("UNANSWERED") == "OK more-after=Q8: Q10 Q4 Q5 Q6 Q7 Q8"
-  state.send_all(["ESTIMATE M8 2026-03-02 1218"])
-  expect state.outline("UNANSWERED") == "OK: Q10 Q4 Q5 Q6 Q7 Q9"
-  expect state.ask("office", "UNANSWERED Q8")
+  var server = seven_properties()
+  expect server.outline("UNANSWERED") == "OK more-after=Q8: Q10 Q4 Q5 Q6 Q7 Q8"
+  server.send_all(["ESTIMATE M8 2026-03-02 1218"])
+  expect server.outline("UNANSWERED") == "OK: Q10 Q4 Q5 Q6 Q7 Q9"
+  expect server.ask("office", "UNANSWERED Q8")
     == "OK\nQ9 2026-03-02 low-use meter=M9 entered=1188 by=ann"
 }
 
 test "they're in byte order, and may start after a property that doesn't exist" {
-  var state = town_after([])
+  var server = house_at("1000")
   for name in ["a-", "a", "_", "Z", "9", "-"] {
-    state.send_all(["INSTALL {name} {name} 2026-01-01 1000 365", "READ {name} 2026-01-31 1000"])
+    server.send_all(["INSTALL {name} {name} 2026-01-01 1000 365", "READ {name} 2026-01-31 1000"])
   }
 
-  expect state.outline("UNANSWERED") == "OK: - 9 Z _ a a-"
-  expect state.outline("UNANSWERED Y") == "OK: Z _ a a-"
-  expect state.outline("UNANSWERED a") == "OK: a-"
-  expect state.ask("office", "UNANSWERED b") == "OK"
+  expect server.outline("UNANSWERED") == "OK: - 9 Z _ a a-"
+  expect server.outline("UNANSWERED Y") == "OK: Z _ a a-"
+  expect server.outline("UNANSWERED a") == "OK: a-"
+  expect server.ask("office", "UNANSWERED b") == "OK"
 }
 
 test "a property's latest question is listed, with its present meter, but never wrong-length" {
-  var state = town_after(["REPLACE A 2026-01-01 1000 B 0500", "READ B 2026-01-31 530"])
-  expect state.ask("office", "UNANSWERED") == "OK"
+  var server = house_at("1000", then: ["REPLACE A 2026-01-01 1000 B 0500", "READ B 2026-01-31 530"])
+  expect server.ask("office", "UNANSWERED") == "OK"
 
-  state.send_all(["READ B 2026-01-31 0500"])
-  expect state.ask("bob", "READ B 2026-02-01 0350").starts_with("READ-AGAIN")
-  state.send_all(["READ B 2026-02-02 530"])
-  expect state.ask("office", "UNANSWERED")
+  server.send_all(["READ B 2026-01-31 0500"])
+  expect server.ask("bob", "READ B 2026-02-01 0350").starts_with("READ-AGAIN")
+  server.send_all(["READ B 2026-02-02 530"])
+  expect server.ask("office", "UNANSWERED")
     == "OK\nP 2026-02-01 below-last-reading meter=B entered=0350 by=bob"
 }
 
 test "a question leaves the list when it's answered or lapses" {
-  var state = town_after(["READ A 2026-01-31 1000"])
-  expect state.outline("UNANSWERED") == "OK: P"
+  var server = house_at("1000", then: ["READ A 2026-01-31 1000"])
+  expect server.outline("UNANSWERED") == "OK: P"
   ending = each(
     "READ A 2026-01-31 1030",
     "CONFIRM A 2026-01-31 1000",
@@ -121,44 +102,45 @@ test "a question leaves the list when it's answered or lapses" {
     "REPLACE A 2026-01-31 1000 B 0000",
     "VOID P 1",
   )
-  state.send_all([ending])
-  expect state.ask("office", "UNANSWERED") == "OK"
+  server.send_all([ending])
+  expect server.ask("office", "UNANSWERED") == "OK"
 }
 
 // ## SETTLE
 
 test "a settled leak leaves the list, and its finding shows in the history" {
-  var state = three_leaks()
-  expect state.ask("office", "SETTLE P 4 LEAK") == "OK"
-  state.send_all(["VOID P 5"])
-  expect state.outline("LEAKS") == "OK: 2"
-  expect state.ask("office", "HISTORY P")
+  var server = three_leaks()
+  expect server.ask("office", "SETTLE P 4 LEAK") == "OK"
+  server.send_all(["VOID P 5"])
+  expect server.outline("LEAKS") == "OK: 2"
+  expect server.ask("office", "HISTORY P")
     .lines()[1]
     .ends_with("possible-leak=212 settled=leak by=office")
 }
 
 test "a page may start after a leak that has been settled" {
-  var state = seven_properties()
-  state.send_all(["SETTLE Q9 13 LEAK"])
-  expect state.ask("office", "LEAKS 13")
+  var server = seven_properties()
+  server.send_all(["SETTLE Q9 13 LEAK"])
+  expect server.ask("office", "LEAKS 13")
     == "OK\n15 2026-01-31 property=Q10 meter=M10 units=188 days=30"
-  expect state.outline("LEAKS") == "OK: 3 5 7 9 11 15"
+  expect server.outline("LEAKS") == "OK: 3 5 7 9 11 15"
 }
 
 test "settling again replaces the finding, takes no number, and doesn't outlast a VOID" {
-  var state = town_after(["READ A 2026-01-31 1188", "SETTLE P 2 ORDINARY", "SETTLE P 2 CHANGED"])
-  expect state.ask("office", "HISTORY P").lines()[1]
+  var server =
+    house_at("1000", then: ["READ A 2026-01-31 1188", "SETTLE P 2 ORDINARY", "SETTLE P 2 CHANGED"])
+  expect server.ask("office", "HISTORY P").lines()[1]
     == "2 2026-01-31 possible-leak meter=A digits=1188 use=188 settled=changed by=ann"
 
-  state.send_all(["VOID P 2"])
-  expect state.ask("office", "SETTLE P 2 LEAK") == "ERROR not-a-leak"
-  expect state.ask("ann", "READ A 2026-01-31 1188")
+  server.send_all(["VOID P 2"])
+  expect server.ask("office", "SETTLE P 2 LEAK") == "ERROR not-a-leak"
+  expect server.ask("ann", "READ A 2026-01-31 1188")
     == "POSSIBLE-LEAK high-use entry=3 digits=1188 use=188 expected=30"
-  expect state.outline("LEAKS") == "OK: 3"
+  expect server.outline("LEAKS") == "OK: 3"
 }
 
 test "only the office can settle, and only a property's own possible leak" {
-  var state = town_after([
+  var server = house_at("1000", then: [
     "READ A 2026-01-31 1188",
     "INSTALL Q B 2026-01-01 1000 365",
     "REPLACE B 2026-01-31 1030 C 0000",
@@ -175,79 +157,80 @@ test "only the office can settle, and only a property's own possible leak" {
     ("ann", "UNANSWERED", "office-only"),
     ("ann", "SETTLE P 2 LEAK", "office-only"),
   )
-  expect state.ask(name, body) == "ERROR {refusal}"
-  expect state.outline("LEAKS") == "OK: 2"
+  expect server.ask(name, body) == "ERROR {refusal}"
+  expect server.outline("LEAKS") == "OK: 2"
 }
 
 // ## What's expected after a finding
 
 test "CHANGED leaves out the earlier periods, until another finding replaces it" {
-  var state =
-    town_after(["RECORD A 2026-01-31 1030", "READ A 2026-03-02 1218", "SETTLE P 3 CHANGED"])
-  expect state.ask("ann", "READ A 2026-04-01 1406")
+  var server = house_at("1000", then: [
+    "RECORD A 2026-01-31 1030",
+    "READ A 2026-03-02 1218",
+    "SETTLE P 3 CHANGED",
+  ])
+  expect server.ask("ann", "READ A 2026-04-01 1406")
     == "ACCEPT usual entry=4 digits=1406 use=188 expected=188"
-  state.send_all(["VOID P 4", "SETTLE P 3 ORDINARY"])
-  expect state.ask("ann", "READ A 2026-04-01 1406")
+  server.send_all(["VOID P 4", "SETTLE P 3 ORDINARY"])
+  expect server.ask("ann", "READ A 2026-04-01 1406")
     == "ACCEPT usual entry=5 digits=1406 use=188 expected=109"
 }
 
 test "a new family that uses four times the water raises one possible leak" {
-  var state = town_after([]), count = 1000
-  state.send_all(["INSTALL Q B 2020-01-01 {count} 365"])
+  var server = house_at("1000"), count = 1000
+  server.send_all(["INSTALL Q B 2020-01-01 {count} 365"])
   for quarter in 1..=26 {
     count += if quarter <= 12 { 91 } else { 364 }
-    date = samples.day("2020-01-01").plus_days(91 * quarter) else panic("that's too late")
+    date = day("2020-01-01").plus_days(91 * quarter) else panic("that's too late")
     report = "B {date} {count}"
-    reply = state.ask("ann", "READ {report}")
+    reply = server.ask("ann", "READ {report}")
     expect reply.starts_with("ACCEPT usual ") == (quarter != 13)
-    if reply.starts_with("READ-AGAIN") { state.send_all(["CONFIRM {report}"]) }
-    if quarter == 13 { state.send_all(["SETTLE Q 15 CHANGED"]) }
+    if reply.starts_with("READ-AGAIN") { server.send_all(["CONFIRM {report}"]) }
+    if quarter == 13 { server.send_all(["SETTLE Q 15 CHANGED"]) }
   }
 }
 
 test "CHANGED mends what a stuck meter that moved a little left behind" {
-  var state = town_after([
+  var server = house_at("1000", then: [
     "RECORD A 2026-04-01 1000",
     "REPLACE A 2026-05-01 1001 B 0000",
     "READ B 2026-05-31 0030",
     "CONFIRM B 2026-05-31 0030",
     "SETTLE P 4 CHANGED",
   ])
-  expect state.ask("ann", "READ B 2026-06-30 0060")
+  expect server.ask("ann", "READ B 2026-06-30 0060")
     == "ACCEPT usual entry=5 digits=0060 use=30 expected=30"
 }
 
 test "a settled replacement's own period stays out, but CHANGED drops those before it" {
   (finding, units) = each(("LEAK", 60), ("ORDINARY", 60), ("CHANGED", 30))
-  var state = town_after([
-    "RECORD A 2026-01-31 1060",
-    "REPLACE A 2026-03-02 1400 B 0000",
-    "SETTLE P 3 {finding}",
-  ])
-  expect state.ask("ann", "READ B 2026-04-01 0045")
+  var server = house_at("1000", then: ["RECORD A 2026-01-31 1060"])
+  expect server.ask("office", "REPLACE A 2026-03-02 1400 B 0000").starts_with("POSSIBLE-LEAK")
+  server.send_all(["SETTLE P 3 {finding}"])
+  expect server.ask("ann", "READ B 2026-04-01 0045")
     == "ACCEPT usual entry=4 digits=0045 use=385 carried=340 expected={340 + units}"
 }
 
 test "a question stays open, and its answer is judged by what's expected by then" {
-  var state = town_after(["READ A 2026-01-31 1188", "READ A 2026-03-02 1318"])
+  var server = house_at("1000", then: ["READ A 2026-01-31 1188", "READ A 2026-03-02 1318"])
   listed = "OK\nP 2026-03-02 high-use meter=A entered=1318 by=ann"
-  expect state.ask("office", "UNANSWERED") == listed
-  state.send_all(["SETTLE P 2 ORDINARY"])
-  expect state.ask("office", "UNANSWERED") == listed
-  expect state.ask("ann", "CONFIRM A 2026-03-02 1318")
+  expect server.ask("office", "UNANSWERED") == listed
+  server.send_all(["SETTLE P 2 ORDINARY"])
+  expect server.ask("office", "UNANSWERED") == listed
+  expect server.ask("ann", "CONFIRM A 2026-03-02 1318")
     == "ACCEPT confirmed entry=3 digits=1318 use=130 expected=188"
-  expect state.ask("office", "UNANSWERED") == "OK"
+  expect server.ask("office", "UNANSWERED") == "OK"
 }
 
 test "a suggested rollover needs the reader's word if a finding has made it unusual" {
-  var state = town_after([
+  var server = house_at("1000", then: [
     "REPLACE A 2026-01-01 1000 B 9500",
     "READ B 2026-01-31 9980",
     "CONFIRM B 2026-01-31 9980",
   ])
-  expect state.ask("ann", "READ B 2026-03-02 0100").contains(" suggest=0010:")
-  state.send_all(["SETTLE P 3 ORDINARY"])
-  expect state.ask("ann", "CONFIRM B 2026-03-02 0010") == "ERROR movement-needed"
-  expect state.ask("ann", "CONFIRM B 2026-03-02 0010 ROLLOVER")
+  expect server.ask("ann", "READ B 2026-03-02 0100").contains(" suggest=0010:")
+  server.send_all(["SETTLE P 3 ORDINARY"])
+  expect server.ask("ann", "CONFIRM B 2026-03-02 0010") == "ERROR movement-needed"
+  expect server.ask("ann", "CONFIRM B 2026-03-02 0010 ROLLOVER")
     == "ACCEPT corrected entry=4 digits=0010 use=30 expected=480"
 }

@@ -1,7 +1,6 @@
 // Sends generated requests about one house over two dates, with so few numbers and digits that an
 // old meter's are often sent for a new one. The model keeps a list of all that was reported.
-import ./samples { ask, field }
-import ./state { State }
+import ./samples { field, Server }
 
 type Meter = east | west
 type Day = Int where 30 <= it <= 31
@@ -32,14 +31,14 @@ data Standing {
   of_removed_meters: List<Reported> = [],
 }
 
-type House { server: State, standings: List<Standing>, question: Reported? = none }
+type House { server: Server, standings: List<Standing>, question: Reported? = none }
 
 fn Reported.words(self) -> Text { "{@meter.name} 2026-01-{@day} {@shown.digits}" }
 
 fn House.new(day: Day, shown: Shown) -> House {
-  var server = State.new()
+  var server = Server {}
   first = Reported { meter: :east, day, shown }
-  expect ask(edit server, "office", "INSTALL P {first.words()} 365") == "OK entry=1"
+  expect server.ask("office", "INSTALL P {first.words()} 365") == "OK entry=1"
   standing = Standing { entry: 1, day, meter: :east, last_seen: shown, of_this_meter: [first] }
   House { server, standings: [standing] }
 }
@@ -62,7 +61,7 @@ fn House.carry_out(edit self, step: Step) {
     :void => return @void()
   }
 
-  reply = ask(edit @server, name, body)
+  reply = @server.ask(name, body)
   if reply.starts_with("READ-AGAIN") { @question = sent }
   if field(reply, "entry") is some(entry) { @note_entry(entry, step.action, sent) }
 }
@@ -88,7 +87,7 @@ fn House.note_entry(edit self, entry: Int, action: Action, sent: Reported) {
 
 fn House.void(edit self) {
   if @standings.size == 1 { return }
-  expect ask(edit @server, "office", "VOID P {@standing().entry}") == "OK"
+  expect @server.ask("office", "VOID P {@standing().entry}") == "OK"
   _ = @standings.pop()
   @question = none
 }
@@ -112,7 +111,7 @@ fn House.check_late_copies(self) {
     for command in ["READ", "CONFIRM", "RECORD", "ESTIMATE", "REPLACE"] {
       var server = copy @server
       new_meter = if command == "REPLACE" { "east 0000" } else { "" }
-      reply = ask(edit server, "office", "{command} {report.words()} {new_meter}")
+      reply = server.ask("office", "{command} {report.words()} {new_meter}")
       expect (reply == "ERROR meter-replaced") == is_late
     }
   }
@@ -122,12 +121,12 @@ fn House.check_late_copies(self) {
 fn House.check_suggestions(self) {
   for report in @next_reports() {
     var asked = copy @server
-    for word in ask(edit asked, "ann", "READ {report.words()}").words() {
+    for word in asked.ask("ann", "READ {report.words()}").words() {
       suggestion = word.strip_prefix("suggest=") else continue
       digits = suggestion.cut(':').0
       var server = copy asked
-      expect ask(edit server, "ann", "CONFIRM {report.meter.name} 2026-01-{report.day} {digits}")
-        .starts_with("ACCEPT corrected entry={asked.entries_made + 1} digits={digits} ")
+      expect server.ask("ann", "CONFIRM {report.meter.name} 2026-01-{report.day} {digits}")
+        .starts_with("ACCEPT corrected entry={asked.state.entries_made + 1} digits={digits} ")
     }
   }
 }

@@ -31,16 +31,41 @@ pub fn slips_of(actual: Str) -> List<Text> {
   mistyped
 }
 
-// Handles a request as requests.stet does, but without a disk. A refused request's draft is
-// discarded.
-pub fn ask(edit state: State, name: Str, body: Str, today: Date = day("2040-01-01")) -> Text {
+// ## Sending requests
+
+// Handles requests as requests.stet does, but with no disk, and no memory of its replies.
+pub data Server { state: State = State.new(), today: Date = day("2040-01-01") }
+
+// A server that has property P, whose meter A shows these digits. It's expected to use a unit a
+// day, which makes 30 by 2026-01-31. The requests in `then` are sent by `send_all`.
+pub fn house_at(digits: Str, since: Str = "2026-01-01", then: [Str] = []) -> Server {
+  var server = Server {}
+  expect server.ask("office", "INSTALL P A {since} {digits} 365") == "OK entry=1"
+  server.send_all(then)
+  server
+}
+
+// Ann sends each READ and CONFIRM, which mustn't be refused. The office sends the rest, which have
+// to get OK.
+pub fn Server.send_all(edit self, bodies: [Str]) {
+  for body in bodies {
+    if body.cut(' ').0 is "READ" | "CONFIRM" {
+      expect not @ask("ann", body).starts_with("ERROR")
+    } else {
+      expect @ask("office", body).starts_with("OK")
+    }
+  }
+}
+
+// Anyone but "office" is a reader. A refused request's draft is discarded.
+pub fn Server.ask(edit self, name: Str, body: Str, today: Date? = none) -> Text {
   caller = Caller { name, role: if name == "office" { :office } else { :reader } }
-  var draft = copy state
-  reply = carry_out(edit draft, caller, today, body) catch refusal {
+  var draft = copy @state
+  reply = carry_out(edit draft, caller, today else @today, body) catch refusal {
     return replies.refused(refusal)
   }
 
-  state = draft
+  @state = draft
   reply
 }
 

@@ -2,8 +2,7 @@
 // flowed. The model's counts never roll over, and it uses none of the server's arithmetic.
 import time { Date }
 import ./entries { Finding }
-import ./samples { day, field }
-import ./state { State }
+import ./samples { day, field, Server }
 
 // Fewer than none means that the meter stands lower than was recorded.
 type Units = Int where -20 <= it <= 120
@@ -61,14 +60,12 @@ fn Standing.word_for(self, count: Int) -> Str {
 data Leak { entry: Int, line: Text, is_settled: Bool = false }
 
 type Town {
-  server: State = State.new(),
+  server: Server = Server {},
   date: Date,
   entries_made: Int = 0,
   houses: Map<Address, List<Standing>> = Map(),
   leaks: List<Leak> = [],
 }
-
-fn Town.ask(edit self, name: Str, body: Str) -> Text { samples.ask(edit @server, name, body) }
 
 fn Town.standing(self, address: Address) -> Standing {
   @houses.get(address)?.last() else panic("an installation is never voided")
@@ -114,7 +111,8 @@ fn Town.expect_billed(edit self, address: Address, reader: Sender, reply: Str, c
 
 fn Town.install(edit self, address: Address, meter: Meter) {
   count = meter.first_count()
-  reply = @ask("office", "INSTALL {address.name} M{meter.number} {@date} {meter.shows(count)} 365")
+  reply =
+    @server.ask("office", "INSTALL {address.name} M{meter.number} {@date} {meter.shows(count)} 365")
   @expect_saved(address, reply, Standing { meter, seen_on: @date, count })
 }
 
@@ -125,7 +123,7 @@ fn Town.read(edit self, address: Address, units: Units) {
   report = "M{was.meter.number} {@date} {digits}"
   word = was.word_for(count)
 
-  var reply = @ask("ann", "READ {report}")
+  var reply = @server.ask("ann", "READ {report}")
   if word == "BACKWARDS" and was.passes_zero(count) {
     // A READ can't say the word, and on a small meter most of a turn can be believable.
     if not reply.starts_with("READ-AGAIN") {
@@ -136,10 +134,10 @@ fn Town.read(edit self, address: Address, units: Units) {
   } else if word == "BACKWARDS"
       or (word == "ROLLOVER" and was.guesses.any(guess => digits < guess)) {
     expect reply.starts_with("READ-AGAIN below-")
-    expect @ask("ann", "CONFIRM {report}") == "ERROR movement-needed"
+    expect @server.ask("ann", "CONFIRM {report}") == "ERROR movement-needed"
   }
 
-  if reply.starts_with("READ-AGAIN") { reply = @ask("ann", "CONFIRM {report} {word}") }
+  if reply.starts_with("READ-AGAIN") { reply = @server.ask("ann", "CONFIRM {report} {word}") }
   @expect_billed(address, :ann, reply, count)
 }
 
@@ -166,10 +164,10 @@ fn Town.mistype(edit self, address: Address, units: Units, typo: Typo) {
   digits = was.meter.shows(count)
   visit = "M{was.meter.number} {@date}"
 
-  first_try = @ask("ann", "READ {visit} {typo.make(digits)}")
+  first_try = @server.ask("ann", "READ {visit} {typo.make(digits)}")
   if first_try.contains(" suggest={digits}:") {
-    expect @ask("bob", "CONFIRM {visit} {digits}") == "ERROR nothing-to-confirm"
-    reply = @ask("ann", "CONFIRM {visit} {digits}")
+    expect @server.ask("bob", "CONFIRM {visit} {digits}") == "ERROR nothing-to-confirm"
+    reply = @server.ask("ann", "CONFIRM {visit} {digits}")
     expect reply.starts_with("ACCEPT corrected ")
     return @expect_billed(address, :ann, reply, count)
   }
@@ -187,7 +185,7 @@ fn Town.record(edit self, address: Address, units: Units) {
   was = @standing(address)
   count = was.count + units
   body = "RECORD M{was.meter.number} {@date} {was.meter.shows(count)} {was.word_for(count)}"
-  reply = @ask("office", body)
+  reply = @server.ask("office", body)
   @expect_billed(address, :office, reply, count)
 }
 
@@ -195,7 +193,8 @@ fn Town.estimate(edit self, address: Address, units: Units) {
   was = @standing(address)
   count = was.count + units
   digits = was.meter.shows(count)
-  reply = @ask("office", "ESTIMATE M{was.meter.number} {@date} {digits} {was.word_for(count)}")
+  reply =
+    @server.ask("office", "ESTIMATE M{was.meter.number} {@date} {digits} {was.word_for(count)}")
   estimated = was.unbilled + count - was.count
   @expect_saved(address, reply, Standing {
     ..was,
@@ -212,7 +211,7 @@ fn Town.replace(edit self, address: Address, units: Units, meter: Meter) {
   count = meter.first_count()
   taken_out = "M{was.meter.number} {@date} {was.meter.shows(last_count)}"
   put_in = "M{meter.number} {meter.shows(count)}"
-  reply = @ask("office", "REPLACE {taken_out} {put_in} {was.word_for(last_count)}")
+  reply = @server.ask("office", "REPLACE {taken_out} {put_in} {was.word_for(last_count)}")
   if @is_taken(meter, address) {
     expect reply == "ERROR meter-in-use"
     return
@@ -232,7 +231,7 @@ fn Town.replace(edit self, address: Address, units: Units, meter: Meter) {
 fn Town.void(edit self, address: Address) {
   standings = copy @houses.get(address) else []
   [previous, latest] = standings.last_items(2) else return
-  reply = @ask("office", "VOID {address.name} {latest.entry}")
+  reply = @server.ask("office", "VOID {address.name} {latest.entry}")
   if @is_taken(previous.meter, address) {
     expect reply == "ERROR meter-in-use"
     return
@@ -245,8 +244,7 @@ fn Town.void(edit self, address: Address) {
 fn Town.undo(edit self, address: Address, sender: Sender, age: Age) {
   latest = @standing(address)
   today = latest.seen_on.plus_days(age) else panic("that's too many steps")
-  reply =
-    samples.ask(edit @server, sender.name, "UNDO M{latest.meter.number} {latest.entry}", today)
+  reply = @server.ask(sender.name, "UNDO M{latest.meter.number} {latest.entry}", today)
   is_leak = @leaks.any(leak => leak.entry == latest.entry)
   if latest.reader != sender or age == 2 or (is_leak and sender is not :office) {
     expect reply == "ERROR ask-office"
@@ -265,7 +263,7 @@ fn Town.forget_latest(edit self, address: Address) {
 fn Town.settle(edit self, address: Address, pick: Size, finding: Finding) {
   standings = copy @houses.get(address) else []
   entry = standings[pick % standings.size].entry
-  reply = @ask("office", "SETTLE {address.name} {entry} {finding.name.upper_ascii()}")
+  reply = @server.ask("office", "SETTLE {address.name} {entry} {finding.name.upper_ascii()}")
   if edit @leaks.first_where(leak => leak.entry == entry) is some(leak) {
     expect reply == "OK"
     leak.is_settled = true
@@ -278,7 +276,7 @@ fn Town.settle(edit self, address: Address, pick: Size, finding: Finding) {
 fn Town.listed_leaks(edit self) -> List<Text> {
   var listed = List<Text>(), body = "LEAKS"
   loop {
-    page = @ask("office", body)
+    page = @server.ask("office", body)
     for line in page.lines()[1..] { listed.push(line) }
     after = field(page, "more-after") else return listed
     body = "LEAKS {after}"
@@ -289,7 +287,7 @@ fn Town.listed_leaks(edit self) -> List<Text> {
 fn Town.listed(edit self, address: Address) -> List<(Int?, Int?)> {
   var listed = List<(Int?, Int?)>(), body = "HISTORY {address.name}"
   loop {
-    page = @ask("office", body)
+    page = @server.ask("office", body)
     for line in page.lines()[1..] { listed.push((line.cut(' ').0.to_int(), field(line, "use"))) }
     before = field(page, "more-before") else return listed
     body = "HISTORY {address.name} {before}"
