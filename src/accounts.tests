@@ -4,19 +4,19 @@ fn Account.swap_meter(edit self, last: Str, movement: Movement, first: Str) {
   replacement = Replacement {
     last_face: shown(last),
     movement,
-    new_meter: "M2",
+    new_meter: "B",
     new_face: shown(first),
   }
 
-  @replace_meter(day("2020-02-01"), replacement)
+  @replace_meter(day("2026-02-01"), replacement)
 }
 
 test "a reading includes what every replaced meter measured, and only once" {
   var account = account_at("9990")
   account.swap_meter("0010", :rollover, "00500")
   account.swap_meter("00507", :forward, "998")
-  expect account.add_reading(day("2020-03-01"), shown("003"), :rollover) == 20 + 7 + 5
-  expect account.add_reading(day("2020-04-01"), shown("033"), :forward) == 30
+  expect account.add_reading(day("2026-03-02"), shown("003"), :rollover) == 20 + 7 + 5
+  expect account.add_reading(day("2026-04-02"), shown("033"), :forward) == 30
   expect account.total == 62
 }
 
@@ -24,7 +24,7 @@ test "use is measured from the last reading, whatever was estimated" {
   var account = account_at("1000")
   account.add_estimate(shown("1100"), :forward)
   expect account.estimated == 100
-  expect account.add_reading(day("2020-03-01"), shown("1060"), :forward) == 60
+  expect account.add_reading(day("2026-03-02"), shown("1060"), :forward) == 60
   expect account.estimated is none and not account.is_below_an_estimate(shown("1070"))
 }
 

@@ -1,7 +1,7 @@
 import ./samples { account_at, day, shown, slips_of }
 
 fn ann_sees(digits: Str) -> Sighting {
-  Sighting { reader: "ann", date: day("2020-01-31"), face: shown(digits) }
+  Sighting { reader: "ann", date: day("2026-01-31"), face: shown(digits) }
 }
 
 // Thirty units are expected, so 13 to 62 are usual.

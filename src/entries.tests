@@ -6,23 +6,23 @@ import ./samples { account_at, day, shown }
 // An installation, an estimate, a replacement after a rollover, and a reading of 20 + 7 units.
 fn sample_history() -> List<Entry> {
   var account = account_at("9990"), history = List<Entry>()
-  history.push(entry_on("2020-01-01", :installed, account))
+  history.push(entry_on("2026-01-01", :installed, account))
 
   account.add_estimate(shown("9995"), :forward)
-  history.push(entry_on("2020-01-02", :estimate(shown("9995")), account))
+  history.push(entry_on("2026-01-02", :estimate(shown("9995")), account))
 
   replacement = Replacement {
     last_face: shown("0010"),
     movement: :rollover,
-    new_meter: "M2",
+    new_meter: "B",
     new_face: shown("500"),
   }
 
-  account.replace_meter(day("2020-01-03"), replacement)
-  history.push(entry_on("2020-01-03", :replaced(shown("0010")), account))
+  account.replace_meter(day("2026-01-03"), replacement)
+  history.push(entry_on("2026-01-03", :replaced(shown("0010")), account))
 
-  _ = account.add_reading(day("2020-01-04"), shown("507"), :forward)
-  history.push(entry_on("2020-01-04", read_as("507", 27), account))
+  _ = account.add_reading(day("2026-01-04"), shown("507"), :forward)
+  history.push(entry_on("2026-01-04", read_as("507", 27), account))
   history
 }
 
@@ -61,11 +61,11 @@ test "an entry can't have digits or units that its account doesn't bear out" {
 }
 
 test "higher digits are a credit if the reading says that they went back, and otherwise a charge" {
-  installed = entry_on("2020-01-01", :installed, account_at("0002"))
+  installed = entry_on("2026-01-01", :installed, account_at("0002"))
   (moved, said) = (each(Movement.forward, Movement.backwards), each(Movement.all))
   var account = account_at("0002")
-  units_used = account.add_reading(day("2020-01-04"), shown("9995"), moved)
-  expect entry_on("2020-01-04", read_as("9995", units_used, said), account).follows(installed)
+  units_used = account.add_reading(day("2026-01-04"), shown("9995"), moved)
+  expect entry_on("2026-01-04", read_as("9995", units_used, said), account).follows(installed)
     == (said == moved)
 }
 
@@ -76,5 +76,5 @@ test "a reading can't be billed twice" {
 
 test "an entry can't be older than the one before it" {
   history = sample_history()
-  expect not Entry { ..history[1], date: day("2019-12-31") }.follows(history[0])
+  expect not Entry { ..history[1], date: day("2025-12-31") }.follows(history[0])
 }

@@ -1,8 +1,10 @@
 // These tests run the real main on a simulated network, disk and clock.
 import tasks
+import time
 import server/scenarios {
   checkpoint, power_loss, send_sigterm, set_disk_fault, start, udp_connect_to, write_bytes,
 }
+import ./samples { day }
 
 with scenarios
 
@@ -33,8 +35,14 @@ fn ask(name: Str, id: Int, body: Str) -> Text {
   reply.trim_prefix("{id} ")
 }
 
-const install = "INSTALL elm-1 M1 2020-01-01 1200 365"
-const reading = "READ M1 2020-01-31 1234"
+// Moves the server's clock to this date, at the same time of day.
+fn set_today(date: Str) {
+  today = time.date(Moment.from_ms(checkpoint().at))
+  scenarios.move_clock(24h * time.days_between(today, day(date)))
+}
+
+const install = "INSTALL P A 2026-01-01 1200 365"
+const reading = "READ A 2026-01-31 1234"
 const accepted = "ACCEPT usual entry=2 digits=1234 use=34 expected=30"
 
 test "a request needs a listed token that's long enough, and the right role" {
@@ -55,12 +63,12 @@ test "nobody can tell from a refusal what they aren't allowed to see" {
     // These have the same id as the requests above, whose replies are remembered.
     for body in [
       install,
-      "HISTORY elm-1",
-      "VOID elm-1 2",
-      "RECORD M1 2020-01-31 1234",
+      "HISTORY P",
+      "VOID P 2",
+      "RECORD A 2026-01-31 1234",
       "LEAKS",
       "UNANSWERED",
-      "SETTLE elm-1 2 LEAK",
+      "SETTLE P 2 LEAK",
     ] {
       expect ask("stranger", 1, body) == "ERROR denied"
       expect ask("bob", 1, body) == "ERROR office-only"
@@ -84,11 +92,12 @@ test "a reader's token neither gets nor blocks the replies of the same person's 
 
 test "tomorrow goes by the server's clock" {
   with_server(() => {
-    expect ask("office", 1, install) == "OK entry=1"  // The clock starts on 2027-03-01.
-    expect ask("office", 2, "RECORD M1 2027-03-02 1300").starts_with("OK")
-    expect ask("office", 3, "RECORD M1 2027-03-03 1301") == "ERROR future-date"
+    expect ask("office", 1, install) == "OK entry=1"
+    set_today("2027-03-01")
+    expect ask("office", 2, "RECORD A 2027-03-02 1300").starts_with("OK")
+    expect ask("office", 3, "RECORD A 2027-03-03 1301") == "ERROR future-date"
     scenarios.move_clock(24h)
-    expect ask("office", 4, "RECORD M1 2027-03-03 1301").starts_with("OK")
+    expect ask("office", 4, "RECORD A 2027-03-03 1301").starts_with("OK")
   })
 }
 
@@ -112,13 +121,13 @@ test "a repeated request gets its first reply, even after a restart" {
     start([])
     expect ask("ann", 2, reading) == accepted
     expect ask("bob", 2, reading) == "ERROR already-read"
-    expect ask("ann", 2, "READ M1 2020-03-01 1264").starts_with("ACCEPT usual entry=3 ")
+    expect ask("ann", 2, "READ A 2026-03-02 1264").starts_with("ACCEPT usual entry=3 ")
   })
 }
 
 test "a replacement that's sent again a day later counts once, even with a new id" {
   with_server(() => {
-    replacement = "REPLACE M1 2020-01-21 1220 M1 0000"
+    replacement = "REPLACE A 2026-01-21 1220 A 0000"
     expect ask("office", 1, install) == "OK entry=1"
     expect ask("office", 2, replacement) == "OK entry=2"
 
@@ -126,7 +135,7 @@ test "a replacement that's sent again a day later counts once, even with a new i
     expect ask("office", 3, install) == "ERROR property-exists"  // Any write clears old replies.
     expect ask("office", 2, replacement) == "OK entry=2"
     late_reply = ask("office", 4, replacement)
-    expect ask("ann", 1, "READ M1 2020-01-31 0010")
+    expect ask("ann", 1, "READ A 2026-01-31 0010")
       == "ACCEPT usual entry=3 digits=0010 use=30 carried=20 expected=30"
     expect late_reply == "ERROR meter-replaced"
   })
@@ -145,13 +154,13 @@ test "a voided reading isn't brought back by a late repeat" {
   with_server(() => {
     expect ask("office", 1, install) == "OK entry=1"
     expect ask("ann", 1, reading) == accepted
-    expect ask("office", 2, "VOID elm-1 2") == "OK"
+    expect ask("office", 2, "VOID P 2") == "OK"
 
     let_a_day_pass()
     power_loss()
     start([])
     late_reply = ask("ann", 1, reading)
-    expect not ask("office", 3, "HISTORY elm-1").contains("digits=1234")
+    expect not ask("office", 3, "HISTORY P").contains("digits=1234")
     expect late_reply == accepted
 
     // It can still be sent again on purpose, with a new id.
@@ -161,24 +170,24 @@ test "a voided reading isn't brought back by a late repeat" {
 
 test "a late repeat isn't billed to the house that the meter was moved to" {
   with_server(() => {
-    record = "RECORD M1 2020-01-31 1234"
+    record = "RECORD A 2026-01-31 1234"
     expect ask("office", 1, install) == "OK entry=1"
     expect ask("office", 2, record) == "OK entry=2 digits=1234 use=34"
-    expect ask("office", 3, "REPLACE M1 2020-01-31 1234 M2 0000") == "OK entry=3"
-    expect ask("office", 4, "INSTALL oak-1 M1 2020-01-31 0000 365") == "OK entry=4"
+    expect ask("office", 3, "REPLACE A 2026-01-31 1234 B 0000") == "OK entry=3"
+    expect ask("office", 4, "INSTALL Q A 2026-01-31 0000 365") == "OK entry=4"
 
     let_a_day_pass()
     expect ask("office", 2, record) == "OK entry=2 digits=1234 use=34"
-    expect not ask("office", 5, "HISTORY oak-1").contains("use=")
+    expect not ask("office", 5, "HISTORY Q").contains("use=")
   })
 }
 
 test "a late repeat of an estimate doesn't undo its correction" {
   with_server(() => {
-    mistake = "ESTIMATE M1 2020-01-16 1290"
+    mistake = "ESTIMATE A 2026-01-16 1290"
     expect ask("office", 1, install) == "OK entry=1"
     expect ask("office", 2, mistake) == "OK entry=2"
-    expect ask("office", 3, "ESTIMATE M1 2020-01-16 1215") == "OK entry=3"
+    expect ask("office", 3, "ESTIMATE A 2026-01-16 1215") == "OK entry=3"
 
     let_a_day_pass()
     late_reply = ask("office", 2, mistake)
@@ -198,14 +207,14 @@ data Step { action: Action, meter: Meter, day: Day, digits: Digits }
 type Steps = List<Step> where it.size <= 12
 
 fn Step.bodies(self) -> List<Text> {
-  report = "{@meter.name} 2020-01-{@day} {@digits}"
+  report = "{@meter.name} 2026-01-{@day} {@digits}"
   match @action {
     :read => ["READ {report}", "CONFIRM {report}"]
     :record => ["RECORD {report}"]
     :estimate => ["ESTIMATE {report}"]
     :replace(new_meter) => ["REPLACE {report} {new_meter.name} 1212"]
-    :install => ["INSTALL oak-1 {report} 365"]
-    :void => ["elm-1", "oak-1"].filter_map(property => {
+    :install => ["INSTALL Q {report} 365"]
+    :void => ["P", "Q"].filter_map(property => {
       latest = try ask("office", 0, "HISTORY {property}").lines().get(1)
       "VOID {property} {latest.cut(' ').0}"
     })
@@ -213,13 +222,13 @@ fn Step.bodies(self) -> List<Text> {
 }
 
 fn histories() -> List<Text> {
-  ["elm-1", "oak-1"].map(property => ask("office", 0, "HISTORY {property}"))
+  ["P", "Q"].map(property => ask("office", 0, "HISTORY {property}"))
 }
 
 test "no request that saved an entry is carried out again, however late it comes" (steps: Steps) {
   with_server(() => {
     var sent = List<(Text, Text)>()
-    first = "INSTALL elm-1 east 2020-01-01 1200 365"
+    first = "INSTALL P east 2026-01-01 1200 365"
     sent.push((first, ask("office", 0, first)))
     for step in steps {
       for body in step.bodies() { sent.push((body, ask("office", sent.size, body))) }
@@ -254,9 +263,9 @@ test "when two readers send the same meter at once, one reading is saved" {
 
 test "a suggested rollover can't slip in behind an estimate that arrives with its confirmation" {
   with_server(() => {
-    expect ask("office", 1, "INSTALL elm-1 M1 2020-01-01 9980 365") == "OK entry=1"
-    expect ask("ann", 1, "READ M1 2020-01-31 0100").contains("suggest=0010")
-    racers = [("ann", "CONFIRM M1 2020-01-31 0010"), ("office", "ESTIMATE M1 2020-01-16 9995")]
+    expect ask("office", 1, "INSTALL P A 2026-01-01 9980 365") == "OK entry=1"
+    expect ask("ann", 1, "READ A 2026-01-31 0100").contains("suggest=0010")
+    racers = [("ann", "CONFIRM A 2026-01-31 0010"), ("office", "ESTIMATE A 2026-01-16 9995")]
     answers = simulate(only: [], () => tasks.map(racers, ((name, body)) => ask(name, 2, body)))
     expect answers == ["ACCEPT corrected entry=2 digits=0010 use=30 expected=30", "ERROR old-date"]
       or answers == ["ERROR nothing-to-confirm", "OK entry=2"]
@@ -298,9 +307,9 @@ test "whatever fails, an accepted reading is kept, and a retry doesn't count it 
       expect ask_again("ann", 1, reading) == accepted
     }
 
-    expect ask("bob", 1, "READ M1 2020-03-01 1264")
+    expect ask("bob", 1, "READ A 2026-03-02 1264")
       == "ACCEPT usual entry=3 digits=1264 use=30 expected=34"
-    expect ask("office", 2, "HISTORY elm-1").count("digits=1234") == 1
+    expect ask("office", 2, "HISTORY P").count("digits=1234") == 1
   })
 }
 
@@ -309,7 +318,7 @@ test "whatever fails, a copy isn't told that a reading is saved before it really
     expect ask("office", 1, install) == "OK entry=1"
     datagram = "WM1 1 {token_of("ann")} {reading}"
     answers = simulate(() => tasks.map_index(2, i => send("copy-{i}", datagram)))
-    times_saved = ask("office", 2, "HISTORY elm-1").count("digits=1234")
+    times_saved = ask("office", 2, "HISTORY P").count("digits=1234")
     expect if answers.has("1 {accepted}") { times_saved == 1 } else { times_saved <= 1 }
   })
 }
@@ -323,22 +332,22 @@ fn ask_through_faults(name: Str, id: Int, body: Str) -> Text {
 test "whatever fails, a replacement neither loses a unit nor counts one twice" {
   with_server(() => {
     expect ask("office", 1, install) == "OK entry=1"
-    expect ask_through_faults("office", 2, "REPLACE M1 2020-01-21 1220 M1 0000") == "OK entry=2"
-    expect ask("ann", 1, "READ M1 2020-01-31 0010")
+    expect ask_through_faults("office", 2, "REPLACE A 2026-01-21 1220 A 0000") == "OK entry=2"
+    expect ask("ann", 1, "READ A 2026-01-31 0010")
       == "ACCEPT usual entry=3 digits=0010 use=30 carried=20 expected=30"
   })
 }
 
 test "an estimate and an open question survive a power failure" {
   with_server(() => {
-    expect ask("office", 1, "INSTALL elm-1 M1 2020-01-01 9980 365") == "OK entry=1"
-    expect ask("office", 2, "ESTIMATE M1 2020-01-16 9995") == "OK entry=2"
-    expect ask("ann", 1, "READ M1 2020-01-31 0010") == "READ-AGAIN below-estimate entered=0010"
+    expect ask("office", 1, "INSTALL P A 2026-01-01 9980 365") == "OK entry=1"
+    expect ask("office", 2, "ESTIMATE A 2026-01-16 9995") == "OK entry=2"
+    expect ask("ann", 1, "READ A 2026-01-31 0010") == "READ-AGAIN below-estimate entered=0010"
 
     power_loss()
     start([])
-    expect ask("ann", 2, "CONFIRM M1 2020-01-31 0010") == "ERROR movement-needed"
-    expect ask("ann", 3, "CONFIRM M1 2020-01-31 0010 ROLLOVER")
+    expect ask("ann", 2, "CONFIRM A 2026-01-31 0010") == "ERROR movement-needed"
+    expect ask("ann", 3, "CONFIRM A 2026-01-31 0010 ROLLOVER")
       == "ACCEPT rollover entry=3 digits=0010 use=30 estimated=15 expected=30"
   })
 }
@@ -430,8 +439,8 @@ test "a correction that a finding has turned into a possible leak can be settled
 test "whatever fails, a possible leak is listed once" {
   with_server(() => {
     expect ask("office", 1, install) == "OK entry=1"
-    expect ask_through_faults("ann", 1, "READ M1 2020-01-31 1388").starts_with("POSSIBLE-LEAK")
-    expect ask("office", 2, "LEAKS") == "OK\n2 2020-01-31 property=elm-1 meter=M1 units=188 days=30"
+    expect ask_through_faults("ann", 1, "READ A 2026-01-31 1388").starts_with("POSSIBLE-LEAK")
+    expect ask("office", 2, "LEAKS") == "OK\n2 2026-01-31 property=P meter=A units=188 days=30"
   })
 }
 
@@ -474,9 +483,8 @@ test "a reading and a list that arrive with a finding each see it whole or not a
 const slip = "READ A 2026-01-31 1032"
 const slip_accepted = "ACCEPT usual entry=2 digits=1032 use=32 expected=30"
 
-// This sets today to 2026-01-31, as in the owner's examples.
 fn save_a_slip() {
-  scenarios.move_clock(24h * -394)
+  set_today("2026-01-31")
   expect ask("office", 1, "INSTALL P A 2026-01-01 1000 365") == "OK entry=1"
   expect ask("ann", 1, slip) == slip_accepted
 }

@@ -14,7 +14,7 @@ pub fn shown(digits: Str) -> Face { Face.parse(digits) else panic("those aren't 
 
 pub fn day(text: Str) -> Date { Date.parse(text) else panic("that isn't a date") }
 
-pub fn account_at(digits: Str) -> Account { Account("M1", shown(digits), day("2020-01-01")) }
+pub fn account_at(digits: Str) -> Account { Account("A", shown(digits), day("2026-01-01")) }
 
 // All that a reader might enter after making one slip.
 pub fn slips_of(actual: Str) -> List<Text> {

@@ -3,9 +3,9 @@ import ./samples { account_at, day, shown }
 
 fn installed() -> State {
   var state = State.new()
-  state.add_property("elm-1", 365)
+  state.add_property("P", 365)
   entry = Entry {
-    date: day("2020-01-01"),
+    date: day("2026-01-01"),
     author: "office",
     event: :installed,
     account: account_at("1200"),
@@ -16,7 +16,7 @@ fn installed() -> State {
 }
 
 fn State.save_as_request(edit self, id: Str, entry: Entry) {
-  _ = @append("elm-1", entry)
+  _ = @append("P", entry)
   @receipts.add_lasting((entry.author, id, "a request"), "OK")
 }
 
@@ -29,7 +29,7 @@ fn is_allowed(before: State, make_edit: fn(edit State) fails Refusal) -> Bool {
 
 test "an entry can't be edited" {
   expect not is_allowed(installed(), state => {
-    _ = state.history.update(("elm-1", EntryId(1)), entry => { entry.author = "ann" })
+    _ = state.history.update(("P", EntryId(1)), entry => { entry.author = "ann" })
   })
 }
 
@@ -38,8 +38,8 @@ test "a finding has to be counted and remembered, and can't bring another edit w
   is_remembered = each(true, false)
   author = each("office", "ann")
   was_allowed = is_allowed(installed(), state => {
-    (id, entry) = state.latest("elm-1")
-    state.history.put(("elm-1", id), Entry { ..entry, author, finding: :leak })
+    (id, entry) = state.latest("P")
+    state.history.put(("P", id), Entry { ..entry, author, finding: :leak })
     if is_counted { state.findings_made += 1 }
     if is_remembered {
       state.receipts.add_lasting(("office", "2", "a finding"), "OK")
@@ -50,7 +50,7 @@ test "a finding has to be counted and remembered, and can't bring another edit w
 }
 
 test "a correction is saved only for the reader who was asked" {
-  date = day("2020-01-31")
+  date = day("2026-01-31")
   entered = Sighting { reader: "ann", date, face: shown("1324") }
   var before = installed(), account = account_at("1200")
   :read_again(doubt) = checks.judge(account, 30, entered) else panic("124 units are unusual")
@@ -59,16 +59,16 @@ test "a correction is saved only for the reader who was asked" {
 
   was_asked = each(true, false)
   author = each("ann", "bob")
-  if was_asked { before.doubts.put("elm-1", doubt) }
+  if was_asked { before.doubts.put("P", doubt) }
   entry = Entry { date, author, event: :reading(reading, units_used), account }
   expect is_allowed(before, state => state.save_as_request("2", entry))
     == (was_asked and author == "ann")
 }
 
 test "an entry can't be saved without remembering its request" {
-  (_, entry) = installed().latest("elm-1")
+  (_, entry) = installed().latest("P")
   expect is_allowed(installed(), state => state.save_as_request("2", entry))
-  expect not is_allowed(installed(), state => { _ = state.append("elm-1", entry) })
+  expect not is_allowed(installed(), state => { _ = state.append("P", entry) })
 }
 
 test "the request behind an entry can't be forgotten" {
