@@ -58,7 +58,7 @@ test "a reading below an estimate isn't taken for a rollover, however well that 
   expect verdict(estimated("9980", "0010", :rollover), "0010") == "rollover"
 }
 
-test "nor is such a rollover suggested" {
+test "a rollover to below an estimate isn't suggested" {
   expect verdict(account_at("9980"), "0100").contains("0010:swapped")
   expect verdict(estimated("9980", "9999"), "0100") == "below-estimate"
 }

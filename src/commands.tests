@@ -110,7 +110,7 @@ test "a reading that was too high is given back, and doesn't shape what's expect
     == "ACCEPT usual entry=4 digits=1280 use=25 expected=30"
 }
 
-test "nor do two in a row that were too high" {
+test "two readings in a row that were too high don't shape what's expected" {
   var server = house_at("1200", then: [
     "RECORD A 2026-01-31 1330",
     "RECORD A 2026-03-02 1360",
@@ -120,7 +120,7 @@ test "nor do two in a row that were too high" {
     == "POSSIBLE-LEAK high-use entry=5 digits=1478 use=188 expected=30"
 }
 
-test "the same periods are left out wherever zero lies" {
+test "a BACKWARDS leaves out the same periods wherever zero lies" {
   first = each(9_800..10_000)
   var server = house_at("{first}"), last = first
   for (date, units) in [("01-31", 60), ("03-02", 70), ("04-01", 30), ("05-01", -40)] {
@@ -135,7 +135,7 @@ test "the same periods are left out wherever zero lies" {
     .ends_with(" use=50 expected=60")
 }
 
-test "one wrong word doesn't credit most of a turn, and the question stays open" {
+test "a mistaken BACKWARDS doesn't credit most of a turn, and the question stays open" {
   var server = house_at("9980")
   expect server.ask("ann", "READ A 2026-01-31 0100").starts_with("READ-AGAIN")
   expect server.ask("ann", "CONFIRM A 2026-01-31 0010 BACKWARDS") == "ERROR too-far-back"
@@ -153,7 +153,7 @@ test "nobody can confirm that the dials went back by half a turn" {
     == "ACCEPT backwards entry=2 digits=1001 use=-4999 expected=30"
 }
 
-test "a confirmation's other errors come before that one" {
+test "a confirmation's other errors come before too-far-back" {
   var server = doubted("6000", "1000")
   expect server.ask("bob", "CONFIRM A 2026-01-31 1000 BACKWARDS") == "ERROR nothing-to-confirm"
   expect server.ask("ann", "CONFIRM A 2026-01-31 0777 BACKWARDS") == "ERROR not-suggested"
@@ -161,7 +161,7 @@ test "a confirmation's other errors come before that one" {
   expect server.ask("ann", "CONFIRM A 2026-01-31 9999 BACKWARDS") == "ERROR not-lower"
 }
 
-test "carried units count neither toward that half turn nor against it" {
+test "carried units count neither toward too-far-back nor against it" {
   replacement =
     each("REPLACE A 2026-01-21 6020 B 6000", "REPLACE A 2026-01-21 5980 B 6000 BACKWARDS")
   var server = house_at("6000", then: [replacement])
@@ -203,7 +203,7 @@ test "the office's own commands may go back by half a turn" {
   expect server.ask("office", body) == reply
 }
 
-test "they may go back past zero too, but only by less than half a turn" {
+test "the office's commands may go back past zero, but only by less than half a turn" {
   var server = house_at("0000")
   for words in ["0000 BACKWARDS", "5000 BACKWARDS", "9998 ROLLOVER"] {
     expect server.ask("office", "RECORD A 2026-01-31 {words}") == "ERROR not-lower"
@@ -338,14 +338,14 @@ test "a stuck meter doesn't make its successor's ordinary use look like a leak" 
     == "ACCEPT usual entry=3 digits=0030 use=30 expected=30"
 }
 
-test "nor does one that was read on the day that it was replaced" {
+test "a stuck meter's lack of use is left out if it was read on the day that it was replaced" {
   var server =
     house_at("1200", then: ["RECORD A 2026-03-02 1200", "REPLACE A 2026-03-02 1200 B 0000"])
   expect server.ask("ann", "READ B 2026-04-01 0030")
     == "ACCEPT usual entry=4 digits=0030 use=30 expected=30"
 }
 
-test "nor does one that's replaced some days after a reader confirmed no use" {
+test "a stuck meter's lack of use is left out if a reader confirmed it days before the REPLACE" {
   var server = house_at("1000")
   expect server.ask("ann", "READ A 2026-01-31 1000").starts_with("READ-AGAIN low-use")
   expect server.ask("ann", "CONFIRM A 2026-01-31 1000").starts_with("ACCEPT confirmed")
@@ -404,7 +404,7 @@ test "the office is told when a replaced meter's last use is higher than usual" 
     """
 }
 
-test "that use is judged as a reading would be, while the meter's own periods still count" {
+test "a replaced meter's last use is judged while its own periods still count" {
   var server = house_at("1000", then: ["RECORD A 2026-01-31 1000", "ESTIMATE A 2026-02-20 1020"])
   expect server.ask("office", "REPLACE A 2026-03-02 1030 B 0000")
     == "POSSIBLE-LEAK high-use entry=4 digits=1030 use=30 expected=0"
@@ -440,14 +440,14 @@ test "the old meter's digits aren't taken for those of a new one with its number
   expect server.ask("office", "REPLACE A 2029-01-31 1235 A 0000").starts_with("OK")
 }
 
-test "nor are the digits that it was installed with that day, until the replacement is voided" {
+test "the digits that an old meter was installed with that day are refused until a VOID" {
   var server = house_at("1000", since: "2026-01-31", then: ["REPLACE A 2026-01-31 1001 A 0000"])
   expect server.ask("office", "RECORD A 2026-01-31 1000") == "ERROR meter-replaced"
   expect server.ask("office", "VOID P 2") == "OK"
   expect server.ask("office", "RECORD A 2026-01-31 1000") == "OK entry=3 digits=1000 use=0"
 }
 
-test "nor those that an earlier REPLACE of that day put it in with" {
+test "the digits that a REPLACE put an old meter in with that day are refused" {
   var server =
     house_at("5000", then: ["REPLACE A 2026-01-31 5030 B 1000", "REPLACE B 2026-01-31 1001 B 0000"])
   expect server.ask("office", "RECORD B 2026-01-31 1000") == "ERROR meter-replaced"
@@ -467,7 +467,7 @@ test "the old meter's digits aren't suggested for the new one" {
     == "ACCEPT corrected entry=3 digits=0000 use=30 carried=30 expected=30"
 }
 
-test "high use that only those digits would explain is still read again" {
+test "high use that only an old meter's digits would explain is still read again" {
   var server = house_at("4972", then: ["REPLACE A 2026-01-31 5002 A 5000"])
   expect server.ask("ann", "READ A 2026-01-31 5012") == "READ-AGAIN high-use entered=5012"
 }

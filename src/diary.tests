@@ -90,7 +90,7 @@ test "what's expected, and each verdict, agree with a diary of every day" (stret
 }
 
 // Generated histories seldom get as far as a third year.
-test "so do six years of monthly or quarterly readings" {
+test "the diary agrees over six years of monthly or quarterly readings" {
   days = each(30, 91)
   compare_with_diary(List.filled_by(6 * 365 / days, at => Stretch {
     days,
@@ -99,7 +99,7 @@ test "so do six years of monthly or quarterly readings" {
   }))
 }
 
-test "so does every choice of dates around the end of February, in each year of the leap cycle" {
+test "the diary agrees on any dates around the end of February, in each year of the leap cycle" {
   var visits: List<Text> = ["01-15"]
   for visit in ["02-26", "02-27", "02-28", "02-29", "03-01", "03-02"] {
     if each(true, false) { visits.push(visit) }
@@ -122,7 +122,7 @@ test "so does every choice of dates around the end of February, in each year of 
   compare_with_diary(stretches)
 }
 
-test "so does every way for meters to stick, move and be replaced over four months" {
+test "the diary agrees however meters stick, move and are replaced over four months" {
   var stretches = List<Stretch>()
   for month in 0..4 {
     (daily, ending) = each(
@@ -138,7 +138,7 @@ test "so does every way for meters to stick, move and be replaced over four mont
   compare_with_diary(stretches + [Stretch { days: 30, daily: 2, ending: :read }])
 }
 
-test "so does every way to settle two possible leaks, and the first of them again" {
+test "the diary agrees however two possible leaks are settled, and the first of them again" {
   compare_with_diary([
     Stretch { days: 30, daily: 1, ending: :read },
     Stretch { days: 30, daily: 3, ending: each(Ending.read, Ending.replaced) },

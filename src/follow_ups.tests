@@ -69,7 +69,7 @@ test "open questions are listed in pages, which may start after one that has end
     == "OK\nQ9 2026-03-02 low-use meter=M9 entered=1188 by=ann"
 }
 
-test "they're in byte order, and may start after a property that doesn't exist" {
+test "UNANSWERED is in byte order, and may start after a property that doesn't exist" {
   var server = house_at("1000")
   for name in ["a-", "a", "_", "Z", "9", "-"] {
     server.send_all(["INSTALL {name} {name} 2026-01-01 1000 365", "READ {name} 2026-01-31 1000"])

@@ -147,7 +147,7 @@ test "meters of one number are told apart, and suggestions are accepted" (
   check_each_step(House(day, first), steps)
 }
 
-test "so they are after any two requests and a replacement" {
+test "meters are told apart, and suggestions accepted, after any two requests and a replacement" {
   var steps = List<Step>()
   for shown in [Shown.twenty, each(Shown.two, Shown.twelve)] {
     action: Action = each(:read, :confirm, :estimate, :replace(:east, :one), :void)

@@ -25,7 +25,7 @@ test "one odd year in three is outvoted, and a fourth is forgotten" {
   expect expected_in_june([june(2021, 60), june(2022, 80)]) == 70
 }
 
-test "without that season it goes by the past year, and without that by the office's figure" {
+test "an unknown season goes by the past year, and an unknown year by the office's figure" {
   expect expected_in_june([used("2023-04-01", "2023-05-01", 90)]) == 90
   expect expected_in_june([used("2023-05-30", "2023-06-01", 0)]) == 30
   expect expected_in_june([used("2022-06-01", "2022-06-05", 400)]) == 30
@@ -39,7 +39,7 @@ test "a season needs half of its days to be known, and the past year needs 28" {
   expect expected_in_june([used("2023-04-01", "2023-04-28", 81)]) == 30
 }
 
-test "that's half of the earlier year's own days, which may be one more or one fewer" {
+test "a season needs half of the earlier year's own days, which may be one more or one fewer" {
   (year, known_until, expected) =
     each((2023, 15, 29 * 3), (2023, 14, 29), (2024, 16, 28 * 3), (2024, 15, 28))
   known = used("{year}-02-01", "{year}-02-{known_until}", 3 * (known_until - 1))
