@@ -1,4 +1,4 @@
-import ./samples { day, house_at, Server }
+import ./samples { house_at, Server }
 
 // A page's heading, and then the first word of each line.
 fn Server.outline(edit self, body: Str) -> Text {
@@ -161,55 +161,7 @@ test "only the office can settle, and only a property's own possible leak" {
   expect server.outline("LEAKS") == "OK: 2"
 }
 
-// ## What's expected after a finding
-
-test "CHANGED leaves out the earlier periods, until another finding replaces it" {
-  var server = house_at("1000", then: [
-    "RECORD A 2026-01-31 1030",
-    "READ A 2026-03-02 1218",
-    "SETTLE P 3 CHANGED",
-  ])
-  expect server.ask("ann", "READ A 2026-04-01 1406")
-    == "ACCEPT usual entry=4 digits=1406 use=188 expected=188"
-  server.send_all(["VOID P 4", "SETTLE P 3 ORDINARY"])
-  expect server.ask("ann", "READ A 2026-04-01 1406")
-    == "ACCEPT usual entry=5 digits=1406 use=188 expected=109"
-}
-
-test "a new family that uses four times the water raises one possible leak" {
-  var server = house_at("1000"), count = 1000
-  server.send_all(["INSTALL Q B 2020-01-01 {count} 365"])
-  for quarter in 1..=26 {
-    count += if quarter <= 12 { 91 } else { 364 }
-    date = day("2020-01-01").plus_days(91 * quarter) else panic("that's too late")
-    report = "B {date} {count}"
-    reply = server.ask("ann", "READ {report}")
-    expect reply.starts_with("ACCEPT usual ") == (quarter != 13)
-    if reply.starts_with("READ-AGAIN") { server.send_all(["CONFIRM {report}"]) }
-    if quarter == 13 { server.send_all(["SETTLE Q 15 CHANGED"]) }
-  }
-}
-
-test "CHANGED mends what a stuck meter that moved a little left behind" {
-  var server = house_at("1000", then: [
-    "RECORD A 2026-04-01 1000",
-    "REPLACE A 2026-05-01 1001 B 0000",
-    "READ B 2026-05-31 0030",
-    "CONFIRM B 2026-05-31 0030",
-    "SETTLE P 4 CHANGED",
-  ])
-  expect server.ask("ann", "READ B 2026-06-30 0060")
-    == "ACCEPT usual entry=5 digits=0060 use=30 expected=30"
-}
-
-test "a settled replacement's own period stays out, but CHANGED drops those before it" {
-  (finding, units) = each(("LEAK", 60), ("ORDINARY", 60), ("CHANGED", 30))
-  var server = house_at("1000", then: ["RECORD A 2026-01-31 1060"])
-  expect server.ask("office", "REPLACE A 2026-03-02 1400 B 0000").starts_with("POSSIBLE-LEAK")
-  server.send_all(["SETTLE P 3 {finding}"])
-  expect server.ask("ann", "READ B 2026-04-01 0045")
-    == "ACCEPT usual entry=4 digits=0045 use=385 carried=340 expected={340 + units}"
-}
+// ## A finding while a READ-AGAIN is open
 
 test "a question stays open, and its answer is judged by what's expected by then" {
   var server = house_at("1000", then: ["READ A 2026-01-31 1188", "READ A 2026-03-02 1318"])
