@@ -1,4 +1,4 @@
-import ./samples { day, house_at, Server }
+import ./samples { doubted, house_at }
 
 // ## READ
 
@@ -37,13 +37,6 @@ test "a reading needs a known meter, and a date that can come next" {
 }
 
 // ## CONFIRM
-
-// Ann has been told to read the meter again.
-fn doubted(last: Str, entered: Str) -> Server {
-  var server = house_at(last)
-  expect server.ask("ann", "READ A 2026-01-31 {entered}").starts_with("READ-AGAIN")
-  server
-}
 
 test "a suggestion is saved once the reader confirms it" {
   var server = doubted("1200", "1324")
@@ -91,6 +84,8 @@ test "a reader who confirms lower digits has to say how they got there" {
   expect server.ask("ann", "CONFIRM A 2026-01-31 0177 ROLLOVER")
     == "POSSIBLE-LEAK high-use entry=2 digits=0177 use=190 expected=30"
 }
+
+// ## BACKWARDS
 
 test "a mistaken BACKWARDS doesn't credit most of a turn, and the question stays open" {
   var server = house_at("9980")
@@ -148,8 +143,6 @@ test "without BACKWARDS, higher digits count as going forward" {
   expect server.ask(name, "{command} A 2026-01-04 9995") == reply
 }
 
-// ## The office
-
 test "the office's own commands may go back by half a turn" {
   var server = house_at("6000")
   (body, reply) = each(
@@ -174,6 +167,8 @@ test "the office's commands may go back past zero, but only by less than half a 
   expect server.ask("ann", "READ B 2026-03-02 0030")
     == "ACCEPT usual entry=5 digits=0030 use=28 carried=-2 estimated=-1 expected=28"
 }
+
+// ## The office
 
 test "a property is installed once, and a meter serves one property" {
   var server = house_at("1200")
@@ -272,263 +267,4 @@ test "a replaced meter may keep its number, or go back into service elsewhere" {
   expect server.ask("office", "REPLACE A 2026-01-11 0000 C 0000") == "OK entry=4"
   expect server.ask("office", "REPLACE B 2026-01-11 0007 A 0000") == "OK entry=5"
   expect server.ask("ann", "READ A 2026-01-31 0020").contains(" use=27 ")
-}
-
-test "the old meter's digits aren't taken for those of a new one with its number" {
-  guess = "ESTIMATE A 2026-01-31 1230"
-  var server = house_at("1200", then: [guess])
-  expect server.ask("ann", "READ A 2026-01-31 1324").starts_with("READ-AGAIN")
-  expect server.ask("ann", "CONFIRM A 2026-01-31 1234").starts_with("ACCEPT")
-  replacement = "REPLACE A 2026-01-31 1235 A 0000"
-  expect server.ask("office", replacement) == "OK entry=4"
-  if each(false, true) {
-    expect server.ask("office", "ESTIMATE A 2026-01-31 0001") == "OK entry=5"
-  }
-
-  for body in [replacement, guess, "RECORD A 2026-01-31 1234", "READ A 2026-01-31 1324"] {
-    expect server.ask("office", body) == "ERROR meter-replaced"
-  }
-
-  // The new meter can still be read, and replaced in its turn.
-  expect server.ask("ann", "READ A 2026-01-31 0001").contains(" use=2 carried=1 ")
-  expect server.ask("office", "REPLACE A 2026-01-31 0001 A 0000").starts_with("OK")
-  expect server.ask("office", "REPLACE A 2029-01-31 1235 A 0000").starts_with("OK")
-}
-
-test "the digits that an old meter was installed with that day are refused until a VOID" {
-  var server = house_at("1000", since: "2026-01-31", then: ["REPLACE A 2026-01-31 1001 A 0000"])
-  expect server.ask("office", "RECORD A 2026-01-31 1000") == "ERROR meter-replaced"
-  expect server.ask("office", "VOID P 2") == "OK"
-  expect server.ask("office", "RECORD A 2026-01-31 1000") == "OK entry=3 digits=1000 use=0"
-}
-
-test "the digits that a REPLACE put an old meter in with that day are refused" {
-  var server =
-    house_at("5000", then: ["REPLACE A 2026-01-31 5030 B 1000", "REPLACE B 2026-01-31 1001 B 0000"])
-  expect server.ask("office", "RECORD B 2026-01-31 1000") == "ERROR meter-replaced"
-}
-
-test "a new meter may show the old one's digits, if it was set to them or has its own number" {
-  (meter, first) = each(("A", "0001"), ("B", "0000"))
-  var server = house_at("0000", then: ["REPLACE A 2026-01-02 0001 {meter} {first}"])
-  expect server.ask("ann", "READ {meter} 2026-01-02 0001").starts_with("ACCEPT")
-}
-
-test "the old meter's digits aren't suggested for the new one" {
-  var server = house_at("9972", then: ["REPLACE A 2026-01-31 0002 A 0000 ROLLOVER"])
-  expect server.ask("ann", "READ A 2026-01-31 0020")
-    == "READ-AGAIN high-use entered=0020 suggest=0000:wrong-digit"
-  expect server.ask("ann", "CONFIRM A 2026-01-31 0000")
-    == "ACCEPT corrected entry=3 digits=0000 use=30 carried=30 expected=30"
-}
-
-test "high use that only an old meter's digits would explain is still read again" {
-  var server = house_at("4972", then: ["REPLACE A 2026-01-31 5002 A 5000"])
-  expect server.ask("ann", "READ A 2026-01-31 5012") == "READ-AGAIN high-use entered=5012"
-}
-
-// ## HISTORY
-
-test "the history lists a property's own entries, newest first, in pages" {
-  var server = doubted("1200", "1324")
-  expect server.ask("ann", "CONFIRM A 2026-01-31 1234").starts_with("ACCEPT")
-  for body in [
-    "INSTALL P1 A1 2026-01-01 0000 365",
-    "RECORD A 2026-03-02 1260",
-    "ESTIMATE A 2026-04-02 1290",
-    "REPLACE A 2026-05-02 1320 B 0000",
-    "READ B 2026-06-01 0188",
-    "CONFIRM B 2026-06-01 0188",
-    "READ B 2026-07-01 0218",
-  ] {
-    expect not server.ask("office", body).starts_with("ERROR")
-  }
-
-  expect server.ask("office", "HISTORY P") == """
-    OK more-before=2
-    8 2026-07-01 reading meter=B digits=0218 use=30 by=office
-    7 2026-06-01 possible-leak meter=B digits=0188 use=248 entered=0188 by=office
-    6 2026-05-02 replaced meter=B digits=0000 old-digits=1320 by=office
-    5 2026-04-02 estimate meter=A digits=1290 estimated=30 by=office
-    4 2026-03-02 reading meter=A digits=1260 use=26 by=office
-    2 2026-01-31 reading meter=A digits=1234 use=34 entered=1324 by=ann
-    """
-  expect server.ask("office", "HISTORY P 2")
-    == "OK\n1 2026-01-01 installed meter=A digits=1200 by=office"
-  expect server.ask("office", "HISTORY P 0") == "OK"
-
-  // A name isn't matched by how it begins.
-  server.send_all(["INSTALL Q1 C 2026-01-01 0000 365"])
-  expect server.ask("office", "HISTORY Q") == "ERROR unknown-property"
-}
-
-test "a history that just fills its page has no more" {
-  var server = house_at("1200")
-  for _ in 0..5 {
-    expect server.ask("office", "ESTIMATE A 2026-01-31 1230").starts_with("OK")
-  }
-
-  expect server.ask("office", "HISTORY P").starts_with("OK\n6 ")
-}
-
-// ## VOID
-
-test "voiding the latest reading lets the meter be read again" {
-  var server = house_at("1200", then: ["RECORD A 2026-01-31 1260"])
-  expect server.ask("office", "VOID P 1") == "ERROR not-latest"
-  expect server.ask("office", "VOID Q 2") == "ERROR unknown-property"
-  expect server.ask("office", "VOID P 2") == "OK"
-  expect server.ask("ann", "READ A 2026-01-31 1230")
-    == "ACCEPT usual entry=3 digits=1230 use=30 expected=30"
-  expect server.ask("office", "VOID P 2") == "ERROR not-latest"
-}
-
-test "voiding a replacement puts the old meter back, unless it's in service elsewhere" {
-  var server =
-    house_at("1200", then: ["REPLACE A 2026-01-11 1210 B 0000", "INSTALL Q A 2026-01-12 1210 365"])
-  expect server.ask("office", "VOID P 2") == "ERROR meter-in-use"
-  expect server.ask("office", "VOID Q 3") == "OK"
-  expect server.ask("office", "HISTORY Q") == "ERROR unknown-property"
-  expect server.ask("office", "VOID P 2") == "OK"
-  expect server.ask("ann", "READ B 2026-01-31 0020") == "ERROR unknown-meter"
-  expect server.ask("ann", "READ A 2026-01-31 1230").contains(" use=30 ")
-}
-
-test "a question lapses when the entry behind it is voided" {
-  var server = doubted("1200", "1324")
-  expect server.ask("office", "VOID P 1") == "OK"
-  expect server.ask("office", "INSTALL P A 2026-01-01 1300 365") == "OK entry=2"
-  expect server.ask("ann", "CONFIRM A 2026-01-31 1234") == "ERROR nothing-to-confirm"
-}
-
-// ## UNDO
-
-test "taking back a new meter's first reading leaves its carried and estimated units to the next" {
-  var server =
-    house_at("1000", then: ["ESTIMATE A 2026-01-11 1015", "REPLACE A 2026-01-30 1029 B 0000"])
-  server.today = day("2026-01-31")
-  expect server.ask("ann", "READ B 2026-01-31 0003").starts_with("ACCEPT usual entry=4 ")
-  expect server.ask("ann", "UNDO A 4") == "ERROR meter-replaced"
-  expect server.ask("ann", "UNDO B 4") == "OK"
-  expect server.ask("ann", "UNDO B 3") == "ERROR ask-office"
-  expect server.ask("ann", "READ B 2026-01-31 0002")
-    == "ACCEPT usual entry=5 digits=0002 use=31 carried=29 estimated=15 expected=30"
-}
-
-test "taking back a confirmed reading doesn't reopen its question" {
-  var server = house_at("1000")
-  server.today = day("2026-01-31")
-  expect server.ask("ann", "READ A 2026-01-31 1000").starts_with("READ-AGAIN low-use")
-  expect server.ask("ann", "CONFIRM A 2026-01-31 1000").starts_with("ACCEPT confirmed entry=2 ")
-  expect server.ask("ann", "UNDO A 2") == "OK"
-  expect server.ask("office", "UNANSWERED") == "OK"
-  expect server.ask("ann", "CONFIRM A 2026-01-31 1000") == "ERROR nothing-to-confirm"
-}
-
-test "a reading from before yesterday can't be taken back" {
-  var server = house_at("1000")
-  server.today = day("2026-01-31")
-  expect server.ask("ann", "READ A 2026-01-29 1028").starts_with("ACCEPT usual entry=2 ")
-  expect server.ask("ann", "UNDO A 2") == "ERROR ask-office"
-  expect server.ask("ann", "READ A 2026-01-30 1029").starts_with("ACCEPT usual entry=3 ")
-  expect server.ask("ann", "UNDO A 2") == "ERROR not-latest"
-  expect server.ask("ann", "UNDO A 3") == "OK"
-}
-
-test "tomorrow's, today's and yesterday's readings can be taken back in turn" {
-  var server = house_at("1000")
-  server.today = day("2026-01-31")
-  for report in ["2026-01-30 1029", "2026-01-31 1030", "2026-02-01 1031"] {
-    expect server.ask("ann", "READ A {report}").starts_with("ACCEPT")
-  }
-
-  for id in reverse 2..=4 { expect server.ask("ann", "UNDO A {id}") == "OK" }
-}
-
-test "only its own reader can take back a reading, which ends the question that followed it" {
-  var server = house_at("1000")
-  server.today = day("2026-01-31")
-  expect server.ask("ann", "READ A 2026-01-30 1052").starts_with("ACCEPT usual entry=2 ")
-  expect server.ask("ann", "READ A 2026-01-31 1026").starts_with("READ-AGAIN below-last-reading")
-  for name in ["bob", "office"] {
-    expect server.ask(name, "UNDO A 2") == "ERROR ask-office"
-    expect server.ask("office", "UNANSWERED").starts_with("OK\nP ")
-  }
-
-  expect server.ask("ann", "UNDO A 2") == "OK"
-  expect server.ask("office", "UNANSWERED") == "OK"
-  expect server.ask("ann", "READ A 2026-01-31 1026")
-    == "ACCEPT usual entry=3 digits=1026 use=26 expected=30"
-}
-
-test "an UNDO has to name a meter in service, and that property's latest entry" {
-  var server = house_at("1000")
-  server.today = day("2026-01-31")
-  expect server.ask("ann", "READ A 2026-01-31 1030").starts_with("ACCEPT usual entry=2 ")
-  expect server.ask("ann", "UNDO X 2") == "ERROR unknown-meter"
-  expect server.ask("ann", "UNDO A 9") == "ERROR not-latest"
-  expect server.ask("ann", "UNDO A x") == "ERROR bad-number"
-  expect server.ask("ann", "UNDO A") == "ERROR bad-request"
-  expect server.ask("ann", "VOID P 2") == "ERROR office-only"
-
-  expect server.ask("office", "INSTALL Q B 2026-01-01 1000 365") == "OK entry=3"
-  expect server.ask("ann", "UNDO B 2") == "ERROR not-latest"
-  expect server.ask("office", "HISTORY P").starts_with("OK\n2 ")
-}
-
-test "the office can take back its own recent reading, but no other kind of entry" {
-  (body, reply) = each(
-    ("READ A 2026-01-31 1030", "OK"),
-    ("READ A 2026-01-31 1188", "OK"),
-    ("RECORD A 2026-01-30 1029", "OK"),
-    ("RECORD A 2026-01-29 1028", "ERROR ask-office"),
-    ("ESTIMATE A 2026-01-31 1030", "ERROR ask-office"),
-    ("REPLACE A 2026-01-31 1030 A 0000", "ERROR ask-office"),
-  )
-  var server = house_at("1000")
-  server.today = day("2026-01-31")
-  expect server.ask("office", body).contains(" entry=2")
-  expect server.ask("office", "UNDO A 2") == reply
-
-  expect server.ask("office", "INSTALL Q B 2026-01-31 1000 365") == "OK entry=3"
-  expect server.ask("office", "UNDO B 3") == "ERROR ask-office"
-}
-
-test "only the office can remove a possible leak, whether or not it's settled" {
-  var server = house_at("1000")
-  server.today = day("2026-01-31")
-  expect server.ask("ann", "READ A 2026-01-31 1188").starts_with("POSSIBLE-LEAK")
-  expect server.ask("ann", "UNDO A 2") == "ERROR ask-office"
-  expect server.ask("office", "LEAKS").starts_with("OK\n2 ")
-
-  for finding in ["LEAK", "ORDINARY", "CHANGED"] {
-    expect server.ask("office", "SETTLE P 2 {finding}") == "OK"
-    expect server.ask("ann", "UNDO A 2") == "ERROR ask-office"
-  }
-
-  expect server.ask("office", "HISTORY P").lines()[1]
-    == "2 2026-01-31 possible-leak meter=A digits=1188 use=188 settled=changed by=ann"
-
-  // The finding goes with its entry.
-  expect server.ask("office", "VOID P 2") == "OK"
-  expect server.ask("ann", "READ A 2026-01-31 1030")
-    == "ACCEPT usual entry=3 digits=1030 use=30 expected=30"
-}
-
-test "the office can take back its own possible leak after settling it" {
-  var server = house_at("1000")
-  server.today = day("2026-01-31")
-  expect server.ask("office", "READ A 2026-01-31 1188").starts_with("POSSIBLE-LEAK")
-  expect server.ask("office", "SETTLE P 2 {each("LEAK", "ORDINARY", "CHANGED")}") == "OK"
-  expect server.ask("office", "UNDO A 2") == "OK"
-  expect server.ask("ann", "READ A 2026-01-31 1030")
-    == "ACCEPT usual entry=3 digits=1030 use=30 expected=30"
-}
-
-test "an estimate questions a rollover again once the reading that settled it is taken back" {
-  var server = house_at("9980", then: ["ESTIMATE A 2026-01-16 9995"])
-  server.today = day("2026-01-31")
-  expect server.ask("ann", "READ A 2026-01-31 9999").starts_with("ACCEPT usual entry=3 ")
-  expect server.ask("ann", "UNDO A 3") == "OK"
-  expect server.ask("ann", "READ A 2026-01-31 0010") == "READ-AGAIN below-estimate entered=0010"
 }

@@ -45,6 +45,13 @@ pub fn house_at(digits: Str, since: Str = "2026-01-01", then: [Str] = []) -> Ser
   server
 }
 
+// Ann has been told to read the meter again.
+pub fn doubted(last: Str, entered: Str) -> Server {
+  var server = house_at(last)
+  expect server.ask("ann", "READ A 2026-01-31 {entered}").starts_with("READ-AGAIN")
+  server
+}
+
 // Ann sends each READ and CONFIRM, which mustn't be refused. The office sends the rest, which have
 // to get OK.
 pub fn Server.send_all(edit self, bodies: [Str]) {
