@@ -1,4 +1,4 @@
-import ./samples { doubted, house_at }
+import ./samples { doubted, house_at, Server }
 
 // ## READ
 
@@ -168,6 +168,15 @@ test "the office's commands may go back past zero, but only by less than half a 
     == "ACCEPT usual entry=5 digits=0030 use=28 carried=-2 estimated=-1 expected=28"
 }
 
+test "on a small meter, a READ takes a step back past zero for use, and the office mends it" {
+  var server = Server {}
+  server.send_all(["INSTALL P A 2026-01-01 02 730"])
+  expect server.ask("ann", "READ A 2026-01-31 99")
+    == "ACCEPT usual entry=2 digits=99 use=97 expected=60"
+  server.send_all(["VOID P 2"])
+  expect server.ask("office", "RECORD A 2026-01-31 99 BACKWARDS") == "OK entry=3 digits=99 use=-3"
+}
+
 // ## The office
 
 test "a property is installed once, and a meter serves one property" {
@@ -175,6 +184,15 @@ test "a property is installed once, and a meter serves one property" {
   expect server.ask("office", "INSTALL P B 2026-01-01 0000 365") == "ERROR property-exists"
   expect server.ask("office", "INSTALL Q A 2026-01-01 0000 365") == "ERROR meter-in-use"
   expect server.ask("office", "INSTALL Q B 2050-01-01 0000 365") == "ERROR future-date"
+}
+
+test "case matters in a name, which may have some punctuation, and at most 40 characters" {
+  var server = house_at("1000")
+  expect server.ask("office", "INSTALL p a 2026-01-01 5000 365") == "OK entry=2"
+  expect server.ask("ann", "READ a 2026-01-31 5030")
+    == "ACCEPT usual entry=3 digits=5030 use=30 expected=30"
+  expect server.ask("office", "INSTALL {"q".repeat(41)} B 2026-01-01 1000 365") == "ERROR bad-name"
+  expect server.ask("office", "INSTALL q.1/b B 2026-01-01 1000 365") == "OK entry=4"
 }
 
 test "a reader can't use the office's commands" {
@@ -267,4 +285,40 @@ test "a replaced meter may keep its number, or go back into service elsewhere" {
   expect server.ask("office", "REPLACE A 2026-01-11 0000 C 0000") == "OK entry=4"
   expect server.ask("office", "REPLACE B 2026-01-11 0007 A 0000") == "OK entry=5"
   expect server.ask("ann", "READ A 2026-01-31 0020").contains(" use=27 ")
+}
+
+test "a replacement that's voided and sent again is judged afresh" {
+  var server = house_at("1000", then: ["RECORD A 2026-01-31 1030"])
+  expect server.ask("office", "REPLACE A 2026-01-31 1032 B 0000") == "OK entry=3"
+  server.send_all(["VOID P 3"])
+  expect server.ask("office", "REPLACE A 2026-01-31 1033 B 0000")
+    == "POSSIBLE-LEAK high-use entry=4 digits=1033 use=3 expected=0"
+  expect server.ask("office", "LEAKS") == "OK\n4 2026-01-31 property=P meter=A units=3 days=0"
+}
+
+test "a meter's dates at two properties aren't compared" {
+  var server = house_at("1000", then: ["REPLACE A 2026-03-02 1060 B 0000"])
+  expect server.ask("office", "INSTALL Q A 2026-01-31 1060 365") == "OK entry=3"
+  expect server.ask("ann", "READ A 2026-03-02 1090")
+    == "ACCEPT usual entry=4 digits=1090 use=30 expected=30"
+  expect server.ask("office", "HISTORY P") == """
+    OK
+    2 2026-03-02 replaced meter=B digits=0000 old-digits=1060 by=office
+    1 2026-01-01 installed meter=A digits=1000 by=office
+    """
+}
+
+// ## Errors
+
+test "a request to which two errors apply always gets the same one" {
+  var server = house_at("1000", then: ["INSTALL Q B 2026-01-01 1000 365"])
+  expect server.ask("ann", "READ X 9999-01-01 1030") == "ERROR unknown-meter"
+  expect server.ask("office", "INSTALL P B 9999-01-01 1000 365") == "ERROR future-date"
+  expect server.ask("office", "INSTALL P B 2026-01-01 1000 365") == "ERROR property-exists"
+  expect server.ask("ann", "READ A 2025-12-31 103") == "ERROR old-date"
+  expect server.ask("office", "REPLACE A 2026-01-31 0990 B 0000") == "ERROR movement-needed"
+
+  server.send_all(["RECORD A 2026-01-31 1030"])
+  expect server.ask("ann", "READ A 2026-01-31 103") == "ERROR already-read"
+  expect server.ask("office", "ESTIMATE A 2026-01-31 0990") == "ERROR already-read"
 }

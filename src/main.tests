@@ -575,6 +575,32 @@ test "a datagram that isn't a request gets no reply" {
   })
 }
 
+test "a request may have 1,200 bytes and an id of 40 characters, and no more" {
+  with_server(() => {
+    request = "{token_of("office")} LEAKS"
+    expect send("office", "WM1 1 {request}".pad_end(1_200)) == "1 OK"
+    expect send("office", "WM1 2 {request}".pad_end(1_201)) == ""
+
+    id = "i".repeat(40)
+    expect send("office", "WM1 {id} {request}") == "{id} OK"
+    expect send("office", "WM1 {id}i {request}") == ""
+  })
+}
+
+test "a second server on the same data exits with 3, and the first still answers" {
+  with_server(() => {
+    expect scenarios.run_command("--listen 127.0.0.1:8091").exit_code == 3
+    expect ask("office", 1, install) == "OK entry=1"
+  })
+}
+
+test "a server that's given one token for both roles exits with 2" {
+  with_server(() => {
+    readers = "READER_TOKENS=ann:{token_of("office")}"
+    expect scenarios.run_command("{readers} --listen 127.0.0.1:8091").exit_code == 2
+  })
+}
+
 test "the server stops promptly when it's told to" {
   with_server(() => {
     since = checkpoint()

@@ -35,6 +35,18 @@ test "the digits that a REPLACE put an old meter in with that day are refused" {
   expect server.ask("office", "RECORD B 2026-01-31 1000") == "ERROR meter-replaced"
 }
 
+test "a READ-AGAIN's digits are the old meter's only if it was still open at the REPLACE" {
+  var server = house_at("1000")
+  for digits in ["1300", "1900"] {
+    expect server.ask("ann", "READ A 2026-01-31 {digits}").starts_with("READ-AGAIN high-use ")
+  }
+
+  server.send_all(["REPLACE A 2026-01-31 1030 A 0000"])
+  expect server.ask("office", "RECORD A 2026-01-31 1900") == "ERROR meter-replaced"
+  expect server.ask("office", "RECORD A 2026-01-31 1300")
+    == "OK entry=3 digits=1300 use=1330 carried=30"
+}
+
 test "a new meter may show the old one's digits, if it was set to them or has its own number" {
   (meter, first) = each(("A", "0001"), ("B", "0000"))
   var server = house_at("0000", then: ["REPLACE A 2026-01-02 0001 {meter} {first}"])
