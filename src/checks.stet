@@ -54,7 +54,9 @@ pub spec fn is_ordinary(account: Account, expected: Expected, face: Face) -> Boo
 }
 
 spec fn has_ordinary_original(account: Account, expected: Expected, entered: Face) -> Bool {
-  any original in slips.undo(entered) { is_ordinary(account, expected, original.face) }
+  any original in slips.possible_originals(entered) {
+    is_ordinary(account, expected, original.face)
+  }
 }
 
 // `expected` is the use that's expected of this meter since it was last seen.
@@ -120,7 +122,8 @@ pub fn judge(account: Account, expected: Expected, sighting: Sighting) -> Verdic
   // **Suggestions.** Each is one slip away, and would have been accepted if it had been entered.
   claim if succeeds and result is :read_again(doubt) {
     every suggestion in doubt.suggestions {
-      slips.undo(sighting.face).has(suggestion) and is_ordinary(account, expected, suggestion.face)
+      slips.possible_originals(sighting.face).has(suggestion)
+        and is_ordinary(account, expected, suggestion.face)
     }
   }
 
@@ -275,7 +278,7 @@ fn may_assume_rollover(account: Account, face: Face, units: Int) -> Bool {
 // The faces that are one slip away and would have been accepted. The likeliest slips come first,
 // and then the faces that are closest to the expected use.
 fn corrections(account: Account, expected: Expected, entered: Face) -> List<Suggestion> {
-  fitting = slips.undo(entered).filter_map(suggestion => {
+  fitting = slips.possible_originals(entered).filter_map(suggestion => {
     advance = try usual_advance(account, expected, suggestion.face)
     (suggestion, (advance.units - expected).abs())
   })

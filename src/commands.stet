@@ -14,7 +14,7 @@ import ./seasons
 import ./state { State }
 
 pub table role_for(command: Command) -> Role {
-  :check(_)            => :reader
+  :read(_)             => :reader
   :confirm(_, _)       => :reader
   :undo(_, _)          => :reader
   :install(_)          => :office
@@ -80,20 +80,20 @@ pub fn run(edit state: State, caller: Caller, today: Date, command: Command) -> 
   }
 
   // A server that refused everything would meet those, so a valid READ has to get its verdict.
-  claim if command is :check(report)
+  claim if command is :read(report)
       and (old state).is_due_a_reading(report.meter, report.date)
       and report.date.day_number() <= today.day_number() + 1 {
     succeeds
   }
 
-  claim if caller.role is :reader and command is not :check(_) | :confirm(_, _) | :undo(_, _) {
+  claim if caller.role is :reader and command is not :read(_) | :confirm(_, _) | :undo(_, _) {
     fails Refusal.office_only
   }
 
   caller.check_may_act_as(role_for(command))
 
   match command {
-    :check(report) => check_reading(edit state, begin_visit(state, caller, today, report))
+    :read(report) => read_meter(edit state, begin_visit(state, caller, today, report))
     :confirm(report, stated) =>
       confirm(edit state, begin_visit(state, caller, today, report), stated)
     :undo(meter, id) => undo(edit state, caller, today, meter, id)
@@ -208,12 +208,12 @@ fn save_reading(edit state: State, visit: Visit, reading: Reading) -> Saved {
 
 // ## The reader's commands
 
-fn check_reading(edit state: State, visit: Visit) -> Text {
+fn read_meter(edit state: State, visit: Visit) -> Text {
   proved require visit.is_current(state)
 
   claim if succeeds and (old state).is_valid() { state.is_valid() }
   claim if succeeds {
-    meaning.is_carried_out(:check(visit.report()), visit.author, old state, state)
+    meaning.is_carried_out(:read(visit.report()), visit.author, old state, state)
   }
 
   visit.check_not_read()
@@ -397,7 +397,7 @@ pub fn undo_leaves_no_trace(
   reading: Command,
   meter: MeterNumber,
 ) {
-  proved require reading is :check(_) | :confirm(_, _) | :record(_, _)
+  proved require reading is :read(_) | :confirm(_, _) | :record(_, _)
   proved require state.is_valid()
 
   claim if succeeds { state.has_same_entries(old state) }

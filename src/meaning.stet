@@ -30,7 +30,7 @@ pub spec fn is_carried_out(command: Command, author: Str, before: State, after: 
     :settle(property, id, finding) => before.entry(property, id) is some(entry)
       and after.entry(property, id) == Entry { ..entry, finding }
       and after.differs_only_at(before, property, id)
-    :check(_) => after.has_same_entries(before) or adds_one_entry(command, author, before, after)
+    :read(_) => after.has_same_entries(before) or adds_one_entry(command, author, before, after)
     :confirm(_, _) | :record(_, _) | :estimate(_, _) | :replace(_, _, _, _) =>
       adds_one_entry(command, author, before, after)
   }
@@ -53,7 +53,7 @@ spec fn adds_one_entry(command: Command, author: Str, before: State, after: Stat
 spec fn is_as_sent(command: Command, was: Account, entry: Entry) -> Bool {
   now = entry.account
   match (command, entry.event) {
-    (:check(report), :reading(reading, _)) => is_about(report, was, entry)
+    (:read(report), :reading(reading, _)) => is_about(report, was, entry)
       and reading.face == report.face
       and not reading.is_confirmed
       and moved_as_stated(was, reading, none)

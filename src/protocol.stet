@@ -20,7 +20,7 @@ pub type Request =
   | unanswered(after: PropertyId?)
 
 pub type Command =
-  | check(Report)
+  | read(Report)
   | confirm(Report, Movement?)
   | undo(MeterNumber, EntryId)
   | install(Installation)
@@ -55,7 +55,7 @@ pub fn parse(body: Str) -> Request {
 
 fn parse_command(words: [Str]) -> Command {
   match words[..] {
-    ["READ", meter, date, digits] => :check(parse_report(meter, date, digits))
+    ["READ", meter, date, digits] => :read(parse_report(meter, date, digits))
     ["CONFIRM", meter, date, digits, ..] =>
       :confirm(parse_report(meter, date, digits), parse_movement(words[4..]))
     ["UNDO", meter, id] => :undo(parse_meter(meter), EntryId(parse_number(id)))

@@ -42,7 +42,7 @@ fn carry_out(staff: Staff, envelope: Envelope) -> Text {
   // So does a reader who sends one of the office's requests, even if its reply is remembered.
   claim if any Staff.identify returned some(sender) { sender.role is :reader }
       and any protocol.parse returned request {
-        request is not :command(:check(_) | :confirm(_, _) | :undo(_, _))
+        request is not :command(:read(_) | :confirm(_, _) | :undo(_, _))
       } {
     fails Refusal.office_only
   }
@@ -81,8 +81,8 @@ fn write(caller: Caller, envelope: Envelope, command: Command) -> Text {
     key,
     (state, today) => commands.run(edit state, caller, today, command),
   ) catch Refusal(refusal) {
-    // The draft has been discarded. Remember the refusal too, or a late copy of this request might
-    // succeed after its sender was told that it hadn't.
+    // The draft has been discarded. Remember the refusal too, or a late repeat of this request
+    // might succeed after its sender was told that it hadn't.
     change_once(key, (_, _) => replies.refused(refusal))
   }
 }

@@ -13,11 +13,11 @@ pub table Slip | word: Str {
 pub data Suggestion { face: Face, slip: Slip }
 
 // Returns each face that's one slip away, once, under the likeliest slip that explains it.
-pub fn undo(entered: Face) -> List<Suggestion> {
+pub fn possible_originals(entered: Face) -> List<Suggestion> {
   var seen = Set.of([entered.value]), suggestions = List<Suggestion>()
   for slip in Slip.all {
-    for digits in originals("{entered}".bytes, slip) {
-      face = Face.parse(digits) else panic("undoing a slip leaves a digit for each dial")
+    for digits in digits_before_slip("{entered}".bytes, slip) {
+      face = Face.parse(digits) else panic("a slip leaves a digit for each dial")
       if seen.add(face.value) { suggestions.push(Suggestion { face, slip }) }
     }
   }
@@ -25,7 +25,7 @@ pub fn undo(entered: Face) -> List<Suggestion> {
   suggestions
 }
 
-fn originals(digits: [u8], slip: Slip) -> List<List<u8>> {
+fn digits_before_slip(digits: [u8], slip: Slip) -> List<List<u8>> {
   var found = List<List<u8>>()
   match slip {
     :swapped => for at in 1..digits.size {

@@ -1,7 +1,8 @@
 import ./samples { shown, slips_of }
 
 fn slip_between(entered: Str, actual: Str) -> Slip? {
-  undo(shown(entered)).first_where(suggestion => suggestion.face == shown(actual))?.slip
+  possible_originals(shown(entered))
+    .first_where(suggestion => suggestion.face == shown(actual))?.slip
 }
 
 expect slip_between(each("2134", "1324", "1243"), "1234") == :swapped
@@ -10,10 +11,10 @@ expect slip_between("1034", "1934") == :misread and slip_between("1934", "1034")
 expect slip_between("2345", "1234") == :shifted
 expect slip_between("1834", "1234") == :wrong_digit
 expect slip_between("2143", "1234") is none
-expect undo(shown("7")).size == 9
+expect possible_originals(shown("7")).size == 9
 
 test "suggestions differ from each other and from what was entered" (entered: Face) {
-  suggestions = undo(entered)
+  suggestions = possible_originals(entered)
   values = Set.of(suggestions.map(suggestion => suggestion.face.value))
   expect values.size == suggestions.size and not values.has(entered.value)
   expect suggestions.all(suggestion => suggestion.face.dials == entered.dials)
@@ -37,12 +38,12 @@ fn likeliest_slip(entered: [u8], actual: [u8]) -> Slip? {
 }
 
 test "each suggestion names the likeliest slip that explains it" (entered: Face) {
-  for suggestion in undo(entered) {
+  for suggestion in possible_originals(entered) {
     expect likeliest_slip("{entered}", "{suggestion.face}") == suggestion.slip
   }
 }
 
-test "every slip is undone, on a meter of any size" (face: Face) {
+test "every slip is found, on a meter of any size" (face: Face) {
   actual = "{face}"
   for entered in slips_of(actual) {
     expect slip_between(entered, actual) == likeliest_slip(entered, actual)
