@@ -37,10 +37,10 @@ pub table Concern | word: Str {
   below_estimate  | "below-estimate"
 }
 
-// A sighting that the reader is asked to look at again.
-pub data Doubt { sighting: Sighting, concern: Concern, suggestions: List<Suggestion> }
+// A sighting that the reader is asked to look at again. It's open until it's answered or lapses.
+pub data ReadAgain { sighting: Sighting, concern: Concern, suggestions: List<Suggestion> }
 
-pub type Verdict = save(Reading) | read_again(Doubt)
+pub type Verdict = save(Reading) | read_again(ReadAgain)
 
 // Whether a face deserves no second look. The use has to be usual, and a rollover also has to be
 // of under half a turn, and not end below an estimate.
@@ -72,7 +72,7 @@ pub fn judge(account: Account, expected: Expected, sighting: Sighting) -> Verdic
       :save(reading) => reading.face == sighting.face
         and reading.entered == sighting.face
         and not reading.is_confirmed
-      :read_again(doubt) => doubt.sighting == sighting
+      :read_again(read_again) => read_again.sighting == sighting
     }
   }
 
@@ -109,9 +109,9 @@ pub fn judge(account: Account, expected: Expected, sighting: Sighting) -> Verdic
   claim if succeeds and result is :save(reading) and rise >= 0 { reading.movement is :forward }
 
   // **Second looks.** The reason that the reader is given is true.
-  claim if succeeds and result is :read_again(doubt) {
+  claim if succeeds and result is :read_again(read_again) {
     is_below_estimate = sighting.face.value < (account.highest_estimate else 0)
-    match doubt.concern {
+    match read_again.concern {
       :low => 0 <= rise < expected / 2 - 2
       :high => rise > 2 * expected + 2
       :below_last => rise < 0 and not is_below_estimate
@@ -120,16 +120,17 @@ pub fn judge(account: Account, expected: Expected, sighting: Sighting) -> Verdic
   }
 
   // **Suggestions.** Each is one slip away, and would have been accepted if it had been entered.
-  claim if succeeds and result is :read_again(doubt) {
-    every suggestion in doubt.suggestions {
+  claim if succeeds and result is :read_again(read_again) {
+    every suggestion in read_again.suggestions {
       slips.possible_originals(sighting.face).has(suggestion)
         and is_ordinary(account, expected, suggestion.face)
     }
   }
 
-  claim if succeeds and result is :read_again(doubt) {
-    doubt.suggestions.size <= 3
-      and (doubt.suggestions.size > 0) == has_ordinary_original(account, expected, sighting.face)
+  claim if succeeds and result is :read_again(read_again) {
+    read_again.suggestions.size <= 3
+      and (read_again.suggestions.size > 0)
+        == has_ordinary_original(account, expected, sighting.face)
   }
 
   face = sighting.face
@@ -146,14 +147,14 @@ pub fn judge(account: Account, expected: Expected, sighting: Sighting) -> Verdic
       :below_last
     }
 
-    return :read_again(Doubt { sighting, concern, suggestions })
+    return :read_again(ReadAgain { sighting, concern, suggestions })
   }
 
   match seasons.level(units, expected) {
     :high if suggestions.is_empty() =>
       :save(Reading { entered: face, face, movement: :forward, is_possible_leak: true })
-    :high | :extreme => :read_again(Doubt { sighting, concern: :high, suggestions })
-    :low => :read_again(Doubt { sighting, concern: :low, suggestions })
+    :high | :extreme => :read_again(ReadAgain { sighting, concern: :high, suggestions })
+    :low => :read_again(ReadAgain { sighting, concern: :low, suggestions })
     :usual => panic("usual use was accepted above")
   }
 }
@@ -163,25 +164,25 @@ pub fn judge(account: Account, expected: Expected, sighting: Sighting) -> Verdic
 pub fn confirm(
   account: Account,
   expected: Expected,
-  doubt: Doubt,
+  read_again: ReadAgain,
   sighting: Sighting,
   stated: Movement?,
 ) -> Reading {
   spec rise = sighting.face.value - account.face.value
   spec turn = dials.full_turn(account.face.dials)
-  spec is_suggested = any suggestion in doubt.suggestions { suggestion.face == sighting.face }
+  spec is_suggested = any suggestion in read_again.suggestions { suggestion.face == sighting.face }
 
   // **Corrections.** Only the reader who was asked can confirm, and the digits saved are theirs.
   claim if succeeds {
-    sighting.reader == doubt.sighting.reader
+    sighting.reader == read_again.sighting.reader
       and result.face == sighting.face
-      and result.entered == doubt.sighting.face
+      and result.entered == read_again.sighting.face
   }
 
-  // It answers the question that was asked on that date, with the digits entered or suggested.
+  // It answers the READ-AGAIN of that date, with the digits entered or suggested.
   claim if succeeds {
-    sighting.date == doubt.sighting.date
-      and (sighting.face == doubt.sighting.face or is_suggested)
+    sighting.date == read_again.sighting.date
+      and (sighting.face == read_again.sighting.face or is_suggested)
       and result.is_confirmed
   }
 
@@ -198,7 +199,7 @@ pub fn confirm(
 
   // A reader can stand by what they entered, if they say truly how the dials moved, unless that's
   // back by half a turn or more.
-  claim if sighting == doubt.sighting
+  claim if sighting == read_again.sighting
       and account.face.units_to(sighting.face, stated else Movement.forward) is some(moved) {
     succeeds == (-2 * moved < turn)
   }
@@ -221,13 +222,13 @@ pub fn confirm(
     result.is_possible_leak == (units > 2 * expected + 2)
   }
 
-  asked = doubt.sighting
+  asked = read_again.sighting
   if sighting.reader != asked.reader or sighting.date != asked.date {
     fail Refusal.nothing_to_confirm
   }
 
   face = sighting.face
-  if face != asked.face and not doubt.suggests(face) { fail Refusal.not_suggested }
+  if face != asked.face and not read_again.suggests(face) { fail Refusal.not_suggested }
 
   movement = stated else usual_advance(account, expected, face)?.movement else Movement.forward
   units = account.units_to(face, movement)
@@ -247,16 +248,16 @@ pub proof fn suggestions_can_be_confirmed(
 ) {
   spec corrected = Sighting { ..entered, face: suggestion.face }
 
-  claim if judge(account, expected, entered) returns :read_again(doubt)
-      and doubt.suggestions.has(suggestion) {
-    confirm(account, expected, doubt, corrected, none) returns confirmed
+  claim if judge(account, expected, entered) returns :read_again(read_again)
+      and read_again.suggestions.has(suggestion) {
+    confirm(account, expected, read_again, corrected, none) returns confirmed
       and judge(account, expected, corrected) returns :save(direct)
       and confirmed.movement == direct.movement
       and not confirmed.is_possible_leak
   }
 }
 
-fn Doubt.suggests(self, face: Face) -> Bool {
+fn ReadAgain.suggests(self, face: Face) -> Bool {
   @suggestions.any(suggestion => suggestion.face == face)
 }
 

@@ -8,9 +8,12 @@ fn ann_sees(digits: Str) -> Sighting {
 fn verdict(account: Account, digits: Str, expected: Expected = 30) -> Text {
   match judge(account, expected, ann_sees(digits)) {
     :save(reading) => if reading.is_possible_leak { "leak" } else { reading.movement.name }
-    :read_again(doubt) => {
-      var text = "{doubt.concern.word}"
-      for suggestion in doubt.suggestions { text.add(" {suggestion.face}:{suggestion.slip.word}") }
+    :read_again(read_again) => {
+      var text = "{read_again.concern.word}"
+      for suggestion in read_again.suggestions {
+        text.add(" {suggestion.face}:{suggestion.slip.word}")
+      }
+
       text
     }
   }

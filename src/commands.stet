@@ -2,7 +2,7 @@
 import time { Date }
 import ./accounts { Account, Replacement }
 import ./callers { Caller, Role }
-import ./checks { Doubt, Reading, Sighting }
+import ./checks { ReadAgain, Reading, Sighting }
 import ./dials { Face, Movement }
 import ./entries { Entry, EntryId, Event }
 import ./meaning
@@ -55,7 +55,7 @@ pub fn run(edit state: State, caller: Caller, today: Date, command: Command) -> 
       and (old state).is_valid() {
     succeeds == ((old state).entry(property, id) is some(entry) and entry.is_possible_leak())
       and state.entries_made == (old state).entries_made
-      and identical(state.doubts, (old state).doubts)
+      and identical(state.read_agains, (old state).read_agains)
   }
 
   // **Taking back.** An UNDO never removes someone else's entry, or one from before yesterday.
@@ -175,7 +175,7 @@ fn Visit.expected_use(self, state: State) -> seasons.Expected {
 
 // The entered digits of the property's open READ-AGAIN, if that has this date.
 fn Visit.unanswered(self, state: State) -> Face? {
-  asked = try state.doubts.get(@property)?.sighting
+  asked = try state.read_agains.get(@property)?.sighting
   if asked.date == @date { asked.face } else { none }
 }
 
@@ -224,22 +224,22 @@ fn read_meter(edit state: State, visit: Visit) -> Text {
   match checks.judge(visit.latest.account, expected, visit.sighting()) {
     :save(reading) => replies.verdict(save_reading(edit state, visit, reading), expected)
     :read_again(judged) => {
-      doubt = without_late_copies(state, visit, judged)
-      state.doubts.put(visit.property, doubt)
-      replies.read_again(doubt)
+      read_again = without_late_copies(state, visit, judged)
+      state.read_agains.put(visit.property, read_again)
+      replies.read_again(read_again)
     }
   }
 }
 
 // Leaves out the suggestions that a CONFIRM would be refused for. This comes after judging, since
 // such a slip is still a reason to look again.
-fn without_late_copies(state: State, visit: Visit, doubt: Doubt) -> Doubt {
-  suggestions = doubt.suggestions.filter(suggestion => {
+fn without_late_copies(state: State, visit: Visit, read_again: ReadAgain) -> ReadAgain {
+  suggestions = read_again.suggestions.filter(suggestion => {
     report = Report { meter: visit.latest.account.meter, date: visit.date, face: suggestion.face }
     not is_late_copy(state, visit.property, visit.latest, report)
   })
 
-  Doubt { ..doubt, suggestions }
+  ReadAgain { ..read_again, suggestions }
 }
 
 fn confirm(edit state: State, visit: Visit, stated: Movement?) -> Text {
@@ -252,9 +252,9 @@ fn confirm(edit state: State, visit: Visit, stated: Movement?) -> Text {
 
   claim if succeeds { not meaning.credits_half_a_turn(old state, state) }
 
-  doubt = state.doubts.get(visit.property) else fail Refusal.nothing_to_confirm
+  read_again = state.read_agains.get(visit.property) else fail Refusal.nothing_to_confirm
   expected = visit.expected_use(state)
-  reading = checks.confirm(visit.latest.account, expected, doubt, visit.sighting(), stated)
+  reading = checks.confirm(visit.latest.account, expected, read_again, visit.sighting(), stated)
   replies.verdict(save_reading(edit state, visit, reading), expected)
 }
 

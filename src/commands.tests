@@ -1,4 +1,4 @@
-import ./samples { doubted, house_at, Server }
+import ./samples { house_at, told_to_read_again, Server }
 
 // ## READ
 
@@ -39,14 +39,14 @@ test "a reading needs a known meter, and a date that can come next" {
 // ## CONFIRM
 
 test "a suggestion is saved once the reader confirms it" {
-  var server = doubted("1200", "1324")
+  var server = told_to_read_again("1200", "1324")
   expect server.ask("ann", "CONFIRM A 2026-01-31 1224")
     == "ACCEPT corrected entry=2 digits=1224 use=24 expected=30"
   expect server.ask("ann", "CONFIRM A 2026-01-31 1234") == "ERROR nothing-to-confirm"
 }
 
 test "a suggestion may be on the far side of a rollover" {
-  var server = doubted("9980", "0100")
+  var server = told_to_read_again("9980", "0100")
   expect server.ask("ann", "CONFIRM A 2026-01-31 0010")
     == "ACCEPT corrected entry=2 digits=0010 use=30 expected=30"
 }
@@ -56,13 +56,13 @@ test "a reader may stand by the entered digits" {
     ("1324", "POSSIBLE-LEAK high-use entry=2 digits=1324 use=124 expected=30"),
     ("1200", "ACCEPT confirmed entry=2 digits=1200 use=0 expected=30"),
   )
-  var server = doubted("1200", digits)
+  var server = told_to_read_again("1200", digits)
   expect server.ask("ann", "READ A 2026-01-31 {digits}").starts_with("READ-AGAIN")
   expect server.ask("ann", "CONFIRM A 2026-01-31 {digits}") == reply
 }
 
-test "a confirmation has to answer the latest question" {
-  var server = doubted("1200", "1324")
+test "a confirmation has to answer the latest READ-AGAIN" {
+  var server = told_to_read_again("1200", "1324")
   expect server.ask(each("bob", "office"), "CONFIRM A 2026-01-31 1234")
     == "ERROR nothing-to-confirm"
   expect server.ask("ann", "CONFIRM A 2026-02-01 1234") == "ERROR nothing-to-confirm"
@@ -72,14 +72,14 @@ test "a confirmation has to answer the latest question" {
   expect server.ask("ann", "CONFIRM A 2026-01-31 1234") == "ERROR not-suggested"
 }
 
-test "a dropped digit on the second look leaves the question open" {
-  var server = doubted("1200", "1324")
+test "a dropped digit on the second look leaves the READ-AGAIN open" {
+  var server = told_to_read_again("1200", "1324")
   expect server.ask("ann", "READ A 2026-01-31 123").starts_with("READ-AGAIN wrong-length")
   expect server.ask("ann", "CONFIRM A 2026-01-31 1234").starts_with("ACCEPT corrected")
 }
 
 test "a reader who confirms lower digits has to say how they got there" {
-  var server = doubted("9987", "0177")
+  var server = told_to_read_again("9987", "0177")
   expect server.ask("ann", "CONFIRM A 2026-01-31 0177") == "ERROR movement-needed"
   expect server.ask("ann", "CONFIRM A 2026-01-31 0177 ROLLOVER")
     == "POSSIBLE-LEAK high-use entry=2 digits=0177 use=190 expected=30"
@@ -87,7 +87,7 @@ test "a reader who confirms lower digits has to say how they got there" {
 
 // ## BACKWARDS
 
-test "a mistaken BACKWARDS doesn't credit most of a turn, and the question stays open" {
+test "a mistaken BACKWARDS doesn't credit most of a turn, and the READ-AGAIN stays open" {
   var server = house_at("9980")
   expect server.ask("ann", "READ A 2026-01-31 0100").starts_with("READ-AGAIN")
   expect server.ask("ann", "CONFIRM A 2026-01-31 0010 BACKWARDS") == "ERROR too-far-back"
@@ -106,7 +106,7 @@ test "nobody can confirm that the dials went back by half a turn" {
 }
 
 test "a confirmation's other errors come before too-far-back" {
-  var server = doubted("6000", "1000")
+  var server = told_to_read_again("6000", "1000")
   expect server.ask("bob", "CONFIRM A 2026-01-31 1000 BACKWARDS") == "ERROR nothing-to-confirm"
   expect server.ask("ann", "CONFIRM A 2026-01-31 0777 BACKWARDS") == "ERROR not-suggested"
   expect server.ask("ann", "READ A 2026-01-31 9999").starts_with("READ-AGAIN")
@@ -244,8 +244,8 @@ test "a rollover to below an estimate is saved only on the reader's word" {
     == "ACCEPT rollover entry=3 digits=0010 use=30 estimated=15 expected=30"
 }
 
-test "a question lapses when the history changes" {
-  var server = doubted("9980", "0100")
+test "a READ-AGAIN lapses when the history changes" {
+  var server = told_to_read_again("9980", "0100")
   expect server.ask("office", "ESTIMATE A 2026-01-16 9995") == "OK entry=2"
   expect server.ask("ann", "CONFIRM A 2026-01-31 0010") == "ERROR nothing-to-confirm"
 }

@@ -33,7 +33,8 @@ pub data Entry {
   // This is all that can change once the entry is saved, and only if it's a possible leak.
   finding: Finding? = none,
 
-  // The entered digits of a READ-AGAIN of this date, if this is a replacement that ended one.
+  // The entered digits of a READ-AGAIN of this date, if this is a replacement that ended one. It
+  // keeps its first name, since a new one would have the store rebuild the history's index.
   unanswered: Face? = none,
 }
 

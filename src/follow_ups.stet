@@ -27,12 +27,12 @@ pub fn unanswered(state: State, caller: Caller, after: PropertyId?) -> Text {
   claim if caller.role is :reader { fails Refusal.office_only }
 
   caller.check_may_act_as(:office)
-  found = state.doubts.all().after(after).limit(pages.lines_needed).to_list()
-  lines = found.map(((property, doubt)) => {
-    (_, latest) = state.latest(property)  // A change of meter would have ended the doubt.
-    asked = doubt.sighting
+  found = state.read_agains.all().after(after).limit(pages.lines_needed).to_list()
+  lines = found.map(((property, read_again)) => {
+    (_, latest) = state.latest(property)  // A change of meter would have ended it.
+    asked = read_again.sighting
     fields = "meter={latest.account.meter} entered={asked.face} by={asked.reader}"
-    "{property} {asked.date} {doubt.concern.word} {fields}"
+    "{property} {asked.date} {read_again.concern.word} {fields}"
   })
 
   pages.first_of(lines, "more-after")

@@ -60,7 +60,7 @@ test "a BACKWARDS takes no possible leak off the list, but voiding it does" {
 
 // ## UNANSWERED
 
-test "open questions are listed in pages, which may start after one that has ended" {
+test "open READ-AGAINs are listed in pages, which may start after one that has ended" {
   var server = seven_properties()
   expect server.outline("UNANSWERED") == "OK more-after=Q8: Q10 Q4 Q5 Q6 Q7 Q8"
   server.send_all(["ESTIMATE M8 2026-03-02 1218"])
@@ -81,7 +81,7 @@ test "UNANSWERED is in byte order, and may start after a property that doesn't e
   expect server.ask("office", "UNANSWERED b") == "OK"
 }
 
-test "a property's latest question is listed, with its present meter, but never wrong-length" {
+test "a property's latest READ-AGAIN is listed, with its present meter, but never wrong-length" {
   var server = house_at("1000", then: ["REPLACE A 2026-01-01 1000 B 0500", "READ B 2026-01-31 530"])
   expect server.ask("office", "UNANSWERED") == "OK"
 
@@ -92,7 +92,7 @@ test "a property's latest question is listed, with its present meter, but never 
     == "OK\nP 2026-02-01 below-last-reading meter=B entered=0350 by=bob"
 }
 
-test "a question leaves the list when it's answered or lapses" {
+test "a READ-AGAIN leaves the list when it's answered or lapses" {
   var server = house_at("1000", then: ["READ A 2026-01-31 1000"])
   expect server.outline("UNANSWERED") == "OK: P"
   ending = each(
@@ -163,7 +163,7 @@ test "only the office can settle, and only a property's own possible leak" {
 
 // ## A finding while a READ-AGAIN is open
 
-test "a question stays open, and its answer is judged by what's expected by then" {
+test "a READ-AGAIN stays open, and its answer is judged by what's expected by then" {
   var server = house_at("1000", then: ["READ A 2026-01-31 1188", "READ A 2026-03-02 1318"])
   listed = "OK\nP 2026-03-02 high-use meter=A entered=1318 by=ann"
   expect server.ask("office", "UNANSWERED") == listed

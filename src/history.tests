@@ -1,7 +1,7 @@
-import ./samples { doubted, house_at }
+import ./samples { house_at, told_to_read_again }
 
 test "the history lists a property's own entries, newest first, in pages" {
-  var server = doubted("1200", "1324")
+  var server = told_to_read_again("1200", "1324")
   expect server.ask("ann", "CONFIRM A 2026-01-31 1234").starts_with("ACCEPT")
   for body in [
     "INSTALL P1 A1 2026-01-01 0000 365",

@@ -338,7 +338,7 @@ test "whatever fails, a replacement neither loses a unit nor counts one twice" {
   })
 }
 
-test "an estimate and an open question survive a power failure" {
+test "an estimate and an open READ-AGAIN survive a power failure" {
   with_server(() => {
     expect ask("office", 1, "INSTALL P A 2026-01-01 9980 365") == "OK entry=1"
     expect ask("office", 2, "ESTIMATE A 2026-01-16 9995") == "OK entry=2"
@@ -369,7 +369,7 @@ test "a replacement's possible leak survives a power failure, and isn't put to t
   })
 }
 
-test "digits that were in question when their meter came out aren't charged to the new one" {
+test "digits that had an open READ-AGAIN when their meter came out aren't charged to the new one" {
   with_server(() => {
     expect ask("office", 1, "INSTALL P A 2026-01-01 1000 365") == "OK entry=1"
     expect ask("ann", 1, "READ A 2026-01-31 1300").starts_with("READ-AGAIN high-use ")

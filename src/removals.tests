@@ -1,5 +1,5 @@
 // Examples of removing an entry, by VOID or by UNDO.
-import ./samples { day, doubted, house_at }
+import ./samples { day, house_at, told_to_read_again }
 
 // ## VOID
 
@@ -24,8 +24,8 @@ test "voiding a replacement puts the old meter back, unless it's in service else
   expect server.ask("ann", "READ A 2026-01-31 1230").contains(" use=30 ")
 }
 
-test "a question lapses when the entry behind it is voided" {
-  var server = doubted("1200", "1324")
+test "a READ-AGAIN lapses when the entry behind it is voided" {
+  var server = told_to_read_again("1200", "1324")
   expect server.ask("office", "VOID P 1") == "OK"
   expect server.ask("office", "INSTALL P A 2026-01-01 1300 365") == "OK entry=2"
   expect server.ask("ann", "CONFIRM A 2026-01-31 1234") == "ERROR nothing-to-confirm"
@@ -45,7 +45,7 @@ test "taking back a new meter's first reading leaves its carried and estimated u
     == "ACCEPT usual entry=5 digits=0002 use=31 carried=29 estimated=15 expected=30"
 }
 
-test "taking back a confirmed reading doesn't reopen its question" {
+test "taking back a confirmed reading doesn't reopen its READ-AGAIN" {
   var server = house_at("1000")
   server.today = day("2026-01-31")
   expect server.ask("ann", "READ A 2026-01-31 1000").starts_with("READ-AGAIN low-use")
@@ -75,7 +75,7 @@ test "tomorrow's, today's and yesterday's readings can be taken back in turn" {
   for id in reverse 2..=4 { expect server.ask("ann", "UNDO A {id}") == "OK" }
 }
 
-test "only its own reader can take back a reading, which ends the question that followed it" {
+test "only its own reader can take back a reading, which ends the READ-AGAIN that followed it" {
   var server = house_at("1000")
   server.today = day("2026-01-31")
   expect server.ask("ann", "READ A 2026-01-30 1052").starts_with("ACCEPT usual entry=2 ")

@@ -1,6 +1,6 @@
 // The wording of replies. README.md explains each one.
 import ./accounts { Account }
-import ./checks { Doubt, Reading }
+import ./checks { ReadAgain, Reading }
 import ./dials { DialCount, Face }
 import ./entries { EntryId }
 import ./refusal { Refusal }
@@ -35,9 +35,9 @@ fn details(saved: Saved) -> Text {
   text
 }
 
-pub fn read_again(doubt: Doubt) -> Text {
-  var reply = "READ-AGAIN {doubt.concern.word} entered={doubt.sighting.face}"
-  for suggestion in doubt.suggestions {
+pub fn read_again(read_again: ReadAgain) -> Text {
+  var reply = "READ-AGAIN {read_again.concern.word} entered={read_again.sighting.face}"
+  for suggestion in read_again.suggestions {
     reply.add(" suggest={suggestion.face}:{suggestion.slip.word}")
   }
 

@@ -31,7 +31,7 @@ data Standing {
   of_removed_meters: List<Reported> = [],
 }
 
-type House { server: Server, standings: List<Standing>, question: Reported? = none }
+type House { server: Server, standings: List<Standing>, read_again: Reported? = none }
 
 fn Reported.words(self) -> Text { "{@meter.name} 2026-01-{@day} {@shown.digits}" }
 
@@ -62,14 +62,14 @@ fn House.carry_out(edit self, step: Step) {
   }
 
   reply = @server.ask(name, body)
-  if reply.starts_with("READ-AGAIN") { @question = sent }
+  if reply.starts_with("READ-AGAIN") { @read_again = sent }
   if field(reply, "entry") is some(entry) { @note_entry(entry, step.action, sent) }
 }
 
 fn House.note_entry(edit self, entry: Int, action: Action, sent: Reported) {
   var now = Standing { ..@standing(), entry, day: sent.day }
   now.of_this_meter.push(sent)
-  if @question.take() is some(asked) and asked.day == sent.day {
+  if @read_again.take() is some(asked) and asked.day == sent.day {
     if action is :confirm | :replace(_, _) { now.of_this_meter.push(asked) }
   }
 
@@ -89,7 +89,7 @@ fn House.void(edit self) {
   if @standings.size == 1 { return }
   expect @server.ask("office", "VOID P {@standing().entry}") == "OK"
   _ = @standings.pop()
-  @question = none
+  @read_again = none
 }
 
 // All that could be reported next.

@@ -45,8 +45,8 @@ pub fn house_at(digits: Str, since: Str = "2026-01-01", then: [Str] = []) -> Ser
   server
 }
 
-// Ann has been told to read the meter again.
-pub fn doubted(last: Str, entered: Str) -> Server {
+// Ann's READ of the `entered` digits on 2026-01-31 has an open READ-AGAIN.
+pub fn told_to_read_again(last: Str, entered: Str) -> Server {
   var server = house_at(last)
   expect server.ask("ann", "READ A 2026-01-31 {entered}").starts_with("READ-AGAIN")
   server

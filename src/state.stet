@@ -4,7 +4,7 @@ part invariants
 import time { Date }
 import server/saved_state
 import server/store
-import ./checks { Doubt, Sighting }
+import ./checks { ReadAgain, Sighting }
 import ./dials
 import ./entries { Entry, EntryId, Finding }
 import ./names { MeterNumber, PropertyId }
@@ -41,13 +41,13 @@ pub type State {
   pub readonly entries_made: Int = 0,
   findings_made: Int = 0,  // Including those that replaced another, or said the same again.
 
-  // What a reader was last asked to read again, if no entry has been added or voided since.
-  pub doubts: store.Table<PropertyId, Doubt> = store.Table(),
+  // Each property's open READ-AGAIN: its latest, if no entry has been added or removed since.
+  pub read_agains: store.Table<PropertyId, ReadAgain> = store.Table(),
 
   pub receipts: Receipts = Receipts.new(),
 }
 
-pub State is store.Tables
+pub State is store.Tables { read_agains as "doubts" }
 
 pub const database = saved_state.Database<State>.new()
 
@@ -76,7 +76,7 @@ pub State is saved_state.Stored {
       entry = now else return true
       :reading(reading, _) = entry.event else return true
       entry.account.face == reading.entered
-        or before.doubts.get(property)?.sighting
+        or before.read_agains.get(property)?.sighting
           == Sighting { reader: entry.author, date: entry.date, face: reading.entered }
     })
 
@@ -181,7 +181,7 @@ pub fn State.append(edit self, property: PropertyId, entry: Entry) -> EntryId {
   @entries_made += 1
   id = EntryId(@entries_made)
   @history.insert((property, id), entry)
-  @doubts.remove(property)
+  @read_agains.remove(property)
   id
 }
 
@@ -205,7 +205,7 @@ pub fn State.remove_latest(edit self, property: PropertyId, id: EntryId) {
   if latest_id != id { fail Refusal.not_latest }
 
   @history.remove((property, id))
-  @doubts.remove(property)
+  @read_agains.remove(property)
   @meters.remove(latest.account.meter)
   match @find_latest(property) {
     some((previous_id, previous)) => {
@@ -256,7 +256,7 @@ pub fn State.settle(edit self, property: PropertyId, id: EntryId, finding: Findi
     succeeds == ((old self).entry(property, id) is some(was) and was.is_possible_leak())
   }
 
-  claim @entries_made == old @entries_made and identical(@doubts, old @doubts)
+  claim @entries_made == old @entries_made and identical(@read_agains, old @read_agains)
 
   if not @properties.has(property) { fail Refusal.unknown_property }
   entry = @history.get((property, id)) else fail Refusal.not_a_leak

@@ -53,13 +53,14 @@ test "a correction is saved only for the reader who was asked" {
   date = day("2026-01-31")
   entered = Sighting { reader: "ann", date, face: shown("1324") }
   var before = installed(), account = account_at("1200")
-  :read_again(doubt) = checks.judge(account, 30, entered) else panic("124 units are unusual")
-  reading = checks.confirm(account, 30, doubt, Sighting { ..entered, face: shown("1234") }, none)
+  :read_again(read_again) = checks.judge(account, 30, entered) else panic("124 units are unusual")
+  reading =
+    checks.confirm(account, 30, read_again, Sighting { ..entered, face: shown("1234") }, none)
   units_used = account.add_reading(date, reading.face, reading.movement)
 
   was_asked = each(true, false)
   author = each("ann", "bob")
-  if was_asked { before.doubts.put("P", doubt) }
+  if was_asked { before.read_agains.put("P", read_again) }
   entry = Entry { date, author, event: :reading(reading, units_used), account }
   expect is_allowed(before, state => state.save_as_request("2", entry))
     == (was_asked and author == "ann")
