@@ -1,4 +1,6 @@
 // The requests that write. Each edits a draft of the State, which is discarded if it's refused.
+part old_digits
+
 import time { Date }
 import ./accounts { Account, Replacement }
 import ./callers { Caller, Role }
@@ -146,16 +148,18 @@ fn begin_visit(state: State, caller: Caller, today: Date, report: Report) -> Vis
   (latest_id, latest) = state.latest(property)
   check_not_future(report.date, today)
   if report.date < latest.date { fail Refusal.old_date }
-  if is_late_copy(state, property, latest, report) { fail Refusal.meter_replaced }
-  Visit { property, latest_id, latest, author: caller.name, date: report.date, face: report.face }
-}
 
-// If a new meter keeps the old one's number, then on that date only the digits tell them apart. A
-// request that's sent again under a new id would bill the old digits on the new meter.
-fn is_late_copy(state: State, property: PropertyId, latest: Entry, report: Report) -> Bool {
-  if report.date != latest.date or report.face == latest.account.face { return false }
-  recent = state.entries_back_to(property, report.date)
-  entries.were_on_a_removed_meter(recent, report.meter, report.date, report.face)
+  visit = Visit {
+    property,
+    latest_id,
+    latest,
+    author: caller.name,
+    date: report.date,
+    face: report.face,
+  }
+
+  visit.check_not_old_digits(state)
+  visit
 }
 
 // The town's date can be a day ahead of UTC.
@@ -173,36 +177,14 @@ fn Visit.expected_use(self, state: State) -> seasons.Expected {
   state.expected_use(@property, @latest.account.seen_on, @date)
 }
 
-// The entered digits of the property's open READ-AGAIN, if that has this date.
-fn Visit.unanswered(self, state: State) -> Face? {
-  asked = try state.read_agains.get(@property)?.sighting
-  if asked.date == @date { asked.face } else { none }
-}
-
-fn save(
-  edit state: State,
-  visit: Visit,
-  event: Event,
-  account: Account,
-  high_last_use: Int? = none,
-  unanswered: Face? = none,
-) -> EntryId {
-  entry = Entry {
-    date: visit.date,
-    author: visit.author,
-    event,
-    account,
-    high_last_use,
-    unanswered,
-  }
-
-  state.append(visit.property, entry)
+fn Visit.entry(self, event: Event, account: Account) -> Entry {
+  Entry { date: @date, author: @author, event, account }
 }
 
 fn save_reading(edit state: State, visit: Visit, reading: Reading) -> Saved {
   var account = visit.latest.account
   units_used = account.add_reading(visit.date, reading.face, reading.movement)
-  id = save(edit state, visit, :reading(reading, units_used), account)
+  id = state.append(visit.property, visit.entry(:reading(reading, units_used), account))
   Saved { id, reading, before: visit.latest.account, units_used }
 }
 
@@ -224,22 +206,11 @@ fn read_meter(edit state: State, visit: Visit) -> Text {
   match checks.judge(visit.latest.account, expected, visit.sighting()) {
     :save(reading) => replies.verdict(save_reading(edit state, visit, reading), expected)
     :read_again(judged) => {
-      read_again = without_late_copies(state, visit, judged)
+      read_again = visit.without_old_digits(state, judged)
       state.read_agains.put(visit.property, read_again)
       replies.read_again(read_again)
     }
   }
-}
-
-// Leaves out the suggestions that a CONFIRM would be refused for. This comes after judging, since
-// such a slip is still a reason to look again.
-fn without_late_copies(state: State, visit: Visit, read_again: ReadAgain) -> ReadAgain {
-  suggestions = read_again.suggestions.filter(suggestion => {
-    report = Report { meter: visit.latest.account.meter, date: visit.date, face: suggestion.face }
-    not is_late_copy(state, visit.property, visit.latest, report)
-  })
-
-  ReadAgain { ..read_again, suggestions }
 }
 
 fn confirm(edit state: State, visit: Visit, stated: Movement?) -> Text {
@@ -317,7 +288,7 @@ fn estimate(edit state: State, visit: Visit, movement: Movement) -> Text {
   visit.check_not_read()
   var account = visit.latest.account
   account.add_estimate(visit.face, movement)
-  replies.added(save(edit state, visit, :estimate(visit.face), account))
+  replies.added(state.append(visit.property, visit.entry(:estimate(visit.face), account)))
 }
 
 fn replace_meter(edit state: State, visit: Visit, replacement: Replacement) -> Text {
@@ -355,8 +326,13 @@ fn replace_meter(edit state: State, visit: Visit, replacement: Replacement) -> T
   // This comes before saving, which would leave out some of the old meter's periods.
   expected = visit.expected_use(state)
   high_last_use = if seasons.is_above_usual(last_use, expected) { some(last_use) } else { none }
-  unanswered = visit.unanswered(state)
-  id = save(edit state, visit, :replaced(replacement.last_face), account, high_last_use, unanswered)
+  entry = Entry {
+    ..visit.entry(:replaced(replacement.last_face), account),
+    high_last_use,
+    unanswered: visit.read_again_digits(state),
+  }
+
+  id = state.append(visit.property, entry)
   if high_last_use is none { return replies.added(id) }
   replies.high_last_use(id, visit.face, last_use, expected)
 }

@@ -3,7 +3,6 @@ import time { Date }
 import ./accounts { Account }
 import ./checks { Reading }
 import ./dials { Face }
-import ./names { MeterNumber }
 import ./seasons { Period }
 
 // Entries are numbered from 1 across all properties, and no number is used twice.
@@ -100,36 +99,6 @@ fn turns_by(from: Face, units: i128, to: Face) -> Bool {
   turn = dials.full_turn(from.dials)
   passes_zero = (rise < 0 and units == rise + turn) or (2 * rise > turn and units == rise - turn)
   from.dials == to.dials and (units == rise or passes_zero)
-}
-
-// ## Late copies
-
-// Whether these digits were reported on this date for a meter of this number that has since been
-// taken out. `recent` has that date's entries, oldest first, after the one before them, if any.
-pub fn were_on_a_removed_meter(
-  recent: [Entry],
-  meter: MeterNumber,
-  date: Date,
-  face: Face,
-) -> Bool {
-  last_removal = recent.find_last_where(entry => entry.event is :replaced(_)) else return false
-  for at in 0..last_removal {
-    account = recent[at].account
-    was_seen = account.seen_on == date and account.face == face
-    if account.meter == meter and (was_seen or recent[at + 1].reports(face)) { return true }
-  }
-
-  false
-}
-
-// Whether this entry has these digits for the meter that was in service before it.
-fn Entry.reports(self, face: Face) -> Bool {
-  match @event {
-    :installed => false
-    :reading(reading, _) => face == reading.face or face == reading.entered
-    :estimate(estimated) => face == estimated
-    :replaced(last_face) => face == last_face or face == @unanswered
-  }
 }
 
 // ## Seasons

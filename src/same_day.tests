@@ -104,15 +104,15 @@ fn House.next_reports(self) -> List<Reported> {
 }
 
 // Just the digits that were reported for a removed meter are refused, whatever the command.
-fn House.check_late_copies(self) {
+fn House.check_old_digits(self) {
   now = @standing()
   for report in @next_reports() {
-    is_late = now.of_removed_meters.has(report) and report.shown != now.last_seen
+    is_old = now.of_removed_meters.has(report) and report.shown != now.last_seen
     for command in ["READ", "CONFIRM", "RECORD", "ESTIMATE", "REPLACE"] {
       var server = copy @server
       new_meter = if command == "REPLACE" { "east 0000" } else { "" }
       reply = server.ask("office", "{command} {report.words()} {new_meter}")
-      expect (reply == "ERROR meter-replaced") == is_late
+      expect (reply == "ERROR meter-replaced") == is_old
     }
   }
 }
@@ -134,7 +134,7 @@ fn House.check_suggestions(self) {
 fn check_each_step(take house: House, steps: [Step]) {
   for step in steps {
     house.carry_out(step)
-    house.check_late_copies()
+    house.check_old_digits()
     house.check_suggestions()
   }
 }

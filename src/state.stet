@@ -37,7 +37,8 @@ HistoryIndexes is store.Indexes<(PropertyId, EntryId), Entry> {
 pub type State {
   properties: store.Table<PropertyId, Property> = store.Table(),
   meters: store.Table<MeterNumber, Placement> = store.Table(),
-  history: store.Table<(PropertyId, EntryId), Entry, store.OnDisk, HistoryIndexes> = store.Table(),
+  pub readonly history: store.Table<(PropertyId, EntryId), Entry, store.OnDisk, HistoryIndexes> =
+    store.Table(),
   pub readonly entries_made: Int = 0,
   findings_made: Int = 0,  // Including those that replaced another, or said the same again.
 
@@ -160,18 +161,6 @@ pub fn State.entries_before(
   end = before else EntryId(@entries_made + 1)
   rows = @history.all().under(property).before((property, end)).reversed().limit(count).to_list()
   rows.map((((_, id), entry)) => (id, entry))
-}
-
-// Returns the last entry before that date, if there is one, and all that come after it.
-pub fn State.entries_back_to(self, property: PropertyId, date: Date) -> List<Entry> {
-  var recent = List<Entry>()
-  for row in @history.all().under(property).reversed() {
-    entry = row.value()
-    recent.push(entry)
-    if entry.date < date { break }
-  }
-
-  recent.reversed()
 }
 
 pub fn State.append(edit self, property: PropertyId, entry: Entry) -> EntryId {
