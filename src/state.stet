@@ -8,6 +8,7 @@ import ./checks { ReadAgain, Sighting }
 import ./dials
 import ./entries { Entry, EntryId, Finding }
 import ./names { MeterNumber, PropertyId }
+import ./periods
 import ./receipts { Receipts }
 import ./refusal { Refusal }
 import ./seasons
@@ -217,7 +218,7 @@ pub fn State.expected_use(self, property: PropertyId, from: Date, to: Date) -> s
   }
 
   yearly_use = @properties.get(property)?.yearly_use else panic("a history has a property")
-  seasons.expected_use(entries.ordinary_periods(recent.reversed()), yearly_use, from, to)
+  seasons.expected_use(periods.ordinary_periods(recent.reversed()), yearly_use, from, to)
 }
 
 // ## Possible leaks
