@@ -217,8 +217,9 @@ pub fn State.expected_use(self, property: PropertyId, from: Date, to: Date) -> s
     if time.days_between(entry.date, from) >= seasons.days_remembered { break }
   }
 
+  recent.reverse()
   yearly_use = @properties.get(property)?.yearly_use else panic("a history has a property")
-  seasons.expected_use(periods.ordinary_periods(recent.reversed()), yearly_use, from, to)
+  seasons.expected_use(periods.ordinary_periods(recent), yearly_use, from, to)
 }
 
 // ## Possible leaks
