@@ -90,19 +90,28 @@ spec fn moved_as_stated(was: Account, reading: Reading, stated: Movement?) -> Bo
   reading.movement is :rollover and reading.face.value >= (was.highest_estimate else 0)
 }
 
-// ## The harm that an assumed rollover would do
-
-// Whether a customer is charged for water although their meter shows less than both its last
-// sighting and an estimate. This goes by the units, whatever an entry calls its movement.
-pub spec fn charges_below_an_estimate(before: State, after: State) -> Bool {
+// Whether some property has a new entry that `is_harmful`, given the account as it stood at that
+// property's latest entry before.
+spec fn any_new_entry(before: State, after: State, is_harmful: fn(Account, Entry) -> Bool) -> Bool {
   any property: PropertyId, last: EntryId, id: EntryId {
     before.is_latest(property, last)
       and before.entry(property, last) is some(latest)
       and before.entry(property, id) is none
       and after.entry(property, id) is some(entry)
-      and is_below_both(latest.account, entry)
-      and entry.account.total >= latest.account.total
+      and is_harmful(latest.account, entry)
   }
+}
+
+// ## The harm that an assumed rollover would do
+
+// Whether a customer is charged for water although their meter shows less than both its last
+// sighting and an estimate. This goes by the units, whatever an entry calls its movement.
+pub spec fn charges_below_an_estimate(before: State, after: State) -> Bool {
+  any_new_entry(
+    before,
+    after,
+    (was, entry) => is_below_both(was, entry) and entry.account.total >= was.total,
+  )
 }
 
 spec fn is_below_both(was: Account, entry: Entry) -> Bool {
@@ -133,14 +142,9 @@ pub spec fn report_of_going_back(command: Command) -> Report? {
 
 // Whether a new entry has the wrong units for dials that went back to this face.
 pub spec fn miscounts_going_back(face: Face, before: State, after: State) -> Bool {
-  any property: PropertyId, last: EntryId, id: EntryId {
-    before.is_latest(property, last)
-      and before.entry(property, last) is some(latest)
-      and before.entry(property, id) is none
-      and after.entry(property, id) is some(entry)
-      and latest.account.face.units_back_to(face) is some(units)
-      and not credits(units, latest.account, entry)
-  }
+  any_new_entry(before, after, (was, entry) => {
+    was.face.units_back_to(face) is some(units) and not credits(units, was, entry)
+  })
 }
 
 spec fn credits(units: Int, was: Account, entry: Entry) -> Bool {
@@ -162,14 +166,9 @@ pub proof fn going_back_is_counted(command: Command, author: Str, before: State,
 
 // Whether a new entry lowers a property's total by half a turn of its meter's dials, or more.
 pub spec fn credits_half_a_turn(before: State, after: State) -> Bool {
-  any property: PropertyId, last: EntryId, id: EntryId {
-    before.is_latest(property, last)
-      and before.entry(property, last) is some(latest)
-      and before.entry(property, id) is none
-      and after.entry(property, id) is some(entry)
-      and 2 * (latest.account.total - entry.account.total)
-        >= dials.full_turn(latest.account.face.dials)
-  }
+  any_new_entry(before, after, (was, entry) => {
+    2 * (was.total - entry.account.total) >= dials.full_turn(was.face.dials)
+  })
 }
 
 // ## The harm that settling could do
