@@ -123,8 +123,8 @@ pub fn Account.replace_meter(edit self, date: Date, replacement: Replacement) {
 
 // ## The whole of a replacement
 
-// Never called. It states that the first reading of a new meter comes to exactly the water that
-// went through both, whether either of them rolled over, and whatever their sizes.
+// **Exact units.** The first reading of a new meter comes to exactly the water that went through
+// both, whether either of them rolled over, and whatever their sizes. This is proved, not called.
 pub fn replacement_is_exact(
   take account: Account,
   date: Date,
@@ -148,8 +148,8 @@ pub fn replacement_is_exact(
 
 // ## The whole of an estimate
 
-// Never called. It states that if an estimate is billed, and the meter turns out to show just those
-// digits, then the customer neither owes nor is owed a unit.
+// **Exact units.** If an estimate is billed, and the meter turns out to show just those digits,
+// then the customer neither owes nor is owed a unit. This is proved, not called.
 pub fn right_estimate_leaves_nothing_to_bill(
   take account: Account,
   date: Date,

@@ -66,7 +66,7 @@ pub fn judge(account: Account, expected: Expected, sighting: Sighting) -> Verdic
 
   claim succeeds == (sighting.face.dials == account.face.dials)
 
-  // What's saved or asked about is what the reader entered.
+  // **Corrections.** What's saved or asked about is what the reader entered.
   claim if succeeds {
     match result {
       :save(reading) => reading.face == sighting.face
@@ -197,8 +197,8 @@ pub fn confirm(
     result.movement is :rollover and is_ordinary(account, expected, sighting.face)
   }
 
-  // A reader can stand by what they entered, if they say truly how the dials moved, unless that's
-  // back by half a turn or more.
+  // **Credits.** A reader can stand by what they entered, if they say truly how the dials moved,
+  // unless that's back by half a turn or more.
   claim if sighting == read_again.sighting
       and account.face.units_to(sighting.face, stated else Movement.forward) is some(moved) {
     succeeds == (-2 * moved < turn)
@@ -238,8 +238,8 @@ pub fn confirm(
   Reading { entered: asked.face, face, movement, is_possible_leak, is_confirmed: true }
 }
 
-// A reader who takes a suggestion is never refused, and never raises a leak by it. The dials are
-// taken to have moved just as if those digits had been entered in the first place.
+// **Suggestions.** A reader who takes one is never refused, and never raises a leak by it. The
+// dials are taken to have moved just as if those digits had been entered in the first place.
 pub proof fn suggestions_can_be_confirmed(
   account: Account,
   expected: Expected,

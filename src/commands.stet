@@ -1,5 +1,5 @@
 // The requests that write. Each edits a draft of the State, which is discarded if it's refused.
-part old_digits
+part guarantees, old_digits
 
 import time { Date }
 import ./accounts { Account, Replacement }
@@ -27,13 +27,15 @@ pub table role_for(command: Command) -> Role {
   :settle(_, _, _)     => :office
 }
 
-// Returns the reply. `today` is the date in UTC.
+// Returns the reply. `today` is the date in UTC. guarantees.stet has more claims about this.
 pub fn run(edit state: State, caller: Caller, today: Date, command: Command) -> Text {
+  // **Exact units.** Each entry still follows from the one before, with no unit lost or counted
+  // twice.
   claim if succeeds and (old state).is_valid() { state.is_valid() }
 
-  // What's saved is what was sent, and no other entry is added, changed or lost.
-  claim if succeeds {
-    meaning.is_carried_out(command, caller.name, old state, state)
+  // Settling never changes anyone's digits, or the units that they're charged.
+  claim if succeeds and command is :settle(_, _, _) {
+    meaning.keeps_digits_and_units(old state, state)
   }
 
   // **Estimates.** A rollover below one is saved only if the command says ROLLOVER.
@@ -41,23 +43,19 @@ pub fn run(edit state: State, caller: Caller, today: Date, command: Command) -> 
     not meaning.charges_below_an_estimate(old state, state)
   }
 
+  // **Corrections.** What's saved is what was sent, and no other entry is added, changed or lost.
+  claim if succeeds {
+    meaning.is_carried_out(command, caller.name, old state, state)
+  }
+
   // **Credits.** No CONFIRM takes the dials back by half a turn or more.
   claim if succeeds and command is :confirm(_, _) {
     not meaning.credits_half_a_turn(old state, state)
   }
 
-  // **Findings.** Settling never changes anyone's digits, or the units that they're charged.
-  claim if succeeds and command is :settle(_, _, _) {
-    meaning.keeps_digits_and_units(old state, state)
-  }
-
-  // The office can settle any possible leak, which takes no number and ends no READ-AGAIN.
-  claim if command is :settle(property, id, _)
-      and caller.role is :office
-      and (old state).is_valid() {
-    succeeds == ((old state).entry(property, id) is some(entry) and entry.is_possible_leak())
-      and state.entries_made == (old state).entries_made
-      and identical(state.read_agains, (old state).read_agains)
+  // **Leaks.** Nothing that a reader sends removes one, or the office's finding about one.
+  claim if succeeds and caller.role is :reader {
+    meaning.keeps_leaks_and_findings(old state, state)
   }
 
   // **Taking back.** An UNDO never removes someone else's entry, or one from before yesterday.
@@ -65,12 +63,20 @@ pub fn run(edit state: State, caller: Caller, today: Date, command: Command) -> 
     meaning.keeps_others_and_older_entries(caller.name, today, old state, state)
   }
 
-  // Nothing that a reader sends removes a possible leak, or the office's finding about one.
-  claim if succeeds and caller.role is :reader {
-    meaning.keeps_leaks_and_findings(old state, state)
+  // **Roles.** A reader can't use the office's commands.
+  claim if caller.role is :reader and command is not :read(_) | :confirm(_, _) | :undo(_, _) {
+    fails Refusal.office_only
   }
 
-  // Any other reading can be taken back while it's the latest.
+  // **What has to succeed,** since a server that refused everything would meet the claims above. A
+  // valid READ gets its verdict.
+  claim if command is :read(report)
+      and (old state).is_due_a_reading(report.meter, report.date)
+      and report.date.day_number() <= today.day_number() + 1 {
+    succeeds
+  }
+
+  // A reading can be taken back while it's the latest, unless one of those rules forbids it.
   claim if command is :undo(meter, id)
       and (old state).is_valid()
       and (old state).latest_at(meter, id) is some(entry)
@@ -81,15 +87,13 @@ pub fn run(edit state: State, caller: Caller, today: Date, command: Command) -> 
     succeeds
   }
 
-  // A server that refused everything would meet those, so a valid READ has to get its verdict.
-  claim if command is :read(report)
-      and (old state).is_due_a_reading(report.meter, report.date)
-      and report.date.day_number() <= today.day_number() + 1 {
-    succeeds
-  }
-
-  claim if caller.role is :reader and command is not :read(_) | :confirm(_, _) | :undo(_, _) {
-    fails Refusal.office_only
+  // The office can settle any possible leak, which takes no number and ends no READ-AGAIN.
+  claim if command is :settle(property, id, _)
+      and caller.role is :office
+      and (old state).is_valid() {
+    succeeds == ((old state).entry(property, id) is some(entry) and entry.is_possible_leak())
+      and state.entries_made == (old state).entries_made
+      and identical(state.read_agains, (old state).read_agains)
   }
 
   caller.check_may_act_as(role_for(command))
@@ -306,7 +310,8 @@ fn replace_meter(edit state: State, visit: Visit, replacement: Replacement) -> T
     meaning.is_carried_out(command, visit.author, old state, state)
   }
 
-  // **Last use.** The office is warned, and the entry is marked, just when it's higher than usual.
+  // **Unusual use.** The office is warned, and the entry is marked, just when the old meter's last
+  // use is higher than usual.
   claim if succeeds {
     visit.latest.account.face.units_to(visit.face, replacement.movement) is some(units)
       and state.only_addition(old state, visit.property) is some(entry)
@@ -335,50 +340,4 @@ fn replace_meter(edit state: State, visit: Visit, replacement: Replacement) -> T
   id = state.append(visit.property, entry)
   if high_last_use is none { return replies.added(id) }
   replies.high_last_use(id, visit.face, last_use, expected)
-}
-
-// ## The whole of going back
-
-// Never called. It states that dials that are said to have gone back by under half a turn are
-// credited exactly those units, by any command and wherever zero lies.
-pub fn going_back_is_credited(
-  edit state: State,
-  caller: Caller,
-  today: Date,
-  command: Command,
-  latest_id: EntryId,
-) {
-  proved require meaning.report_of_going_back(command) is some(report)
-    and state.latest_at(report.meter, latest_id) is some(latest)
-    and latest.account.face.units_back_to(report.face) is not none
-
-  claim not fails Refusal.not_lower and not fails Refusal.too_far_back
-  claim if succeeds and meaning.report_of_going_back(command) is some(report) {
-    not meaning.miscounts_going_back(report.face, old state, state)
-  } by {
-    meaning.going_back_is_counted(command, caller.name, old state, state)
-  }
-
-  _ = run(edit state, caller, today, command)
-}
-
-// ## The whole of taking a reading back
-
-// Never called. It states that a reading and its UNDO leave every history just as it was, with the
-// digits, totals, carried units and estimates that the next charge is worked out from.
-pub fn undo_leaves_no_trace(
-  edit state: State,
-  caller: Caller,
-  today: Date,
-  reading: Command,
-  meter: MeterNumber,
-) {
-  proved require reading is :read(_) | :confirm(_, _) | :record(_, _)
-  proved require state.is_valid()
-
-  claim if succeeds { state.has_same_entries(old state) }
-
-  id = EntryId(state.entries_made + 1)
-  _ = run(edit state, caller, today, reading)
-  _ = run(edit state, caller, today, :undo(meter, id))
 }

@@ -78,7 +78,7 @@ pub spec fn Face.movement_for(self, units: Int) -> Movement {
   if @value + units < full_turn(@dials) { :forward } else { :rollover }
 }
 
-// Any use of less than a full turn is recovered exactly, wherever the dials started.
+// **Exact units.** Any use of less than a full turn is recovered, wherever the dials started.
 pub proof fn use_is_exact(earlier: Face, later: Face, units: Int) {
   require earlier.turns_into(later, units)
 
@@ -92,7 +92,7 @@ pub spec fn Face.units_back_to(self, later: Face) -> Int? {
   if later.dials == @dials and 0 < 2 * units < turn { units } else { none }
 }
 
-// Any such step back is recovered exactly, wherever zero lies.
+// **Exact units.** Any such step back is recovered, wherever zero lies.
 pub proof fn credit_is_exact(earlier: Face, later: Face) {
   claim if earlier.units_back_to(later) is some(units) {
     later.turns_into(earlier, units) and earlier.units_to(later, :backwards) == -units

@@ -9,6 +9,8 @@ import ./names { PropertyId }
 import ./protocol { Command, Report }
 import ./state { State }
 
+// ## What each command does
+
 pub spec fn is_carried_out(command: Command, author: Str, before: State, after: State) -> Bool {
   match command {
     :install(installation) => after.only_addition(before, installation.property) is some(entry)
@@ -90,6 +92,8 @@ spec fn moved_as_stated(was: Account, reading: Reading, stated: Movement?) -> Bo
   reading.movement is :rollover and reading.face.value >= (was.highest_estimate else 0)
 }
 
+// ## The harms that no command may do, by the rules in NOTES.md
+
 // Whether some property has a new entry that `is_harmful`, given the account as it stood at that
 // property's latest entry before.
 spec fn any_new_entry(before: State, after: State, is_harmful: fn(Account, Entry) -> Bool) -> Bool {
@@ -102,33 +106,16 @@ spec fn any_new_entry(before: State, after: State, is_harmful: fn(Account, Entry
   }
 }
 
-// ## The harm that an assumed rollover would do
+// ## Exact units
 
-// Whether a customer is charged for water although their meter shows less than both its last
-// sighting and an estimate. This goes by the units, whatever an entry calls its movement.
-pub spec fn charges_below_an_estimate(before: State, after: State) -> Bool {
-  any_new_entry(
-    before,
-    after,
-    (was, entry) => is_below_both(was, entry) and entry.account.total >= was.total,
-  )
-}
-
-spec fn is_below_both(was: Account, entry: Entry) -> Bool {
-  seen = match entry.event {
-    :reading(reading, _) => reading.face
-    :replaced(last_face) => last_face
-    :installed | :estimate(_) => return false
+// Whether the same entries are saved, each with the digits, use and totals that it had.
+pub spec fn keeps_digits_and_units(before: State, after: State) -> Bool {
+  every property: PropertyId, id: EntryId {
+    was = before.entry(property, id)
+    now = after.entry(property, id)
+    now?.event == was?.event and now?.account == was?.account
   }
-
-  seen.value < was.face.value and seen.value < (was.highest_estimate else 0)
 }
-
-pub spec fn states_rollover(command: Command) -> Bool {
-  command is :confirm(_, some(:rollover)) | :record(_, :rollover) | :replace(_, :rollover, _, _)
-}
-
-// ## What a true BACKWARDS is owed
 
 // The command's report, if it says that the dials went back.
 pub spec fn report_of_going_back(command: Command) -> Report? {
@@ -162,7 +149,33 @@ pub proof fn going_back_is_counted(command: Command, author: Str, before: State,
   }
 }
 
-// ## The harm that a mistaken BACKWARDS would do
+// ## Estimates
+
+// Whether a customer is charged for water although their meter shows less than both its last
+// sighting and an estimate. This goes by the units, whatever an entry calls its movement.
+pub spec fn charges_below_an_estimate(before: State, after: State) -> Bool {
+  any_new_entry(
+    before,
+    after,
+    (was, entry) => is_below_both(was, entry) and entry.account.total >= was.total,
+  )
+}
+
+spec fn is_below_both(was: Account, entry: Entry) -> Bool {
+  seen = match entry.event {
+    :reading(reading, _) => reading.face
+    :replaced(last_face) => last_face
+    :installed | :estimate(_) => return false
+  }
+
+  seen.value < was.face.value and seen.value < (was.highest_estimate else 0)
+}
+
+pub spec fn states_rollover(command: Command) -> Bool {
+  command is :confirm(_, some(:rollover)) | :record(_, :rollover) | :replace(_, :rollover, _, _)
+}
+
+// ## Credits
 
 // Whether a new entry lowers a property's total by half a turn of its meter's dials, or more.
 pub spec fn credits_half_a_turn(before: State, after: State) -> Bool {
@@ -171,18 +184,18 @@ pub spec fn credits_half_a_turn(before: State, after: State) -> Bool {
   })
 }
 
-// ## The harm that settling could do
+// ## Leaks
 
-// Whether the same entries are saved, each with the digits, use and totals that it had.
-pub spec fn keeps_digits_and_units(before: State, after: State) -> Bool {
+// Whether every possible leak is as it was, with any finding.
+pub spec fn keeps_leaks_and_findings(before: State, after: State) -> Bool {
   every property: PropertyId, id: EntryId {
-    was = before.entry(property, id)
-    now = after.entry(property, id)
-    now?.event == was?.event and now?.account == was?.account
+    if before.entry(property, id) is some(entry) and entry.is_possible_leak() {
+      after.entry(property, id) == entry
+    }
   }
 }
 
-// ## The harm that taking a reading back could do
+// ## Taking back
 
 // Whether every entry is as it was, apart from the sender's own of yesterday or later.
 pub spec fn keeps_others_and_older_entries(
@@ -194,15 +207,6 @@ pub spec fn keeps_others_and_older_entries(
   every property: PropertyId, id: EntryId {
     if before.entry(property, id) is some(entry)
         and (entry.author != sender or entry.date.day_number() < today.day_number() - 1) {
-      after.entry(property, id) == entry
-    }
-  }
-}
-
-// Whether every possible leak is as it was, with any finding.
-pub spec fn keeps_leaks_and_findings(before: State, after: State) -> Bool {
-  every property: PropertyId, id: EntryId {
-    if before.entry(property, id) is some(entry) and entry.is_possible_leak() {
       after.entry(property, id) == entry
     }
   }

@@ -73,6 +73,7 @@ pub State is saved_state.Stored {
       tx.keeps_rule("an entry is never edited, except to record a finding", is_unedited)
     proved require kept_unedited
 
+    // **Corrections.** Only the reader who was asked can have other digits saved.
     were_asked = after.history.all_changes(before.history, ((property, _), was, now) => {
       if was is not none { return true }  // By the rule above, its digits haven't changed.
       entry = now else return true
@@ -88,6 +89,7 @@ pub State is saved_state.Stored {
     )
     proved require kept_were_asked
 
+    // **Repeats.** Each request that saves something counts once.
     replies = after.receipts.lasting
     earlier_replies = before.receipts.lasting
     counts_once = replies.all_changes(earlier_replies, (_, was, _) => was is none)
