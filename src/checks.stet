@@ -81,23 +81,22 @@ pub fn judge(account: Account, expected: Expected, sighting: Sighting) -> Verdic
     if sighting.face.value < estimate { reading.movement is :forward and rise >= 0 }
   }
 
-  // Dials that stand a little lower than last time are never billed as most of a turn.
+  // **Movement.** Dials that stand a little lower than last time are never billed as most of a
+  // turn, and higher ones are taken to have gone forward.
   claim if succeeds and result is :save(reading) and rise < 0 {
     reading.movement is :rollover and 2 * (rise + turn) < turn
   }
 
-  // **Unusual use.** It's never saved as an ordinary reading, and usual use always is.
-  claim if succeeds and result is :save(reading) and not reading.is_possible_leak {
-    seasons.level(if rise < 0 { rise + turn } else { rise }, expected) is :usual
-  }
+  claim if succeeds and result is :save(reading) and rise >= 0 { reading.movement is :forward }
 
+  // **Unusual use.** A reading is saved as ordinary just when it deserves no second look.
+  claim (succeeds and result is :save(reading) and not reading.is_possible_leak)
+    == is_ordinary(account, expected, sighting.face)
+
+  // So usual use with no rollover is always accepted.
   claim if succeeds and seasons.level(rise, expected) is :usual {
     result is :save(reading) and reading.movement is :forward and not reading.is_possible_leak
   }
-
-  // That goes for a usual rollover too.
-  claim (succeeds and result is :save(reading) and not reading.is_possible_leak)
-    == is_ordinary(account, expected, sighting.face)
 
   // **Leaks.** One is reported just when use is high but believable, and no slip explains it.
   claim if succeeds {
@@ -105,8 +104,6 @@ pub fn judge(account: Account, expected: Expected, sighting: Sighting) -> Verdic
       == (2 * expected + 2 < rise <= 10 * expected + 20
         and not has_ordinary_original(account, expected, sighting.face))
   }
-
-  claim if succeeds and result is :save(reading) and rise >= 0 { reading.movement is :forward }
 
   // **Second looks.** The reason that the reader is given is true.
   claim if succeeds and result is :read_again(read_again) {
