@@ -56,6 +56,15 @@ fn Standing.word_for(self, count: Int) -> Str {
   if count < @count { "BACKWARDS" } else if @passes_zero(count) { "ROLLOVER" } else { "" }
 }
 
+fn Standing.rolls_over_below_an_estimate(self, count: Int) -> Bool {
+  @word_for(count) == "ROLLOVER" and @guesses.any(guess => @meter.shows(count) < guess)
+}
+
+// The meter, date and digits of a request.
+fn Standing.report(self, date: Date, count: Int) -> Text {
+  "M{@meter.number} {date} {@meter.shows(count)}"
+}
+
 // A possible leak that hasn't been voided, and how LEAKS should list it.
 data Leak { entry: Int, line: Text, is_settled: Bool = false }
 
@@ -119,26 +128,37 @@ fn Town.install(edit self, address: Address, meter: Meter) {
 fn Town.read(edit self, address: Address, units: Units) {
   was = @standing(address)
   count = was.count + units
-  digits = was.meter.shows(count)
-  report = "M{was.meter.number} {@date} {digits}"
-  word = was.word_for(count)
+  if units < 0 and was.passes_zero(count) { return @read_back_past_zero(address, units) }
 
+  report = was.report(@date, count)
   var reply = @server.ask("ann", "READ {report}")
-  if word == "BACKWARDS" and was.passes_zero(count) {
-    // A READ can't say the word, and on a small meter most of a turn can be believable.
-    if not reply.starts_with("READ-AGAIN") {
-      @expect_billed(address, :ann, reply, count + 10.pow(was.meter.dials))
-      @void(address)
-      return @record(address, units)
-    }
-  } else if word == "BACKWARDS"
-      or (word == "ROLLOVER" and was.guesses.any(guess => digits < guess)) {
+  if units < 0 or was.rolls_over_below_an_estimate(count) {
     expect reply.starts_with("READ-AGAIN below-")
     expect @server.ask("ann", "CONFIRM {report}") == "ERROR movement-needed"
   }
 
-  if reply.starts_with("READ-AGAIN") { reply = @server.ask("ann", "CONFIRM {report} {word}") }
+  if reply.starts_with("READ-AGAIN") {
+    reply = @server.ask("ann", "CONFIRM {report} {was.word_for(count)}")
+  }
+
   @expect_billed(address, :ann, reply, count)
+}
+
+// A READ can't say BACKWARDS, and on a small meter most of a turn can be believable. If it's saved
+// as that, the office voids it and records the step back.
+fn Town.read_back_past_zero(edit self, address: Address, units: Units) {
+  was = @standing(address)
+  count = was.count + units
+  report = was.report(@date, count)
+  reply = @server.ask("ann", "READ {report}")
+  if reply.starts_with("READ-AGAIN") {
+    confirmed = @server.ask("ann", "CONFIRM {report} BACKWARDS")
+    @expect_billed(address, :ann, confirmed, count)
+  } else {
+    @expect_billed(address, :ann, reply, count + 10.pow(was.meter.dials))
+    @void(address)
+    @record(address, units)
+  }
 }
 
 fn Typo.make(self, digits: Str) -> Text {
@@ -184,8 +204,7 @@ fn Town.mistype(edit self, address: Address, units: Units, typo: Typo) {
 fn Town.record(edit self, address: Address, units: Units) {
   was = @standing(address)
   count = was.count + units
-  body = "RECORD M{was.meter.number} {@date} {was.meter.shows(count)} {was.word_for(count)}"
-  reply = @server.ask("office", body)
+  reply = @server.ask("office", "RECORD {was.report(@date, count)} {was.word_for(count)}")
   @expect_billed(address, :office, reply, count)
 }
 
@@ -193,8 +212,7 @@ fn Town.estimate(edit self, address: Address, units: Units) {
   was = @standing(address)
   count = was.count + units
   digits = was.meter.shows(count)
-  reply =
-    @server.ask("office", "ESTIMATE M{was.meter.number} {@date} {digits} {was.word_for(count)}")
+  reply = @server.ask("office", "ESTIMATE {was.report(@date, count)} {was.word_for(count)}")
   estimated = was.unbilled + count - was.count
   @expect_saved(address, reply, Standing {
     ..was,
@@ -209,7 +227,7 @@ fn Town.replace(edit self, address: Address, units: Units, meter: Meter) {
   was = @standing(address)
   last_count = was.count + units
   count = meter.first_count()
-  taken_out = "M{was.meter.number} {@date} {was.meter.shows(last_count)}"
+  taken_out = was.report(@date, last_count)
   put_in = "M{meter.number} {meter.shows(count)}"
   reply = @server.ask("office", "REPLACE {taken_out} {put_in} {was.word_for(last_count)}")
   if @is_taken(meter, address) {
@@ -272,26 +290,29 @@ fn Town.settle(edit self, address: Address, pick: Size, finding: Finding) {
   }
 }
 
-// The lines from all the pages of LEAKS.
-fn Town.listed_leaks(edit self) -> List<Text> {
-  var listed = List<Text>(), body = "LEAKS"
+// ## Comparing the lists
+
+// The lines from all of a list's pages. `more` is the field that says where the next page starts.
+fn Town.all_lines(edit self, request: Str, more: Str) -> List<Text> {
+  var lines = List<Text>(), page = @server.ask("office", request)
   loop {
-    page = @server.ask("office", body)
-    for line in page.lines()[1..] { listed.push(line) }
-    after = field(page, "more-after") else return listed
-    body = "LEAKS {after}"
+    for line in page.lines()[1..] { lines.push(line) }
+    start = field(page, more) else return lines
+    page = @server.ask("office", "{request} {start}")
   }
 }
 
-// Each entry's number and use, newest first, from all the pages of HISTORY.
-fn Town.listed(edit self, address: Address) -> List<(Int?, Int?)> {
-  var listed = List<(Int?, Int?)>(), body = "HISTORY {address.name}"
-  loop {
-    page = @server.ask("office", body)
-    for line in page.lines()[1..] { listed.push((line.cut(' ').0.to_int(), field(line, "use"))) }
-    before = field(page, "more-before") else return listed
-    body = "HISTORY {address.name} {before}"
-  }
+fn Town.check_leaks(edit self) {
+  expect @all_lines("LEAKS", "more-after")
+    == @leaks.filter(leak => not leak.is_settled).map(leak => leak.line)
+}
+
+// Compares each entry's number and use, newest first.
+fn Town.check_history(edit self, address: Address) {
+  lines = @all_lines("HISTORY {address.name}", "more-before")
+  standings = @houses.get(address) else panic("an installation is never voided")
+  expect lines.map(line => (line.cut(' ').0.to_int(), field(line, "use")))
+    == standings.reversed().map(standing => (some(standing.entry), standing.billed))
 }
 
 test "each reading comes to the water that was really used" (elm: Meter, oak: Meter, steps: Weeks) {
@@ -311,12 +332,8 @@ test "each reading comes to the water that was really used" (elm: Meter, oak: Me
       :settle(pick, finding) => town.settle(address, pick, finding)
     }
 
-    expect town.listed_leaks()
-      == town.leaks.filter(leak => not leak.is_settled).map(leak => leak.line)
+    town.check_leaks()
   }
 
-  for address, standings in copy town.houses {
-    expect town.listed(address)
-      == standings.reversed().map(standing => (some(standing.entry), standing.billed))
-  }
+  for address in Address.all { town.check_history(address) }
 }
