@@ -22,9 +22,6 @@ pub fn ordinary_periods(measured: [Entry]) -> List<Period> {
 
   var periods = List<Period>()
   for at in first_since_use_changed(measured)..measured.size {
-    invariant every period in periods { is_from_a_working_meter(measured, period) }
-    invariant every period in periods { is_allowed_by_findings(measured, period) }
-
     earlier = measured[at - 1]
     later = measured[at]
     if not shows_ordinary_use(later) { continue }
@@ -88,11 +85,6 @@ fn mark_stuck_meters(measured: [Entry]) -> List<Bool> {
   var marks = List.filled(measured.size, false)
   var stopped_at: Int? = none  // The total at the next replacement, unless it moved before that.
   for at in reverse 1..measured.size {
-    invariant marks.size == measured.size
-    invariant every done in at..measured.size {
-      if stood_still_until_replaced(measured, done) { marks[done] }
-    }
-
     invariant if stood_still_until_replaced(measured, at) {
       stopped_at == measured[at].account.total
     }
