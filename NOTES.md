@@ -33,7 +33,6 @@ None.
 
 ### Judging
 
-- High use is read again before it's called a leak if one slip would explain it, or if it's over ten times the expected use plus 20 units.
 - A replacement's last use is judged once, by the history as it stood just before. Nothing is expected on the date that the dials were last seen, so three more units on that date are a possible leak.
 - An estimate counts as "earlier" until someone next sees the dials.
 - A `CONFIRM` gets `too-far-back` only if no other error applies.
@@ -41,7 +40,7 @@ None.
 
 ### Meters and entries
 
-- A replaced meter may go back into service at another property. Its dates at the two aren't compared.
+- If a replaced meter goes back into service at another property, its dates at the two aren't compared.
 - The old meter's digits that get `meter-replaced` include both the entered and the confirmed digits of a corrected reading.
 - A voided entry's number isn't used again. Voiding an installation removes the property.
 - A `RECORD` is a reading that `UNDO` can take back, but an installation or a replacement isn't. Once a reading is taken back, the entry before it may be taken back on the same terms.
